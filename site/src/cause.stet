@@ -1,0 +1,103 @@
+// Why a brick was dropped.
+import ./throw { Throw, above_hands, catchable, right_of_hands, within_reach }
+
+pub type Hands = free | full | turning
+
+pub table Cause | label: Str {
+  short         | "Fell short"
+  low           | "Too low"
+  over          | "Went over"
+  tired         | "Tired arm"
+  too_fast      | "Too fast"
+  hands_full    | "Hands full"
+  turning       | "Still turning"
+  struck_beam   | "Hit a beam"
+  struck_bell   | "Hit the bell"
+}
+
+// What has to be true of a flight that ended at the age `end`, for it to be given each label.
+// `missed_by` is what the catcher's hands were doing when they last let the brick go by.
+pub spec fn explains(cause: Cause, throw: Throw, end: Int, missed_by: Hands?) -> Bool {
+  was_catchable = any age in 1..=end { catchable(throw, age) }
+  was_in_reach = any age in 1..=end { within_reach(throw, age) }
+  went_wide = not was_in_reach and not throw.is_blocked(end)
+  was_bad_aim = went_wide and not throw.would_arrive_fresh()
+  went_over = any age in 1..=end { passes_hands(throw, age) and above_hands(throw, age) > 0 }
+  went_under = any age in 1..=end { passes_hands(throw, age) and above_hands(throw, age) <= 0 }
+  rose_enough = above_hands(throw, throw.arc.peak_age()) >= -throw.grasp.reach
+
+  match cause {
+    :hands_full => was_catchable and missed_by == :full
+    :turning => was_catchable and missed_by == :turning
+    :struck_beam => missed_by is none and throw.obstacle_at(end) is some(:beam(_))
+    :struck_bell => missed_by is none and throw.obstacle_at(end) is some(:bell(_))
+    :too_fast => was_in_reach and not was_catchable and not throw.is_blocked(end)
+    :tired => went_wide and throw.would_arrive_fresh()
+    :over => was_bad_aim and went_over
+    :low => was_bad_aim and (went_under or not rose_enough)
+    :short => was_bad_aim and rose_enough and not went_over and not went_under
+  }
+}
+
+spec fn passes_hands(throw: Throw, age: Int) -> Bool {
+  opaque
+  right_of_hands(throw, age - 1) < 0 <= right_of_hands(throw, age)
+}
+
+// A good throw that a busy catcher let by is the catcher's drop, whatever the brick did next.
+pub fn diagnose(throw: Throw, end: Int, missed_by: Hands?) -> Cause {
+  proved require missed_by != :free
+  proved require if missed_by is not none {
+    any age in 1..=end { catchable(throw, age) }
+  }
+
+  proved require if missed_by is none and not throw.is_blocked(end) {
+    every age in 1..=end { not catchable(throw, age) }
+  }
+
+  claim explains(result, throw, end, missed_by)
+
+  if missed_by == :full { return :hands_full }
+  if missed_by == :turning { return :turning }
+
+  match throw.obstacle_at(end) {
+    some(:beam(_)) => :struck_beam
+    some(:bell(_)) => :struck_bell
+    none => if came_in_reach(throw, end) { :too_fast } else { diagnose_miss(throw, end) }
+  }
+}
+
+fn came_in_reach(throw: Throw, end: Int) -> Bool {
+  claim result == any age in 1..=end { within_reach(throw, age) }
+
+  for age in 1..=end {
+    if throw.is_in_reach(age) { return true }
+  }
+
+  false
+}
+
+fn diagnose_miss(throw: Throw, end: Int) -> Cause {
+  if throw.would_arrive_fresh() { return :tired }
+
+  (arc, hands) = (throw.arc, throw.grasp.center)
+  if passing_age(throw, end) is some(age) {
+    return if arc.at(age).y > hands.y { :over } else { :low }
+  }
+
+  if arc.at(arc.peak_age()).y < hands.y - throw.grasp.reach { :low } else { :short }
+}
+
+// The age at which the brick went from the left of the hands to their right, if it got that far.
+fn passing_age(throw: Throw, end: Int) -> Int? {
+  claim match result {
+    some(age) => 1 <= age <= end and passes_hands(throw, age)
+    none => every age in 1..=end { not passes_hands(throw, age) }
+  }
+
+  for age in 1..=end {
+    if throw.arc.at(age - 1).x < throw.grasp.center.x <= throw.arc.at(age).x { return age }
+  }
+
+  none
+}

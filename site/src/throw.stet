@@ -1,0 +1,89 @@
+// A throw at a catcher, and the facts about each moment of its path.
+import ./arc { Arc, gravity }
+import ./mason { Grasp }
+import ./obstacle { Obstacle }
+
+// Nothing that a mason can throw stays up for this long.
+pub const longest_flight = 250
+
+// `fresh_arc` is the way that the brick would have gone if its thrower weren't tired.
+pub data Throw { arc: Arc, fresh_arc: Arc, tick: Int, grasp: Grasp, obstacles: List<Obstacle> }
+
+// Claims use these words. They work from the laws of motion, apart from the code that they judge.
+pub spec fn right_of_hands(throw: Throw, age: Int) -> Int {
+  throw.arc.from.x + throw.arc.across * age - throw.grasp.center.x
+}
+
+pub spec fn above_hands(throw: Throw, age: Int) -> Int {
+  throw.arc.from.y + throw.arc.up * age - gravity * age * age / 2 - throw.grasp.center.y
+}
+
+pub spec fn within_reach(throw: Throw, age: Int) -> Bool {
+  opaque
+  (x, y) = (right_of_hands(throw, age), above_hands(throw, age))
+  x * x + y * y <= throw.grasp.reach * throw.grasp.reach
+}
+
+pub spec fn slow_enough(throw: Throw, age: Int) -> Bool {
+  opaque
+  (x, y) = (throw.arc.across, throw.arc.up - gravity * age)
+  x * x + y * y <= throw.grasp.top_speed * throw.grasp.top_speed
+}
+
+pub spec fn catchable(throw: Throw, age: Int) -> Bool {
+  within_reach(throw, age) and slow_enough(throw, age)
+}
+
+pub fn Throw.is_in_reach(self, age: Int) -> Bool {
+  claim result == within_reach(self, age)
+
+  @arc.at(age).distance_squared(@grasp.center) <= @grasp.reach * @grasp.reach
+}
+
+pub fn Throw.is_slow(self, age: Int) -> Bool {
+  claim result == slow_enough(self, age)
+
+  @arc.speed_squared(age) <= @grasp.top_speed * @grasp.top_speed
+}
+
+pub fn Throw.is_catchable(self, age: Int) -> Bool { @is_in_reach(age) and @is_slow(age) }
+
+pub fn Throw.obstacle_at(self, age: Int) -> Obstacle? {
+  @obstacles.first_where(obstacle => obstacle.touches(@arc.at(age), @tick + age))
+}
+
+pub fn Throw.is_blocked(self, age: Int) -> Bool { @obstacle_at(age) is not none }
+
+// Whether the brick is beyond the catcher's reach, or is below it and falling.
+pub fn Throw.is_lost(self, age: Int) -> Bool {
+  brick = @arc.at(age)
+  brick.x > @grasp.center.x + @grasp.reach
+    or (@arc.climb(age) <= 0 and brick.y < @grasp.center.y - @grasp.reach)
+}
+
+// A brick is never given up for lost while it could still come within reach.
+pub proof fn lost_is_final(throw: Throw, age: Int, later: Int) {
+  require throw.arc.across >= 0 and age <= later and throw.is_lost(age)
+  claim not within_reach(throw, later)
+
+  prove right_of_hands(throw, later) >= right_of_hands(throw, age)
+  prove if throw.arc.climb(age) <= 0 { above_hands(throw, later) <= above_hands(throw, age) }
+
+  is_farther_than(right_of_hands(throw, later), above_hands(throw, later), throw.grasp.reach)
+}
+
+proof fn is_farther_than(across: Int, up: Int, reach: Size) {
+  require across > reach or up < -reach
+  claim across * across + up * up > reach * reach
+}
+
+// Whether the same throw by a fresh arm would have reached a free catcher.
+pub fn Throw.would_arrive_fresh(self) -> Bool {
+  fresh = Throw { ..self, arc: @fresh_arc }
+  for age in 1..longest_flight {
+    if fresh.is_blocked(age) { return false }
+    if fresh.is_catchable(age) { return true }
+  }
+
+  false
+}
