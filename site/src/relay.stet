@@ -1,0 +1,181 @@
+// A load of twenty bricks going up a scaffold, a tick at a time.
+import ./arc { Point, ticks_per_second }
+import ./brick { Brick, Drop, Hold, Pass, Tally }
+import ./cause { Hands }
+import ./flight { Flight }
+import ./mason { load_size }
+import ./scaffold { Plan, Scaffold }
+import ./throw { catchable }
+
+const laying_ticks = 25
+
+// `holds` and `passes` are the load's history. A pass is added once it has ended.
+pub type Relay {
+  pub readonly scaffold: Scaffold,
+  pub readonly plan: Plan,
+  pub readonly now: Int = 0,
+  pub readonly bricks: List<Brick>,
+  pub readonly throws: List<Int>,
+  pub readonly holds: List<Hold> = [],
+  pub readonly passes: List<Pass> = [],
+  turning_until: List<Int>,
+  next_lift: Int = 0,
+}
+  claim @bricks.size == load_size
+  // No mason ever holds two bricks.
+  claim every i, one in @bricks {
+    every j, other in @bricks {
+      if one is :held(a) and other is :held(b) and i != j { a.mason != b.mason }
+    }
+  }
+  // A brick in the air is aimed at the hands of the next mason in the chain.
+  claim every brick in @bricks {
+    if brick is :airborne(pass) {
+      pass.thrower + 1 < @scaffold.masons.size
+        and pass.flight.throw.grasp == @scaffold.masons[pass.thrower + 1].grasp()
+    }
+  }
+
+pub fn Relay.new(scaffold: Scaffold, plan: Plan) -> Relay {
+  require plan.fits(scaffold)
+  claim every brick in result.bricks { brick is :waiting }
+
+  zeros = List.filled(scaffold.masons.size, 0)
+  bricks = List.filled(load_size, Brick.waiting)
+  Relay { scaffold, plan, bricks, throws: zeros, turning_until: zeros }
+}
+
+pub fn Relay.tally(self) -> Tally {
+  claim result.waiting + result.held + result.airborne + result.laid + result.dropped == 20
+
+  Tally.of(@bricks)
+}
+
+pub fn Relay.is_over(self) -> Bool { @bricks.all(brick => brick is :laid | :dropped(_)) }
+
+pub fn Relay.hands(self, mason: Int) -> Hands {
+  claim (result == :full) == any brick in @bricks { brick.is_held_by(mason) }
+  claim (result == :free) == is_free(self, mason, @now)
+
+  if @bricks.any(brick => brick.is_held_by(mason)) { return :full }
+  if @now < @turning_until[mason] { :turning } else { :free }
+}
+
+spec fn is_free(relay: Relay, mason: Int, tick: Int) -> Bool {
+  0 <= mason < relay.turning_until.size
+    and relay.turning_until[mason] <= tick
+    and every brick in relay.bricks { not brick.is_held_by(mason) }
+}
+
+// The only ways in which a brick may move during the tick `tick`, from how things stood before.
+spec fn may_move(before: Relay, tick: Int, from: Brick, to: Brick) -> Bool {
+  match (from, to) {
+    (:waiting, :held(hold)) => hold.mason == 0 and is_free(before, 0, tick)
+    (:held(hold), :airborne(pass)) => pass.thrower == hold.mason and tick >= hold.let_go
+    (:held(hold), :laid) => hold.mason == before.scaffold.masons.size - 1
+    (:airborne(pass), :held(hold)) => hold.mason == pass.thrower + 1
+      and is_free(before, hold.mason, tick)
+      and catchable(pass.flight.throw, pass.flight.age + 1)
+    (:airborne(pass), :airborne(later)) => pass.thrower == later.thrower
+    (:airborne(pass), :dropped(drop)) => identical(drop.pass.flight.throw, pass.flight.throw)
+    else => identical(from, to)
+  }
+}
+
+pub fn Relay.step(edit self) {
+  claim @now == old @now + 1
+  claim every i in 0..load_size { may_move(old self, @now, (old @bricks)[i], @bricks[i]) }
+
+  @now += 1
+  for index in 0..load_size {
+    invariant @now == old @now + 1 and identical(@scaffold, old @scaffold)
+    invariant every mason: Int {
+      if is_free(self, mason, @now) { is_free(old self, mason, @now) }
+    }
+
+    invariant every i in 0..index { may_move(old self, @now, (old @bricks)[i], @bricks[i]) }
+    invariant every i in index..load_size { identical(@bricks[i], (old @bricks)[i]) }
+
+    @move(index)
+  }
+}
+
+// Steps to the given tick, or to the end of the load if that comes first.
+pub fn Relay.run_to(edit self, tick: Int = Int.max_value()) {
+  while @now < tick and not @is_over() { @step() }
+}
+
+fn Relay.move(edit self, index: Size) {
+  require index < load_size
+  claim @now == old @now and identical(@scaffold, old @scaffold)
+  claim may_move(old self, @now, (old @bricks)[index], @bricks[index])
+  claim every i in 0..load_size { i == index or identical(@bricks[i], (old @bricks)[i]) }
+  claim every mason: Int {
+    if is_free(self, mason, @now) { is_free(old self, mason, @now) }
+  }
+
+  match @bricks[index] {
+    :waiting => if @now >= @next_lift and @hands(0) == :free { @lift(index) }
+    :held(hold) => if @now >= hold.let_go { @let_go(index, hold.mason) }
+    :airborne(pass) => @fly(index, pass)
+    :laid | :dropped(_) => return
+  }
+}
+
+fn Relay.lift(edit self, index: Size) {
+  proved require is_free(self, 0, @now)
+
+  @take_hold(index, 0, none)
+  @next_lift = @now + @plan.pace * ticks_per_second / 10
+}
+
+// The mason turns around, winds up or lays the brick, lets go, and turns back.
+fn Relay.take_hold(edit self, index: Size, mason: Size, caught_at: Point?) {
+  proved require is_free(self, mason, @now)
+
+  turn = @scaffold.masons[mason].turn_ticks
+  work = if mason == @scaffold.throwers() {
+    laying_ticks
+  } else {
+    @plan.aims[mason].wind_up_ticks()
+  }
+
+  let_go = @now + turn + work
+  hold = Hold { mason, brick: index, from: @now, let_go, free_at: let_go + turn, caught_at }
+  @bricks[index] = :held(hold)
+  @holds.push(hold)
+}
+
+fn Relay.let_go(edit self, index: Size, mason: Size) {
+  claim @turning_until[mason] == @now + @scaffold.masons[mason].turn_ticks
+
+  @turning_until[mason] = @now + @scaffold.masons[mason].turn_ticks
+  if mason == @scaffold.throwers() {
+    @bricks[index] = :laid
+    return
+  }
+
+  throw = @scaffold.throw(mason, @plan.aims[mason], earlier_throws: @throws[mason], tick: @now)
+  @bricks[index] = :airborne(Pass { brick: index, thrower: mason, flight: Flight(throw) })
+  @throws[mason] += 1
+}
+
+fn Relay.fly(edit self, index: Size, pass: Pass) {
+  proved require index < load_size and identical(@bricks[index], :airborne(pass))
+  spec throw = pass.flight.throw
+  spec age = pass.flight.age + 1
+
+  // A free catcher never lets a good brick go by.
+  claim if is_free(old self, pass.catcher(), @now) and catchable(throw, age) {
+    throw.is_blocked(age) or @bricks[index] is :held(_)
+  }
+
+  var next = copy pass
+  next.flight.advance(@hands(pass.catcher()))
+  if next.flight.outcome != :flying { @passes.push(next) }
+  match next.flight.outcome {
+    :flying => @bricks[index] = :airborne(next)
+    :caught => @take_hold(index, pass.catcher(), next.flight.position())
+    :dropped(cause) => @bricks[index] = :dropped(Drop { pass: next, cause })
+  }
+}

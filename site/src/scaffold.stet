@@ -1,0 +1,35 @@
+// A chain of masons with whatever is in their way, and the player's plan for them.
+import ./mason { Aim, Mason }
+import ./obstacle { Obstacle }
+import ./throw { Throw }
+
+// The first mason lifts bricks off the pile, and the last one lays them. All but the last throw.
+pub data Scaffold { masons: List<Mason>, obstacles: List<Obstacle> = [] } where masons.size >= 2
+
+pub const min_pace = 10
+pub const max_pace = 40
+
+// The tenths of a second from one brick leaving the pile to the next.
+pub type Pace = Int where min_pace <= it <= max_pace
+
+pub data Plan { aims: List<Aim>, pace: Pace }
+
+pub fn Scaffold.throwers(self) -> Size { @masons.size - 1 }
+
+pub fn Plan.fits(self, scaffold: Scaffold) -> Bool { @aims.size == scaffold.throwers() }
+
+pub fn Scaffold.throw(
+  self,
+  thrower: Int,
+  aim: Aim,
+  earlier_throws: Int = 0,
+  tick: Int = 0,
+) -> Throw {
+  Throw {
+    arc: @masons[thrower].throw(aim, earlier_throws),
+    fresh_arc: @masons[thrower].throw(aim, 0),
+    tick,
+    grasp: @masons[thrower + 1].grasp(),
+    obstacles: @obstacles,
+  }
+}
