@@ -6,7 +6,7 @@ import ./throw { Throw }
 // The first mason lifts bricks off the pile, and the last one lays them. All but the last throw.
 pub data Scaffold { masons: List<Mason>, obstacles: List<Obstacle> = [] } where masons.size >= 2
 
-pub const min_pace = 10
+pub const min_pace = 15
 pub const max_pace = 40
 
 // The tenths of a second from one brick leaving the pile to the next.

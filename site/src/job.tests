@@ -1,0 +1,36 @@
+import ./flight { rehearse }
+import ./score { Score }
+import ./solutions { played, solution }
+import ./throw { longest_flight }
+
+test "every job can be won with three stars" {
+  job = each(Job.all)
+  expect Score.of(played(job, solution(job))).stars(job) == 3
+}
+
+test "no job is won by its starting plan, or by good throws at its starting pace" {
+  job = each(Job.all)
+  expect Score.of(played(job, job.starting_plan())).stars(job) == 0
+  expect Score.of(played(job, Plan { ..solution(job), pace: job.starting_pace })).stars(job) < 3
+}
+
+test "the fastest pace jams every job" {
+  job = each(Job.all)
+  relay = played(job, Plan { ..solution(job), pace: 15 })
+  expect relay.bricks.any(brick => brick is :dropped(drop) and drop.cause is :turning | :hands_full)
+}
+
+test "each bell comes back when its job's brief says" {
+  job = each(Job.all)
+  for obstacle in job.obstacles() {
+    :bell(bell) = obstacle else continue
+    expect job.brief().contains("every {(F64(bell.swing_ticks) / 25.0).to_fixed(1)} seconds")
+  }
+}
+
+test "any throw on any job ends in good time" (job: Job, aim: Aim) {
+  scaffold = job.scaffold()
+  for thrower in 0..scaffold.throwers() {
+    expect rehearse(scaffold.throw(thrower, aim)).age < longest_flight
+  }
+}

@@ -1,0 +1,28 @@
+// How well a finished load went.
+import ./arc { ticks_per_second }
+import ./job { Job }
+import ./mason { load_size }
+import ./relay { Relay }
+
+pub const bricks_for_a_star = 12
+
+pub type Bricks = Int where 0 <= it <= load_size
+pub data Score { laid: Bricks, ticks: Size }
+
+pub fn Score.of(relay: Relay) -> Score { Score { laid: relay.tally().laid, ticks: relay.now } }
+
+pub fn Score.stars(self, job: Job) -> Int {
+  if @laid < bricks_for_a_star { return 0 }
+  if @laid < load_size { return 1 }
+  if @ticks <= job.mortar_seconds * ticks_per_second { 3 } else { 2 }
+}
+
+// More bricks beat fewer, and time only breaks a tie.
+pub fn Score.beats(self, other: Score) -> Bool {
+  @laid > other.laid or (@laid == other.laid and @ticks < other.ticks)
+}
+
+pub proof fn a_new_best_never_costs_a_star(new: Score, best: Score, job: Job) {
+  claim if new.beats(best) { new.stars(job) >= best.stars(job) }
+  claim if new.stars(job) > best.stars(job) { new.beats(best) }
+}
