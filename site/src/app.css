@@ -1,0 +1,37 @@
+main { max-width: 96rem; margin-inline: auto; padding: .75rem 1.25rem 3rem }
+
+header {
+  display: flex;
+  flex-wrap: wrap;
+  align-items: center;
+  justify-content: space-between;
+  gap: .25rem 2rem;
+  margin-bottom: .75rem;
+}
+
+h1 { margin: 0; color: var(--primary-text); font-size: 1.75rem }
+
+.job {
+  display: grid;
+  grid-template: "site orders" auto "report orders" 1fr / minmax(0, 1fr) 21rem;
+  align-items: start;
+  gap: 1rem 1.25rem;
+  padding: 0;
+}
+
+.site {
+  grid-area: site;
+  overflow: hidden;
+  border: 1px solid var(--border);
+  border-radius: var(--radius);
+  background: var(--card);
+}
+
+.orders { grid-area: orders; display: grid; gap: .625rem }
+.brief { margin: 0; font-family: var(--font-heading); line-height: 1.35 }
+
+@media (width < 56rem) {
+  main { padding-inline: .625rem }
+  h1 { font-size: 1.4rem }
+  .job { grid-template: "site" "orders" "report" / minmax(0, 1fr) }
+}

@@ -1,0 +1,32 @@
+// Where things go in the picture. It's drawn in centimeters, with y pointing down as in any SVG.
+import ../rules/arc { Point, centimeter }
+import ../rules/scaffold { Scaffold }
+
+pub data Spot { x: F64 = 0.0, y: F64 = 0.0 }
+pub Spot is vector
+
+pub fn cm(length: Int) -> F64 { F64(length) / F64(centimeter) }
+
+pub fn Spot.of(point: Point) -> Spot { Spot { x: cm(point.x), y: 0.0 - cm(point.y) } }
+
+pub fn Spot.toward(self, other: Spot, share: F64) -> Spot {
+  self + (other - self) * share.clamp(0.0, 1.0)
+}
+
+pub fn Spot.pair(self) -> Text { "{@x.round_to(1)} {@y.round_to(1)}" }
+
+// The part of the world that has to be in view. A wider or taller picture shows more around it.
+pub data Frame { left: F64, top: F64, width: F64, height: F64 }
+
+const ground_depth = 45.0
+
+pub fn Frame.around(scaffold: Scaffold) -> Frame {
+  summit = Spot.of(scaffold.masons[scaffold.throwers()].feet)
+  (left, top) = (-270.0, summit.y - 270.0)
+  Frame { left, top, width: summit.x + 230.0 - left, height: ground_depth - top }
+}
+
+pub fn Frame.view_box(self) -> Text { "{@left} {@top} {@width} {@height}" }
+
+// About one pixel on a laptop, so that labels and handles are the same size on every job.
+pub fn Frame.pixel(self) -> F64 { (@height / 520.0).round_to(2) }

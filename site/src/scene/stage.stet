@@ -1,0 +1,27 @@
+// The picture of the building site, from the back to the front.
+import ../game
+import ./backdrop { Ground, Nave, Sky, Tower, Town }
+import ./frame { Frame, Spot }
+import ./timber { BrokenCrane, Hazard, Staging }
+
+live frame = Frame.around(game.scaffold)
+live summit = Spot.of(game.scaffold.masons[game.scaffold.throwers()].feet)
+
+pub view Stage() {
+  <svg
+    class="stage job-{game.job.name}"
+    viewBox={@frame.view_box()}
+    preserveAspectRatio="xMidYMax meet"
+    role="img"
+    aria-label="The scaffold at the {game.job.name}"
+  >
+    <Sky frame={@frame}/>
+    <Town/>
+    <Nave summit={@summit}/>
+    <BrokenCrane/>
+    <Tower summit={@summit}/>
+    for i in 1..game.scaffold.throwers() { <Staging feet={Spot.of(game.scaffold.masons[i].feet)}/> }
+    <Ground/>
+    for i, obstacle in game.scaffold.obstacles key i { <Hazard obstacle={obstacle} tick={0}/> }
+  </svg>
+}
