@@ -1,5 +1,6 @@
 import widgets/tabs
 import ./game
+import ./panels/transport { TallyBar, Transport }
 import ./rules/job { Job }
 import ./scene/stage { Stage }
 
@@ -18,7 +19,7 @@ view Page() {
       </tabs.Tabs>
     </header>
     <tabs.Panel id="jobs" class="job">
-      <section class="site"><Stage/></section>
+      <section class="site"><Stage/><Transport/><TallyBar/></section>
       <section class="orders"><p class="brief">{game.job.brief()}</p></section>
     </tabs.Panel>
   </main>

@@ -1,7 +1,82 @@
 // What the page knows, and the ways in which the player can change it.
+import ./rules/arc { ticks_per_second }
 import ./rules/job { Job }
+import ./rules/playback { Playback }
+import ./rules/relay { Relay }
+
+pub type Mode = planning | playing | paused
 
 pub var job = Job.porch
+pub var plan = Job.porch.starting_plan()
+pub var mode = Mode.planning
+pub var speed = 1
+
+// The latest load on this job.
+pub var load: Playback? = none
+
 pub live scaffold = @job.scaffold()
 
-pub fn choose(job: Job) { @job = job }
+// What the picture shows. While the player plans, that's a load that hasn't started.
+pub live relay = match @load {
+  some(load) if @mode != :planning => load.shown
+  else => Relay(@scaffold, @plan)
+}
+
+pub live time = if @mode == :planning { 0.0 } else { @load?.time else 0.0 }
+pub live tally = @relay.tally()
+
+pub fn choose(job: Job) {
+  if job == @job { return }
+  @job = job
+  @plan = job.starting_plan()
+  @mode = :planning
+  @load = none
+}
+
+pub fn start() {
+  @load = Playback(@scaffold, @plan)
+  @mode = :playing
+}
+
+pub fn play_or_pause() {
+  match @mode {
+    :playing => @mode = :paused
+    :paused if @load?.is_at_end() == false => @mode = :playing
+    else => start()
+  }
+}
+
+pub fn set_speed(speed: Int) { @speed = speed }
+
+// Winds the load to a time, and pauses it there.
+pub fn wind_to(tick: Int) {
+  if @mode == :planning { return }
+  @mode = :paused
+  seek(F64(tick))
+}
+
+pub fn skip_to_end() {
+  if @mode == :planning { start() }
+  wind_to(Int.max_value())
+}
+
+fn seek(time: F64) {
+  if edit @load is some(load) {
+    load.seek(time)
+    if load.is_at_end() { @mode = :paused }
+  }
+}
+
+task play {
+  run while @mode == :playing
+
+  var last_frame = await Window.next_frame()
+  loop {
+    now = await Window.next_frame()
+
+    // A hidden tab gets no frames, so a long gap counts as a short one.
+    seconds = min(now - last_frame, 250.0) / 1000.0
+    last_frame = now
+    seek(@time + seconds * F64(ticks_per_second * @speed))
+  }
+}

@@ -1,0 +1,21 @@
+import ./job { Job }
+
+test "however a load is wound about, it shows what a straight run shows" (ticks: List<u8>) {
+  (scaffold, plan) = (Job.porch.scaffold(), Job.porch.starting_plan())
+  var playback = Playback(scaffold, plan), latest = 0
+  for tick in ticks {
+    playback.seek(F64(tick) + 0.75)
+    latest = max(latest, Int(tick))
+    var straight = Relay(scaffold, plan)
+    for _ in 0..tick { straight.step() }
+    expect playback.shown == straight and playback.seen == latest
+  }
+}
+
+test "a playback stops at both ends" {
+  var playback = Playback(Job.porch.scaffold(), Job.porch.starting_plan())
+  playback.seek(1e9)
+  expect playback.is_at_end() and playback.is_all_seen() and playback.shown == playback.outcome
+  playback.seek(-5.0)
+  expect playback.shown.now == 0 and playback.is_all_seen() and not playback.is_at_end()
+}

@@ -1,0 +1,9 @@
+// The rules' units, as the player reads them.
+import ./rules/arc { ticks_per_second }
+
+// A time is rounded up, so that a load that was late never reads as if it were on time.
+pub fn seconds(ticks: Int) -> Text { "{tenths((ticks * 10).ceil_div(ticks_per_second))} s" }
+
+pub fn tenths(count: Int) -> Text { "{count / 10}.{count % 10}" }
+
+expect seconds(2000) == "40.0 s" and seconds(2001) == "40.1 s"
