@@ -8,3 +8,11 @@
   --card: light-dark(#fffcf4, #29221c);
   --border: light-dark(#dfd2b8, #453a2f);
 }
+
+/* Each worker has the same color in the picture, the controls and the chart. */
+.worker-hob { --tunic: #4d8a4a }
+.worker-agnes { --tunic: #3c69b8; --skin: #c98f63 }
+.worker-wat { --tunic: #d9982a; --hair: #b4521f }
+.worker-osbert { --tunic: #7d5aa6 }
+.worker-maud { --tunic: #1f8f94; --hair: #2e2320; --skin: #9c6845 }
+.worker-hugh { --tunic: #b03a52; --skin: #e3ad82 }

@@ -5,3 +5,11 @@ import test_tabs { BrowserTab, css }
 pub fn counts(tab: BrowserTab) -> List<Int> {
   tab.texts(css(".tally .number")).map(text => text.to_int() else panic("a count isn't a number"))
 }
+
+// Where a shape is in the picture, in centimeters, from its transform of "translate(X Y) …".
+pub fn place(tab: BrowserTab, selector: Str) -> (F64, F64) {
+  transform = tab.attribute(css(selector), "transform") else panic("it has no transform")
+  (pair, _) = (transform.strip_prefix("translate(") else panic("it isn't translated")).cut(')')
+  [x, y] = pair.words().list().filter_map(word => word.to_float()) else panic("it isn't a pair")
+  (x, y)
+}

@@ -1,7 +1,10 @@
 // The picture of the building site, from the back to the front.
 import ../game
 import ./backdrop { Ground, Nave, Sky, Tower, Town }
+import ./bricks { LooseBricks, Pile, Wall }
+import ./figure { Figure }
 import ./frame { Frame, Spot }
+import ./pose { pose_of }
 import ./timber { BrokenCrane, Hazard, Staging }
 
 live frame = Frame.around(game.scaffold)
@@ -22,6 +25,24 @@ pub view Stage() {
     <Tower summit={@summit}/>
     for i in 1..game.scaffold.throwers() { <Staging feet={Spot.of(game.scaffold.masons[i].feet)}/> }
     <Ground/>
-    for i, obstacle in game.scaffold.obstacles key i { <Hazard obstacle={obstacle} tick={0}/> }
+    for i, obstacle in game.scaffold.obstacles key i {
+      <Hazard obstacle={obstacle} tick={game.time.to_int_clamped()}/>
+    }
+    <Pile/>
+    <Wall summit={@summit}/>
+    <Masons/>
+    <LooseBricks/>
   </svg>
+}
+
+view Masons() {
+  for i, post in game.job.posts() key i {
+    mason = game.scaffold.masons[i]
+    <Figure
+      worker={post.worker}
+      feet={Spot.of(mason.feet)}
+      pose={pose_of(game.relay, i, game.time)}
+      vigor={mason.vigor(game.relay.throws[i])}
+    />
+  }
 }
