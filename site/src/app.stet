@@ -1,5 +1,6 @@
 import widgets/tabs
 import ./game
+import ./panels/orders { Orders }
 import ./panels/transport { TallyBar, Transport }
 import ./rules/job { Job }
 import ./scene/stage { Stage }
@@ -20,7 +21,7 @@ view Page() {
     </header>
     <tabs.Panel id="jobs" class="job">
       <section class="site"><Stage/><Transport/><TallyBar/></section>
-      <section class="orders"><p class="brief">{game.job.brief()}</p></section>
+      <section class="orders"><p class="brief">{game.job.brief()}</p><Orders/></section>
     </tabs.Panel>
   </main>
 }

@@ -1,8 +1,11 @@
 // What the page knows, and the ways in which the player can change it.
 import ./rules/arc { ticks_per_second }
+import ./rules/forecast { Forecast }
 import ./rules/job { Job }
+import ./rules/mason { Aim }
 import ./rules/playback { Playback }
 import ./rules/relay { Relay }
+import ./rules/scaffold { Pace, Plan }
 
 pub type Mode = planning | playing | paused
 
@@ -15,6 +18,8 @@ pub var speed = 1
 pub var load: Playback? = none
 
 pub live scaffold = @job.scaffold()
+pub live posts = @job.posts()
+pub live forecasts = List.filled_by(@plan.aims.size, i => Forecast.of(@scaffold, i, @plan.aims[i]))
 
 // What the picture shows. While the player plans, that's a load that hasn't started.
 pub live relay = match @load {
@@ -31,6 +36,21 @@ pub fn choose(job: Job) {
   @plan = job.starting_plan()
   @mode = :planning
   @load = none
+}
+
+pub fn set_aim(thrower: Int, aim: Aim) {
+  var aims = copy @plan.aims
+  aims[thrower] = aim
+  change_plan(Plan { ..@plan, aims })
+}
+
+pub fn set_pace(pace: Pace) { change_plan(Plan { ..@plan, pace }) }
+
+// A load never changes plan halfway, so any change calls off the one that's under way.
+fn change_plan(plan: Plan) {
+  if plan == @plan { return }
+  @plan = plan
+  @mode = :planning
 }
 
 pub fn start() {

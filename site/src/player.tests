@@ -1,5 +1,7 @@
 // What the page tests do and read, in a player's terms.
 import test_tabs { BrowserTab, css }
+import ./rules/job { Job }
+import ./rules/solutions { solution }
 
 // The bricks waiting, held, airborne, laid and dropped.
 pub fn counts(tab: BrowserTab) -> List<Int> {
@@ -12,4 +14,19 @@ pub fn place(tab: BrowserTab, selector: Str) -> (F64, F64) {
   (pair, _) = (transform.strip_prefix("translate(") else panic("it isn't translated")).cut(')')
   [x, y] = pair.words().list().filter_map(word => word.to_float()) else panic("it isn't a pair")
   (x, y)
+}
+
+pub fn set_aim(tab: BrowserTab, name: Str, angle: Int, strength: Int) {
+  tab.type("{name}'s angle", "{angle}")
+  tab.type("{name}'s strength", "{strength}")
+}
+
+// Opens a job and enters its three-star plan.
+pub fn solve(tab: BrowserTab, job: Job) {
+  tab.click(css("[role=tab]:nth-of-type({Int(job) + 1})"))
+  for i, aim in solution(job).aims {
+    set_aim(tab, job.posts()[i].worker.title, aim.angle, aim.strength)
+  }
+
+  tab.type("Pace", "{solution(job).pace}")
 }

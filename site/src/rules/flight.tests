@@ -1,4 +1,4 @@
-import ./arc { Arc, centimeter, decimeter_per_second }
+import ./arc { Arc, centimeter }
 import ./mason { Grasp }
 import ./obstacle { Beam, Bell, Obstacle }
 import ./throw { longest_flight }
@@ -87,4 +87,10 @@ test "the bell stops a brick only while it's in the way" {
   throw = toward_hands(good, obstacles: [:bell(bell)])
   expect fly(throw) == :dropped(:struck_bell)
   expect fly(Throw { ..throw, tick: 50 }) == :caught
+}
+
+test "a brick's least speed in reach is rounded up" {
+  // This one crosses at 3.3 m/s, and is always rising or falling a little as well.
+  expect rehearse(toward_hands(launched(33, 70))).slowest_in_reach() == 34
+  expect rehearse(toward_hands(launched(10, 70))).slowest_in_reach() is none
 }

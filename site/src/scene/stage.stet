@@ -4,6 +4,7 @@ import ./backdrop { Ground, Nave, Sky, Tower, Town }
 import ./bricks { LooseBricks, Pile, Wall }
 import ./figure { Figure }
 import ./frame { Frame, Spot }
+import ./guides { Arcs, Rings }
 import ./pose { pose_of }
 import ./timber { BrokenCrane, Hazard, Staging }
 
@@ -15,6 +16,7 @@ pub view Stage() {
     class="stage job-{game.job.name}"
     viewBox={@frame.view_box()}
     preserveAspectRatio="xMidYMax meet"
+    style.--pixel="{@frame.pixel()}px"
     role="img"
     aria-label="The scaffold at the {game.job.name}"
   >
@@ -30,13 +32,15 @@ pub view Stage() {
     }
     <Pile/>
     <Wall summit={@summit}/>
+    <Rings/>
     <Masons/>
+    if game.mode != :playing { <Arcs/> }
     <LooseBricks/>
   </svg>
 }
 
 view Masons() {
-  for i, post in game.job.posts() key i {
+  for i, post in game.posts key i {
     mason = game.scaffold.masons[i]
     <Figure
       worker={post.worker}
