@@ -19,6 +19,7 @@ pub var load: Playback? = none
 
 pub live scaffold = @job.scaffold()
 pub live posts = @job.posts()
+pub live is_untouched = @job == :porch and @plan == @job.starting_plan()
 pub live forecasts = List.filled_by(@plan.aims.size, i => Forecast.of(@scaffold, i, @plan.aims[i]))
 
 // What the picture shows. While the player plans, that's a load that hasn't started.

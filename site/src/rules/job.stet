@@ -15,7 +15,7 @@ pub table Job | title: Str | mortar_seconds: Int | starting_pace: Pace {
 }
 
 pub table Job.brief(self) -> Str {
-  :porch    => "The crane is broken, so the bricks go up by hand. Drag the top of each arc into the next mason's ring, where the brick is slow enough to catch."
+  :porch    => "The crane is broken, so the bricks go up by hand. A brick is slow enough to catch only in the band at the top of its arc. Drag that into the next mason's ring."
   :nave     => "Young Wat tires quickly, so he has to start high. Old Osbert takes only the gentlest bricks, and won't be hurried."
   :transept => "The carpenters have left their timbers in the way. Send one brick under a beam, and lob the next over a post."
   :belfry   => "The crane broke with a bell on its rope. It comes back every 2.0 seconds, so find a pace that keeps time with it."

@@ -30,3 +30,22 @@ pub fn Frame.view_box(self) -> Text { "{@left} {@top} {@width} {@height}" }
 
 // About one pixel on a laptop, so that labels and handles are the same size on every job.
 pub fn Frame.pixel(self) -> F64 { (@height / 520.0).round_to(2) }
+
+// The nearest spot that's comfortably in view.
+pub fn Frame.keep_in(self, spot: Spot) -> Spot {
+  margin = 14.0 * @pixel()
+  Spot {
+    x: spot.x.clamp(@left + margin, @left + @width - margin),
+    y: spot.y.clamp(@top + margin, @top + @height - margin),
+  }
+}
+
+// The spot under a place in a picture of the given size, all in pixels. The frame is as large as
+// fits there, centered from side to side, and at the bottom.
+pub fn Frame.spot_under(self, place: Spot, width: F64, height: F64) -> Spot {
+  scale = max(@width / width, @height / height)
+  Spot {
+    x: @left + @width / 2.0 + (place.x - width / 2.0) * scale,
+    y: @top + @height + (place.y - height) * scale,
+  }
+}

@@ -1,9 +1,23 @@
 .stage {
   --ink: #3b2a20;
+  --pixel: var(--laptop-pixel);
   display: block;
   width: 100%;
   height: clamp(24rem, 100dvh - 17rem, 48rem);
+  touch-action: pinch-zoom;
   user-select: none;
+}
+
+.stage :global(.tag) {
+  fill: var(--ink);
+  font-size: calc(var(--pixel) * 14);
+  font-weight: 700;
+  text-anchor: middle;
+  stroke: #fffaf0;
+  stroke-width: .3em;
+  stroke-linejoin: round;
+  paint-order: stroke;
+  pointer-events: none;
 }
 
 /* The day wears on from one job to the next. */
@@ -15,4 +29,8 @@
 
 @media (width < 56rem) {
   .stage { height: auto; max-height: 70dvh; aspect-ratio: 5 / 4 }
+}
+
+@media (width < 36rem) {
+  .stage { --pixel: calc(var(--laptop-pixel) * 1.45) }
 }

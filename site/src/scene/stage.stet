@@ -5,6 +5,7 @@ import ./bricks { LooseBricks, Pile, Wall }
 import ./figure { Figure }
 import ./frame { Frame, Spot }
 import ./guides { Arcs, Rings }
+import ./handle { Handle }
 import ./pose { pose_of }
 import ./timber { BrokenCrane, Hazard, Staging }
 
@@ -13,10 +14,11 @@ live summit = Spot.of(game.scaffold.masons[game.scaffold.throwers()].feet)
 
 pub view Stage() {
   <svg
+    id="stage"
     class="stage job-{game.job.name}"
     viewBox={@frame.view_box()}
     preserveAspectRatio="xMidYMax meet"
-    style.--pixel="{@frame.pixel()}px"
+    style.--laptop-pixel="{@frame.pixel()}px"
     role="img"
     aria-label="The scaffold at the {game.job.name}"
   >
@@ -36,6 +38,11 @@ pub view Stage() {
     <Masons/>
     if game.mode != :playing { <Arcs/> }
     <LooseBricks/>
+    if game.mode != :playing {
+      for thrower in 0..game.plan.aims.size {
+        <Handle key={game.job} thrower={thrower} frame={@frame}/>
+      }
+    }
   </svg>
 }
 
