@@ -16,3 +16,9 @@
 .worker-osbert { --tunic: #7d5aa6 }
 .worker-maud { --tunic: #1f8f94; --hair: #2e2320; --skin: #9c6845 }
 .worker-hugh { --tunic: #b03a52; --skin: #e3ad82 }
+
+/* So has each kind of drop. */
+.fault-aim { --fault: light-dark(#c0261b, #ff8a7d) }
+.fault-tiring { --fault: light-dark(#9a5b00, #f2b84b) }
+.fault-timing { --fault: light-dark(#a01f8c, #ee92e0) }
+.fault-hazard { --fault: light-dark(#1f4e79, #8dc1f0) }

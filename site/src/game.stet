@@ -5,6 +5,7 @@ import ./rules/job { Job }
 import ./rules/mason { Aim }
 import ./rules/playback { Playback }
 import ./rules/relay { Relay }
+import ./rules/report { Report }
 import ./rules/scaffold { Pace, Plan }
 
 pub type Mode = planning | playing | paused
@@ -30,6 +31,9 @@ pub live relay = match @load {
 
 pub live time = if @mode == :planning { 0.0 } else { @load?.time else 0.0 }
 pub live tally = @relay.tally()
+
+// The latest load up to the moment that's shown. It outlasts a change of plan, to aim by.
+pub live traces = @load.map(load => Report.of(load.shown, load.shown.now))
 
 pub fn choose(job: Job) {
   if job == @job { return }

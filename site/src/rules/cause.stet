@@ -3,16 +3,19 @@ import ./throw { Throw, above_hands, catchable, right_of_hands, within_reach }
 
 pub type Hands = free | full | turning
 
-pub table Cause | label: Str {
-  short         | "Fell short"
-  low           | "Too low"
-  over          | "Went over"
-  tired         | "Tired arm"
-  too_fast      | "Too fast"
-  hands_full    | "Hands full"
-  turning       | "Still turning"
-  struck_beam   | "Hit a beam"
-  struck_bell   | "Hit the bell"
+// What the player has to mend, which also gives a cause its color.
+pub type Fault = aim | tiring | timing | hazard
+
+pub table Cause | label: Str      | fault: Fault {
+  short         | "Fell short"    | :aim
+  low           | "Too low"       | :aim
+  over          | "Went over"     | :aim
+  too_fast      | "Too fast"      | :aim
+  tired         | "Tired arm"     | :tiring
+  hands_full    | "Hands full"    | :timing
+  turning       | "Still turning" | :timing
+  struck_beam   | "Hit a beam"    | :hazard
+  struck_bell   | "Hit the bell"  | :hazard
 }
 
 // What has to be true of a flight that ended at the age `end`, for it to be given each label.

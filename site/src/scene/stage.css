@@ -1,6 +1,7 @@
 .stage {
   --ink: #3b2a20;
   --pixel: var(--laptop-pixel);
+  color-scheme: light;
   display: block;
   width: 100%;
   height: clamp(24rem, 100dvh - 17rem, 48rem);
@@ -9,7 +10,7 @@
 }
 
 .stage :global(.tag) {
-  fill: var(--ink);
+  fill: var(--fault, var(--ink));
   font-size: calc(var(--pixel) * 14);
   font-weight: 700;
   text-anchor: middle;

@@ -8,6 +8,7 @@ import ./guides { Arcs, Rings }
 import ./handle { Handle }
 import ./pose { pose_of }
 import ./timber { BrokenCrane, Hazard, Staging }
+import ./traces { DropLabels, Trails }
 
 live frame = Frame.around(game.scaffold)
 live summit = Spot.of(game.scaffold.masons[game.scaffold.throwers()].feet)
@@ -34,10 +35,12 @@ pub view Stage() {
     }
     <Pile/>
     <Wall summit={@summit}/>
+    if game.traces is some(traces) { <Trails traces={traces}/> }
     <Rings/>
     <Masons/>
     if game.mode != :playing { <Arcs/> }
     <LooseBricks/>
+    if game.traces is some(traces) and game.mode != :planning { <DropLabels traces={traces}/> }
     if game.mode != :playing {
       for thrower in 0..game.plan.aims.size {
         <Handle key={game.job} thrower={thrower} frame={@frame}/>

@@ -1,0 +1,50 @@
+// What happened in a load up to some tick, and where it went wrong.
+import ./brick { Drop, Hold, Pass }
+import ./cause { Cause }
+import ./relay { Relay }
+
+pub data Report { holds: List<Hold>, passes: List<Pass>, drops: List<Drop> }
+
+pub fn Report.of(relay: Relay, until: Int) -> Report {
+  drops = relay.bricks.filter_map(brick => if brick is :dropped(drop) { some(drop) } else { none })
+  Report {
+    holds: relay.holds.filter(hold => hold.from <= until),
+    passes: relay.passes.filter(pass => pass.flight.tick() <= until),
+    drops: drops.filter(drop => drop.pass.flight.tick() <= until),
+  }
+}
+
+// The bricks that were lost for one cause, between `thrower` and the next mason.
+pub data Trouble { thrower: Size, cause: Cause, count: Size }
+
+fn Report.count(self, thrower: Size, cause: Cause) -> Size {
+  @drops.count(drop => drop.pass.thrower == thrower and drop.cause == cause)
+}
+
+// What went wrong after a thrower let go, with the commonest cause first.
+pub fn Report.troubles(self, thrower: Size) -> List<Trouble> {
+  var troubles = Cause.all.map(cause => Trouble { thrower, cause, count: @count(thrower, cause) })
+  troubles.retain(trouble => trouble.count > 0)
+  troubles.sort_by(trouble => 0 - Int(trouble.count))
+  troubles
+}
+
+pub fn Report.lost_by(self, thrower: Size) -> Size {
+  @drops.count(drop => drop.pass.thrower == thrower)
+}
+
+// The thrower of the link that lost the most bricks. Of equals, it's the one that lost a brick
+// first.
+pub fn Report.worst_link(self) -> Size? {
+  claim (result is none) == @drops.is_empty()
+  claim if result is some(worst) {
+    every drop in @drops { @lost_by(drop.pass.thrower) <= @lost_by(worst) }
+  }
+
+  var worst = (try @drops.first()).pass.thrower
+  for drop in @drops {
+    if @lost_by(drop.pass.thrower) > @lost_by(worst) { worst = drop.pass.thrower }
+  }
+
+  worst
+}
