@@ -27,6 +27,7 @@ h1 { margin: 0; color: var(--primary-text); font-size: 1.75rem }
   background: var(--card);
 }
 
+.report { grid-area: report; display: grid; grid-template-columns: minmax(0, 1fr); gap: 1rem }
 .orders { grid-area: orders; display: grid; gap: .625rem }
 .brief { margin: 0; font-family: var(--font-heading); line-height: 1.35 }
 

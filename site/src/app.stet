@@ -1,5 +1,6 @@
 import widgets/tabs
 import ./game
+import ./panels/chart { Chart }
 import ./panels/orders { Orders }
 import ./panels/transport { TallyBar, Transport }
 import ./rules/job { Job }
@@ -22,6 +23,7 @@ view Page() {
     <tabs.Panel id="jobs" class="job">
       <section class="site"><Stage/><Transport/><TallyBar/></section>
       <section class="orders"><p class="brief">{game.job.brief()}</p><Orders/></section>
+      <section class="report"><Chart/></section>
     </tabs.Panel>
   </main>
 }

@@ -35,6 +35,9 @@ pub live tally = @relay.tally()
 // The latest load up to the moment that's shown. It outlasts a change of plan, to aim by.
 pub live traces = @load.map(load => Report.of(load.shown, load.shown.now))
 
+// The latest load as far as it has been watched, even if it's been wound back since.
+pub live report = @load.map(load => Report.of(load.outcome, load.seen))
+
 pub fn choose(job: Job) {
   if job == @job { return }
   @job = job

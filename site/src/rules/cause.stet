@@ -11,7 +11,7 @@ pub table Cause | label: Str      | fault: Fault {
   low           | "Too low"       | :aim
   over          | "Went over"     | :aim
   too_fast      | "Too fast"      | :aim
-  tired         | "Tired arm"     | :tiring
+  tired         | "Thrower tired" | :tiring
   hands_full    | "Hands full"    | :timing
   turning       | "Still turning" | :timing
   struck_beam   | "Hit a beam"    | :hazard

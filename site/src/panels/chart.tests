@@ -1,0 +1,54 @@
+import test_tabs { css, open_tab, wait }
+import ../player { set_aim, solve }
+
+with test_tabs
+
+test "before any load, the chart has its rows and says what to do" {
+  tab = open_tab("/")
+  expect tab.texts(css(".rows b")) == ["Hugh", "Agnes", "Hob"]
+  expect tab.is_visible("Start a load, and each brick's climb is charted here.")
+  expect tab.count(css(".plot rect")) == 0 and tab.count(css(".jammed")) == 0
+  expect tab.attribute(css(".mortar"), "d") == "M2000 0v120"
+}
+
+test "the plot draws the first brick's climb to time" {
+  tab = open_tab("/")
+  tab.click("Start the load")
+  wait(2200ms)
+
+  // Hob turns for 8 ticks and winds up for 49. His brick comes within Agnes's reach 33 ticks
+  // later, at 1.67 m across and 2.46 m up, and she needs 20 + 31 ticks, and 20 to turn back.
+  expect tab.count(css(".holding[x='1'][y='94'][width='57']")) == 1
+  expect tab.count(css(".turning[x='58'][width='8']")) == 1
+  expect tab.attribute(css(".climb"), "d") == "M58 94L91 66"
+  expect tab.count(css(".holding[x='91'][y='54'][width='51']")) == 1
+  expect tab.count(css(".turning[x='142'][width='20']")) == 1
+
+  wait(1200ms)
+  expect tab.attribute(css(".drop"), "d") == "M167 28h0.01"
+  expect tab.texts(css(".figures span")) == ["0 caught", "Too low ×1", "1 caught", "2 lifted"]
+}
+
+test "the chart finds the mason who can't keep up, and stays whole when the load is wound back" {
+  // Osbert needs 2.36 s for a brick, so at 1.8 s he's still turning for every other one.
+  tab = open_tab("/")
+  solve(tab, :nave)
+  tab.type("Pace", "18")
+  tab.click("Skip to the end")
+  tab.type("Time in the load", "100")
+  expect tab.texts(css(".jammed b")) == ["Osbert"]
+  expect tab.is_visible("The worst link was from Wat to Osbert.")
+  expect tab.texts(css(".figures span"))
+    == ["10 caught", "10 caught", "Still turning ×10", "20 caught", "20 lifted"]
+  expect tab.count(css(".drop.fault-timing")) == 10 and tab.count(css(".climb.failed")) == 10
+  expect tab.attribute(css(".playhead"), "d") == "M100 0v160"
+}
+
+test "after a change, the chart says that it's about the earlier plan" {
+  tab = open_tab("/")
+  solve(tab, :porch)
+  tab.click("Skip to the end")
+  expect tab.is_visible("No brick has been dropped.")
+  set_aim(tab, "Hob", 40, 40)
+  expect tab.is_visible("No brick has been dropped. That was before your latest change.")
+}
