@@ -9,7 +9,7 @@
   --border: light-dark(#dfd2b8, #453a2f);
 }
 
-/* Each worker has the same color in the picture, the controls and the chart. */
+/* Each worker has the same color in the picture and the controls. */
 .worker-hob { --tunic: #4d8a4a }
 .worker-agnes { --tunic: #3c69b8; --skin: #c98f63 }
 .worker-wat { --tunic: #d9982a; --hair: #b4521f }
@@ -17,8 +17,12 @@
 .worker-maud { --tunic: #1f8f94; --hair: #2e2320; --skin: #9c6845 }
 .worker-hugh { --tunic: #b03a52; --skin: #e3ad82 }
 
-/* So has each kind of drop. */
-.fault-aim { --fault: light-dark(#c0261b, #ff8a7d) }
-.fault-tiring { --fault: light-dark(#9a5b00, #f2b84b) }
-.fault-timing { --fault: light-dark(#a01f8c, #ee92e0) }
-.fault-hazard { --fault: light-dark(#1f4e79, #8dc1f0) }
+/* Each kind of drop has a color too. The picture is always in daylight, whatever the page is. */
+.fault-aim { --fault: #c0261b; --fault-at-night: #ff8a7d }
+.fault-tiring { --fault: #9a5b00; --fault-at-night: #f2b84b }
+.fault-timing { --fault: #a01f8c; --fault-at-night: #ee92e0 }
+.fault-hazard { --fault: #1f4e79; --fault-at-night: #8dc1f0 }
+
+@media (prefers-color-scheme: dark) {
+  .report [class*="fault-"] { --fault: var(--fault-at-night) }
+}

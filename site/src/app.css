@@ -21,6 +21,7 @@ h1 { margin: 0; color: var(--primary-text); font-size: 1.75rem }
 
 .site {
   grid-area: site;
+  position: relative;
   overflow: hidden;
   border: 1px solid var(--border);
   border-radius: var(--radius);

@@ -2,6 +2,7 @@ import widgets/tabs
 import ./game
 import ./panels/chart { Chart }
 import ./panels/orders { Orders }
+import ./panels/outcome { Goals, Outcome, Stars }
 import ./panels/transport { TallyBar, Transport }
 import ./rules/job { Job }
 import ./scene/stage { Stage }
@@ -17,12 +18,14 @@ view Page() {
         selected={game.job}
         on.select={game.choose(value)}
       >
-        view label(job) { {job.title} }
+        view label(job) {
+          {job.title} <Stars count={game.best_on(job)?.stars(job) else 0}/>
+        }
       </tabs.Tabs>
     </header>
     <tabs.Panel id="jobs" class="job">
-      <section class="site"><Stage/><Transport/><TallyBar/></section>
-      <section class="orders"><p class="brief">{game.job.brief()}</p><Orders/></section>
+      <section class="site"><Stage/><Outcome/><Transport/><TallyBar/></section>
+      <section class="orders"><p class="brief">{game.job.brief()}</p><Orders/><Goals/></section>
       <section class="report"><Chart/></section>
     </tabs.Panel>
   </main>

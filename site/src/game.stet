@@ -1,17 +1,23 @@
 // What the page knows, and the ways in which the player can change it.
+import storage
 import ./rules/arc { ticks_per_second }
 import ./rules/forecast { Forecast }
 import ./rules/job { Job }
 import ./rules/mason { Aim }
 import ./rules/playback { Playback }
+import ./rules/progress { Progress }
 import ./rules/relay { Relay }
 import ./rules/report { Report }
 import ./rules/scaffold { Pace, Plan }
+import ./rules/score { Score }
 
 pub type Mode = planning | playing | paused
 
-pub var job = Job.porch
-pub var plan = Job.porch.starting_plan()
+live progress = storage.slot("bricks-up-the-scaffold", Progress {})
+
+// These two start from what was saved, but don't follow it, so another tab can't disturb a load.
+pub var job = @progress.value.job
+pub var plan = @progress.value.plan_for(@job)
 pub var mode = Mode.planning
 pub var speed = 1
 
@@ -38,12 +44,15 @@ pub live traces = @load.map(load => Report.of(load.shown, load.shown.now))
 // The latest load as far as it has been watched, even if it's been wound back since.
 pub live report = @load.map(load => Report.of(load.outcome, load.seen))
 
+pub fn best_on(job: Job) -> Score? { @progress.value.best_on(job) }
+
 pub fn choose(job: Job) {
   if job == @job { return }
   @job = job
-  @plan = job.starting_plan()
+  @plan = @progress.value.plan_for(job)
   @mode = :planning
   @load = none
+  @progress.change(it => it.job = job)
 }
 
 pub fn set_aim(thrower: Int, aim: Aim) {
@@ -59,6 +68,8 @@ fn change_plan(plan: Plan) {
   if plan == @plan { return }
   @plan = plan
   @mode = :planning
+  played = @job
+  @progress.change(it => it.keep_plan(played, plan))
 }
 
 pub fn start() {
@@ -90,10 +101,14 @@ pub fn skip_to_end() {
 
 fn seek(time: F64) {
   if edit @load is some(load) {
+    was_all_seen = load.is_all_seen()
     load.seek(time)
     if load.is_at_end() { @mode = :paused }
+    if load.is_all_seen() and not was_all_seen { record(@job, Score.of(load.outcome)) }
   }
 }
+
+fn record(job: Job, score: Score) { @progress.change(it => it.record(job, score)) }
 
 task play {
   run while @mode == :playing

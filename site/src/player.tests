@@ -21,9 +21,13 @@ pub fn set_aim(tab: BrowserTab, name: Str, angle: Int, strength: Int) {
   tab.type("{name}'s strength", "{strength}")
 }
 
+pub fn choose(tab: BrowserTab, job: Job) {
+  tab.click(css("[role=tab]:nth-of-type({Int(job) + 1})"))
+}
+
 // Opens a job and enters its three-star plan.
 pub fn solve(tab: BrowserTab, job: Job) {
-  tab.click(css("[role=tab]:nth-of-type({Int(job) + 1})"))
+  choose(tab, job)
   for i, aim in solution(job).aims {
     set_aim(tab, job.posts()[i].worker.title, aim.angle, aim.strength)
   }

@@ -1,5 +1,5 @@
 import test_tabs { css, open_tab, wait }
-import ../player { counts }
+import ../player { choose, counts }
 
 with test_tabs
 
@@ -65,9 +65,9 @@ test "choosing another job stops the load, and choosing the same one doesn't" {
   tab = open_tab("/")
   tab.click("Start the load")
   wait(1s)
-  tab.click("Porch")
+  choose(tab, :porch)
   expect tab.is_visible("Pause")
-  tab.click("Nave")
+  choose(tab, :nave)
   wait(1s)
   expect counts(tab) == [20, 0, 0, 0, 0] and tab.is_visible("Start the load")
 }

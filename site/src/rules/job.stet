@@ -1,4 +1,5 @@
 // The five jobs on the cathedral. Places are in centimeters from the first mason's feet.
+import json { Json }
 import ./arc { Point, centimeter }
 import ./crew { Post, Worker }
 import ./mason { Aim }
@@ -13,6 +14,8 @@ pub table Job | title: Str | mortar_seconds: Int | starting_pace: Pace {
   belfry      | "Belfry"   | 48                  | 26
   spire       | "Spire"    | 58                  | 20
 }
+
+pub Job is Json
 
 pub table Job.brief(self) -> Str {
   :porch    => "The crane is broken, so the bricks go up by hand. A brick is slow enough to catch only in the band at the top of its arc. Drag that into the next mason's ring."

@@ -1,4 +1,5 @@
 // A mason: where they stand, what they can catch, and how they throw and tire.
+import json { Json }
 import ./arc { Arc, Point, centimeter, decimeter_per_second }
 
 pub const load_size = 20
@@ -12,6 +13,7 @@ pub const max_strength = 100
 pub type Angle = Int where min_angle <= it <= max_angle
 pub type Strength = Int where min_strength <= it <= max_strength
 pub data Aim { angle: Angle, strength: Strength }
+pub Aim is Json
 
 // The thousandths of a fresh arm's speed that each throw takes away.
 pub type Tiring = Int where 1 <= it <= 10

@@ -1,4 +1,5 @@
 // A chain of masons with whatever is in their way, and the player's plan for them.
+import json { Json }
 import ./mason { Aim, Mason }
 import ./obstacle { Obstacle }
 import ./throw { Throw }
@@ -13,6 +14,7 @@ pub const max_pace = 40
 pub type Pace = Int where min_pace <= it <= max_pace
 
 pub data Plan { aims: List<Aim>, pace: Pace }
+pub Plan is Json
 
 pub fn Scaffold.throwers(self) -> Size { @masons.size - 1 }
 

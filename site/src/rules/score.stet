@@ -1,4 +1,5 @@
 // How well a finished load went.
+import json { Json }
 import ./arc { ticks_per_second }
 import ./job { Job }
 import ./mason { load_size }
@@ -8,6 +9,7 @@ pub const bricks_for_a_star = 12
 
 pub type Bricks = Int where 0 <= it <= load_size
 pub data Score { laid: Bricks, ticks: Size }
+pub Score is Json
 
 pub fn Score.of(relay: Relay) -> Score { Score { laid: relay.tally().laid, ticks: relay.now } }
 

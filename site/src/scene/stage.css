@@ -1,7 +1,6 @@
 .stage {
   --ink: #3b2a20;
   --pixel: var(--laptop-pixel);
-  color-scheme: light;
   display: block;
   width: 100%;
   height: clamp(24rem, 100dvh - 17rem, 48rem);

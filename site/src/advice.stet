@@ -1,0 +1,39 @@
+// What the foreman says once a load is over.
+import ./rules/arc { ticks_per_second }
+import ./rules/cause { Cause }
+import ./rules/job { Job }
+import ./rules/relay { Relay }
+import ./rules/report { Report }
+import ./rules/score { Score }
+
+pub fn advice(job: Job, relay: Relay) -> Text {
+  report = Report.of(relay, relay.now)
+  if report.worst_link() is some(thrower) {
+    trouble = report.troubles(thrower)[0]
+    bricks = Int(trouble.count).with_noun("brick")
+    masons = relay.scaffold.masons
+    return remedy(trouble.cause, bricks, masons[thrower].name, masons[thrower + 1].name)
+  }
+
+  if Score.of(relay).stars(job) == 3 { return "Not a brick lost, and the mortar is still wet." }
+  busiest = report.holds.max_by(hold => hold.free_at - hold.from) else panic("no brick was held")
+  cycle = F64(busiest.free_at - busiest.from) / F64(ticks_per_second)
+  "The mortar set at {job.mortar_seconds} s, so quicken the pace. "
+    + "{relay.scaffold.masons[busiest.mason].name} is the slowest, at {cycle.to_fixed(2)} s a brick."
+}
+
+fn remedy(cause: Cause, bricks: Str, thrower: Str, catcher: Str) -> Text {
+  match cause {
+    :short => "{thrower} threw {bricks} short of {catcher}. Try a flatter or a harder throw."
+    :low => "{thrower} threw {bricks} too low for {catcher}. Raise the top of the arc."
+    :over => "{thrower} threw {bricks} over {catcher}'s hands. Lower the top of the arc."
+    :too_fast => "{thrower} threw {bricks} too fast for {catcher}. Throw more steeply, with the top of the arc near the ring."
+    :tired => "{thrower} tired, and {bricks} never reached {catcher}. Start high in the ring, so that the arc has room to sink."
+    :hands_full =>
+      "{catcher}'s hands were full when {bricks} came by. Allow more time between bricks."
+    :turning =>
+      "{catcher} was still turning back when {bricks} came by. Allow more time between bricks."
+    :struck_beam => "{thrower} hit a beam with {bricks}. Give it a wider berth, and remember that the arc sinks as the arm tires."
+    :struck_bell => "{thrower} hit the bell with {bricks}. Match the pace to its swing, or find an arc that clears it."
+  }
+}

@@ -1,0 +1,20 @@
+import ./rules/scaffold { Plan }
+import ./rules/solutions { plan_of, played, solution }
+
+fn said(job: Job, plan: Plan) -> Text { advice(job, played(job, plan)) }
+
+test "the advice names the mason who is at fault" {
+  expect said(:porch, plan_of([(84, 74), (70, 74)], 30))
+    .starts_with("Hob threw 20 bricks short of Agnes.")
+  expect said(:porch, plan_of([(70, 74), (60, 56)], 30))
+    .starts_with("Agnes threw 20 bricks too low for Hugh.")
+  expect said(:nave, Plan { ..solution(:nave), pace: 18 })
+    .starts_with("Osbert was still turning back when 10 bricks came by.")
+  expect said(:nave, plan_of([(60, 78), (72, 72), (69, 79)], 30)).starts_with("Wat tired, and ")
+}
+
+test "a clean load that's late is told who holds the pace back" {
+  // Osbert turns twice at 0.64 s, and winds up for 1.08 s.
+  expect said(:nave, Plan { ..solution(:nave), pace: 30 })
+    == "The mortar set at 53 s, so quicken the pace. Osbert is the slowest, at 2.36 s a brick."
+}

@@ -1,0 +1,83 @@
+import test_tabs { BrowserTab, css, open_blank_tab, open_tab, wait }
+import ../player { choose, set_aim, solve }
+import ../rules/job { Job }
+
+with test_tabs
+
+const saved = "bricks-up-the-scaffold"
+
+fn stars_on(tab: BrowserTab, job: Job) -> Int {
+  tab.count(css("[role=tab]:nth-of-type({Int(job) + 1}) .earned"))
+}
+
+test "a load that's played through earns its stars only at the end, and leads to the next job" {
+  tab = open_tab("/")
+  tab.set_frame_rate(8)
+  solve(tab, :porch)
+  tab.click("4×")
+  tab.click("Start the load")
+  wait(9s)
+  expect tab.count(css(".outcome")) == 0 and stars_on(tab, :porch) == 0
+  wait(2s)
+  expect tab.texts(css(".outcome h2")) == ["20 of 20 laid in 38.9 s ★★★"]
+  expect tab.count(css(".outcome .earned")) == 3 and stars_on(tab, :porch) == 3
+  tab.click("On to the nave")
+  expect tab.is_visible("Lay all 20 in 53 s, before the mortar sets")
+  expect tab.count(css(".outcome")) == 0 and tab.count(css(".best")) == 0
+}
+
+test "a worse load leaves the best one standing" {
+  tab = open_tab("/")
+  solve(tab, :porch)
+  tab.click("Skip to the end")
+  set_aim(tab, "Hob", 30, 30)
+  tab.click("Skip to the end")
+  expect tab.count(css(".outcome .earned")) == 0 and not tab.is_visible("On to the nave")
+  expect tab.is_visible("Your best is 20 laid in 38.9 s.") and stars_on(tab, :porch) == 3
+}
+
+test "the job, the plans and the stars outlast a reload" {
+  tab = open_tab("/")
+  solve(tab, :porch)
+  tab.click("Skip to the end")
+  solve(tab, :nave)
+  tab.reload()
+  expect tab.value("Wat's strength") == "75" and tab.value("Pace") == "24"
+  expect stars_on(tab, :porch) == 3 and stars_on(tab, :nave) == 0
+  choose(tab, :porch)
+  expect tab.value("Agnes's strength") == "72"
+}
+
+test "two tabs keep each other's stars, and neither disturbs the other's load" {
+  (one, other) = (open_tab("/"), open_tab("/"))
+  one.set_frame_rate(8)
+  solve(one, :porch)
+  one.click("Start the load")
+  set_aim(other, "Hob", 30, 30)
+  solve(other, :nave)
+  other.click("Skip to the end")
+  expect one.is_visible("Pause") and one.value("Hob's angle") == "68"
+  one.click("Skip to the end")
+  for tab in [one, other] {
+    expect stars_on(tab, :porch) == 3 and stars_on(tab, :nave) == 3
+  }
+}
+
+test "a saved plan that's damaged or doesn't fit gives way to the starting one" {
+  tab = open_blank_tab()
+  aims = each(`[]`, `[{"angle":70,"strength":900},{"angle":70,"strength":70}]`, "?")
+  tab.store(:local, saved, `{"plans":{"porch":{"pace":20,"aims":` + aims + "}}}")
+  tab.visit("/")
+  expect tab.value("Hob's strength") == "74" and tab.value("Pace") == "24"
+}
+
+test "three stars on every job finish the cathedral" {
+  tab = open_tab("/")
+  for job in Job.all {
+    expect not tab.has_text(css("main"), "Fifteen stars.")
+    solve(tab, job)
+    tab.click("Skip to the end")
+  }
+
+  expect tab.has_text(css("main"), "Fifteen stars.")
+}
