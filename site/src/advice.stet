@@ -1,10 +1,10 @@
 // What the foreman says once a load is over.
-import ./rules/arc { ticks_per_second }
 import ./rules/cause { Cause }
 import ./rules/job { Job }
 import ./rules/relay { Relay }
 import ./rules/report { Report }
 import ./rules/score { Score }
+import ./words { exact_seconds }
 
 pub fn advice(job: Job, relay: Relay) -> Text {
   report = Report.of(relay, relay.now)
@@ -17,9 +17,9 @@ pub fn advice(job: Job, relay: Relay) -> Text {
 
   if Score.of(relay).stars(job) == 3 { return "Not a brick lost, and the mortar is still wet." }
   busiest = report.holds.max_by(hold => hold.free_at - hold.from) else panic("no brick was held")
-  cycle = F64(busiest.free_at - busiest.from) / F64(ticks_per_second)
+  cycle = exact_seconds(busiest.free_at - busiest.from)
   "The mortar set at {job.mortar_seconds} s, so quicken the pace. "
-    + "{relay.scaffold.masons[busiest.mason].name} is the slowest, at {cycle.to_fixed(2)} s a brick."
+    + "{relay.scaffold.masons[busiest.mason].name} is the slowest, at {cycle} a brick."
 }
 
 fn remedy(cause: Cause, bricks: Str, thrower: Str, catcher: Str) -> Text {

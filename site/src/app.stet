@@ -1,6 +1,7 @@
 import widgets/tabs
 import ./game
 import ./panels/chart { Chart }
+import ./panels/drops { Drops }
 import ./panels/orders { Orders }
 import ./panels/outcome { Goals, Outcome, Stars }
 import ./panels/transport { TallyBar, Transport }
@@ -26,7 +27,7 @@ view Page() {
     <tabs.Panel id="jobs" class="job">
       <section class="site"><Stage/><Outcome/><Transport/><TallyBar/></section>
       <section class="orders"><p class="brief">{game.job.brief()}</p><Orders/><Goals/></section>
-      <section class="report"><Chart/></section>
+      <section class="report"><Chart/><Drops/></section>
     </tabs.Panel>
   </main>
 }

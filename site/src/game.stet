@@ -94,6 +94,13 @@ pub fn wind_to(tick: Int) {
   seek(F64(tick))
 }
 
+pub fn replay_from(tick: Int) {
+  if @mode == :planning { return }
+  @mode = :playing
+  @speed = 1
+  seek(F64(tick))
+}
+
 pub fn skip_to_end() {
   if @mode == :planning { start() }
   wind_to(Int.max_value())

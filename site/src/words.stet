@@ -1,8 +1,17 @@
 // The rules' units, as the player reads them.
 import ./rules/arc { ticks_per_second }
+import ./rules/evidence { slowest_in_reach }
+import ./rules/flight { Flight }
 
 // A time is rounded up, so that a load that was late never reads as if it were on time.
 pub fn seconds(ticks: Int) -> Text { "{tenths((ticks * 10).ceil_div(ticks_per_second))} s" }
+
+pub fn exact_seconds(ticks: Int) -> Text { "{(F64(ticks) / F64(ticks_per_second)).to_fixed(2)} s" }
+
+pub fn least_speed(flight: Flight) -> Text {
+  speed = slowest_in_reach(flight) else panic("the brick never came within reach")
+  "{tenths(speed)} m/s"
+}
 
 pub fn tenths(count: Int) -> Text { "{count / 10}.{count % 10}" }
 

@@ -1,12 +1,11 @@
 // The player's orders: an angle and a strength for each thrower, and the pace of the load.
 import icons { Icon }
 import ../game
-import ../rules/arc { ticks_per_second }
 import ../rules/crew { Worker }
 import ../rules/forecast { Forecast }
 import ../rules/mason { Aim, max_angle, max_strength, min_angle, min_strength }
 import ../rules/scaffold { max_pace, min_pace }
-import ../words { tenths }
+import ../words { exact_seconds, least_speed, tenths }
 
 pub view Orders() {
   <ol class="crew">
@@ -38,9 +37,7 @@ pub view Orders() {
 }
 
 fn traits(worker: Worker, position: Int) -> Text {
-  var parts: List<Text> = [
-    "Turns in {(F64(worker.turn_ticks) / F64(ticks_per_second)).to_fixed(2)} s",
-  ]
+  var parts: List<Text> = ["Turns in {exact_seconds(worker.turn_ticks)}"]
   if position > 0 { parts.push("takes {tenths(worker.top_speed)} m/s") }
   if position < game.scaffold.throwers() { parts.push("tires {tenths(worker.tiring)}% a throw") }
   parts.join(" · ")
@@ -49,7 +46,7 @@ fn traits(worker: Worker, position: Int) -> Text {
 view Verdict(forecast: Forecast) {
   match forecast.flight.outcome {
     :dropped(:too_fast) => <span class="badge danger">
-      "Too fast: {tenths(forecast.flight.slowest_in_reach() else 0)} m/s"
+      "Too fast: {least_speed(forecast.flight)}"
     </span>
     :dropped(cause) => <span class="badge danger">{cause.label}</span>
     else => if forecast.risks_bell {

@@ -1,5 +1,5 @@
 // One brick on its way from one mason to the next, a tick at a time.
-import ./arc { Point, decimeter_per_second }
+import ./arc { Point }
 import ./cause { Cause, Hands, diagnose, explains }
 import ./throw { Throw, catchable }
 
@@ -58,12 +58,4 @@ pub fn rehearse(throw: Throw) -> Flight {
   var flight = Flight(throw)
   while flight.outcome == :flying { flight.advance(:free) }
   flight
-}
-
-// The brick's least speed while it was in reach, in tenths of a meter a second. It's rounded up, so
-// that a brick that was too fast never reads as slow enough.
-pub fn Flight.slowest_in_reach(self) -> Int? {
-  ages = List.filled_by(@age, i => i + 1).filter(age => @throw.is_in_reach(age))
-  squared = try ages.map(age => @throw.arc.speed_squared(age)).min()
-  (squared - 1).isqrt() / decimeter_per_second + 1
 }

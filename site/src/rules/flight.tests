@@ -1,4 +1,5 @@
-import ./arc { Arc, centimeter }
+import ./arc { Arc, centimeter, decimeter_per_second }
+import ./evidence { slowest_in_reach }
 import ./mason { Grasp }
 import ./obstacle { Beam, Bell, Obstacle }
 import ./throw { longest_flight }
@@ -91,6 +92,6 @@ test "the bell stops a brick only while it's in the way" {
 
 test "a brick's least speed in reach is rounded up" {
   // This one crosses at 3.3 m/s, and is always rising or falling a little as well.
-  expect rehearse(toward_hands(launched(33, 70))).slowest_in_reach() == 34
-  expect rehearse(toward_hands(launched(10, 70))).slowest_in_reach() is none
+  expect slowest_in_reach(rehearse(toward_hands(launched(33, 70)))) == 34
+  expect slowest_in_reach(rehearse(toward_hands(launched(10, 70)))) is none
 }

@@ -1,0 +1,53 @@
+import test_tabs { BrowserTab, css, open_tab, wait }
+import ../player { set_aim, solve }
+
+with test_tabs
+
+fn first_row(tab: BrowserTab) -> List<Text> { tab.texts(css(".drops tbody td"))[..5] }
+
+test "a miss is listed with how far off it was" {
+  // The brick comes nearest after 0.6 s, at 22 cm short of Hugh's hands and 105 cm below them.
+  // That's 107.7 cm away, and he reaches 42.
+  tab = open_tab("/")
+  expect tab.count(css(".drops")) == 0
+  tab.click("Skip to the end")
+  expect tab.count(css(".drops b")) == 20
+  expect first_row(tab)
+    == ["1", "3.4 s", "Agnes to Hugh", "Too low", "It missed the ring by 66 cm."]
+}
+
+test "a fast brick is listed with its speed and the catcher's limit" {
+  tab = open_tab("/")
+  set_aim(tab, "Hob", 55, 80)
+  tab.click("Skip to the end")
+  expect first_row(tab)[2..]
+    == ["Hob to Agnes", "Too fast", "It went by at 4.9 m/s, and Agnes takes 3.0."]
+}
+
+test "a tired throw is listed with how much weaker it was" {
+  tab = open_tab("/")
+  set_aim(tab, "Hob", 70, 68)
+  set_aim(tab, "Agnes", 70, 74)
+  tab.click("Skip to the end")
+
+  // The tenth throw is the first to pass outside Agnes's reach, by 1.3 cm.
+  expect first_row(tab)
+    == ["10", "23.5 s", "Hob to Agnes", "Thrower tired", "It was 3.6% weaker, and missed by 2 cm."]
+}
+
+test "a jam is listed with how late the catcher was, and can be watched again" {
+  tab = open_tab("/")
+  solve(tab, :nave)
+  tab.type("Pace", "18")
+  tab.click("Skip to the end")
+
+  // From Wat's first throw, Osbert is busy until tick 34 + 118. The next is gone after 90 + 39.
+  expect first_row(tab)
+    == ["2", "5.9 s", "Wat to Osbert", "Still turning", "Osbert needed 0.46 s more after brick 1."]
+  tab.click("Watch brick 2")
+  expect tab.is_visible("Pause") and tab.count(css(".total")) == 0
+  wait(1500ms)
+  expect tab.texts(css(".falling")) == ["Still turning"] and tab.count(css(".drops b")) == 10
+  tab.type("Pace", "30")
+  expect tab.is_disabled("Watch brick 2")
+}
