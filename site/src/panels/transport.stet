@@ -2,6 +2,7 @@
 import icons { Icon }
 import ../game
 import ../words
+import ./sound { SoundButton }
 
 pub view Transport() {
   live is_under_way = game.mode == :paused and game.load?.is_at_end() == false
@@ -36,6 +37,7 @@ pub view Transport() {
         </button>
       }
     </div>
+    <SoundButton/>
   </div>
 }
 

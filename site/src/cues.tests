@@ -1,0 +1,22 @@
+import ./rules/job { Job }
+import ./rules/solutions { solution }
+
+fn all_heard(take relay: Relay, ticks_a_frame: Int) -> List<Cue> {
+  var heard = List<Cue>()
+  while not relay.is_over() {
+    since = relay.now
+    relay.run_to(since + ticks_a_frame)
+    heard.append(cues(relay, since))
+  }
+
+  heard
+}
+
+test "each catch, drop and laid brick sounds once, at any frame rate" {
+  ticks_a_frame = each(1, 7)
+  clean = all_heard(Relay(Job.porch.scaffold(), solution(:porch)), ticks_a_frame)
+  expect clean[..2] == [:taken(0), :taken(1)]
+  expect clean.count(cue => cue == :laid) == 20 and clean.size == 80
+  spoiled = all_heard(Relay(Job.porch.scaffold(), Job.porch.starting_plan()), ticks_a_frame)
+  expect spoiled.count(cue => cue == :dropped) == 20 and spoiled.size == 60
+}
