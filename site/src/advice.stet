@@ -18,7 +18,7 @@ pub fn advice(job: Job, relay: Relay) -> Text {
   if Score.of(relay).stars(job) == 3 { return "Not a brick lost, and the mortar is still wet." }
   busiest = report.holds.max_by(hold => hold.free_at - hold.from) else panic("no brick was held")
   cycle = exact_seconds(busiest.free_at - busiest.from)
-  "The mortar set at {job.mortar_seconds} s, so quicken the pace. "
+  "The mortar set at {job.mortar_seconds} s, so allow less time between bricks. "
     + "{relay.scaffold.masons[busiest.mason].name} is the slowest, at {cycle} a brick."
 }
 

@@ -16,5 +16,5 @@ test "the advice names the mason who is at fault" {
 test "a clean load that's late is told who holds the pace back" {
   // Osbert turns twice at 0.64 s, and winds up for 1.08 s.
   expect said(:nave, Plan { ..solution(:nave), pace: 30 })
-    == "The mortar set at 53 s, so quicken the pace. Osbert is the slowest, at 2.36 s a brick."
+    == "The mortar set at 53 s, so allow less time between bricks. Osbert is the slowest, at 2.36 s a brick."
 }

@@ -13,9 +13,9 @@ h1 { margin: 0; color: var(--primary-text); font-size: 1.75rem }
 
 .job {
   display: grid;
-  grid-template: "site orders" auto "report orders" 1fr / minmax(0, 1fr) 21rem;
+  grid-template: "site brief" auto "site orders" 1fr "report orders" auto / minmax(0, 1fr) 21rem;
   align-items: start;
-  gap: 1rem 1.25rem;
+  gap: .625rem 1.25rem;
   padding: 0;
 }
 
@@ -28,12 +28,17 @@ h1 { margin: 0; color: var(--primary-text); font-size: 1.75rem }
   background: var(--card);
 }
 
-.report { grid-area: report; display: grid; grid-template-columns: minmax(0, 1fr); gap: 1rem }
+.report { grid-area: report; display: grid; grid-template-columns: minmax(0, 1fr); gap: .625rem }
 .orders { grid-area: orders; display: grid; gap: .625rem }
-.brief { margin: 0; font-family: var(--font-heading); line-height: 1.35 }
+.brief { grid-area: brief; margin: 0; font-size: 1.05rem; font-family: var(--font-heading); line-height: 1.3 }
 
 @media (width < 56rem) {
   main { padding-inline: .625rem }
   h1 { font-size: 1.4rem }
-  .job { grid-template: "site" "orders" "report" / minmax(0, 1fr) }
+  .job { grid-template: "brief" "site" "orders" "report" / minmax(0, 1fr) }
+}
+
+@media (width < 36rem) {
+  header :global([role=tablist]) { justify-content: space-between; gap: 0; width: 100% }
+  header :global([role=tab]) { flex: 1; flex-direction: column; gap: 0; height: auto; line-height: 1.2 }
 }

@@ -25,8 +25,9 @@ view Page() {
       </tabs.Tabs>
     </header>
     <tabs.Panel id="jobs" class="job">
+      <p class="brief">{game.job.brief()}</p>
       <section class="site"><Stage/><Outcome/><Transport/><TallyBar/></section>
-      <section class="orders"><p class="brief">{game.job.brief()}</p><Orders/><Goals/></section>
+      <section class="orders"><Orders/><Goals/></section>
       <section class="report"><Chart/><Drops/></section>
     </tabs.Panel>
   </main>

@@ -1,5 +1,5 @@
 import test_tabs { css, open_tab }
-import ./player { choose }
+import ./player { choose, counts, open_quietly }
 
 with test_tabs
 
@@ -9,4 +9,34 @@ test "each job has its own scaffold and hazards" {
   choose(tab, :spire)
   expect tab.count(css(".plank")) == 4
   expect tab.count(css(".beam")) == 2 and tab.count(css(".bell")) == 1
+}
+
+test "going from a long chain to a short one, in the middle of a load, leaves nothing behind" {
+  tab = open_quietly()
+  choose(tab, :spire)
+  tab.click("Skip to the end")
+  tab.click("Watch brick 9")
+  choose(tab, :porch)
+  expect tab.count(css(".mason")) == 3 and tab.count(css(".handle")) == 2
+  expect tab.count(css(".rows li")) == 3 and tab.count(css(".drops")) == 0
+  expect counts(tab) == [20, 0, 0, 0, 0]
+}
+
+test "the largest job fits a phone, with every tab in view" {
+  tab = open_tab("/")
+  tab.resize(360, 740)
+  choose(tab, :spire)
+  tab.click("Skip to the end")
+  expect not tab.overflows_horizontally(css("html"))
+  expect not tab.overflows_horizontally(css("[role=tablist]"))
+}
+
+test "the bricks total twenty whatever the player presses" {
+  set_time_limit(120s)
+  tab = open_quietly()
+  tab.set_frame_rate(4)
+  for _ in 0..15 {
+    tab.run_random_steps(8)
+    expect counts(tab).sum() == 20 and tab.count(css(".brick")) == 20
+  }
 }

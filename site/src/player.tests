@@ -1,7 +1,14 @@
 // What the page tests do and read, in a player's terms.
-import test_tabs { BrowserTab, css }
+import test_tabs { BrowserTab, css, open_tab }
 import ./rules/job { Job }
 import ./rules/solutions { solution }
+
+// Sound needs a real browser, which is slower, so most tests turn it off.
+pub fn open_quietly() -> BrowserTab {
+  tab = open_tab("/")
+  tab.click("Sound")
+  tab
+}
 
 // The bricks waiting, held, airborne, laid and dropped.
 pub fn counts(tab: BrowserTab) -> List<Int> {

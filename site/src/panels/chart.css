@@ -30,7 +30,7 @@ path { fill: none; vector-effect: non-scaling-stroke }
 .legend { display: flex; flex-wrap: wrap; gap: .125rem 1.25rem; margin-top: .25rem; color: var(--muted-foreground); font-size: .8rem }
 .legend li { display: flex; align-items: center; gap: .4rem }
 .legend i { width: 1.1rem; height: .7rem }
-.legend .dot { width: .6rem; height: .6rem; border-radius: 50%; background: var(--destructive) }
+.legend .dot { width: .6rem; height: .6rem; border-radius: 50%; background: var(--foreground) }
 .legend .rule { width: 0; height: 1rem; border-inline-start: 1px dashed }
 
 @media (width < 44rem) {

@@ -1,5 +1,5 @@
 import test_tabs { css, open_tab, wait }
-import ../player { set_aim, solve }
+import ../player { open_quietly, set_aim, solve }
 
 with test_tabs
 
@@ -12,7 +12,7 @@ test "before any load, the chart has its rows and says what to do" {
 }
 
 test "the plot draws the first brick's climb to time" {
-  tab = open_tab("/")
+  tab = open_quietly()
   tab.click("Start the load")
   wait(2200ms)
 

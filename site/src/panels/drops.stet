@@ -75,6 +75,7 @@ view DropTable(lines: List<Line>) {
     <data_table.Table table={@table} label="Dropped bricks">
       view cell(line, field) {
         match field {
+          "brick" => "No. {line.brick}"
           "tick" => "{seconds(line.tick)}"
           "cause" => <b class="fault-{line.fault}">{line.cause}</b>
           "replay" => <button

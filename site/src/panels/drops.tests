@@ -1,5 +1,5 @@
 import test_tabs { BrowserTab, css, open_tab, wait }
-import ../player { set_aim, solve }
+import ../player { open_quietly, set_aim, solve }
 
 with test_tabs
 
@@ -13,7 +13,7 @@ test "a miss is listed with how far off it was" {
   tab.click("Skip to the end")
   expect tab.count(css(".drops b")) == 20
   expect first_row(tab)
-    == ["1", "3.4 s", "Agnes to Hugh", "Too low", "It missed the ring by 66 cm."]
+    == ["No. 1", "3.4 s", "Agnes to Hugh", "Too low", "It missed the ring by 66 cm."]
 }
 
 test "a fast brick is listed with its speed and the catcher's limit" {
@@ -31,19 +31,29 @@ test "a tired throw is listed with how much weaker it was" {
   tab.click("Skip to the end")
 
   // The tenth throw is the first to pass outside Agnes's reach, by 1.3 cm.
-  expect first_row(tab)
-    == ["10", "23.5 s", "Hob to Agnes", "Thrower tired", "It was 3.6% weaker, and missed by 2 cm."]
+  expect first_row(tab) == [
+    "No. 10",
+    "23.5 s",
+    "Hob to Agnes",
+    "Thrower tired",
+    "It was 3.6% weaker, and missed by 2 cm.",
+  ]
 }
 
 test "a jam is listed with how late the catcher was, and can be watched again" {
-  tab = open_tab("/")
+  tab = open_quietly()
   solve(tab, :nave)
   tab.type("Pace", "18")
   tab.click("Skip to the end")
 
   // From Wat's first throw, Osbert is busy until tick 34 + 118. The next is gone after 90 + 39.
-  expect first_row(tab)
-    == ["2", "5.9 s", "Wat to Osbert", "Still turning", "Osbert needed 0.46 s more after brick 1."]
+  expect first_row(tab) == [
+    "No. 2",
+    "5.9 s",
+    "Wat to Osbert",
+    "Still turning",
+    "Osbert needed 0.46 s more after brick 1.",
+  ]
   tab.click("Watch brick 2")
   expect tab.is_visible("Pause") and tab.count(css(".total")) == 0
   wait(1500ms)

@@ -2,7 +2,6 @@
 .crew { margin: 0; padding: 0; list-style: none }
 li, .pace { margin: 0; padding: .4rem .75rem }
 li { display: grid; grid-template-columns: 1fr auto; align-items: center }
-li input { --primary: var(--tunic) }
 li + li { border-top: 1px solid var(--border) }
 
 h2 { display: flex; align-items: baseline; gap: .4rem; margin: 0; font-size: 1.1rem }

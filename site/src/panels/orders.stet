@@ -31,7 +31,7 @@ pub view Orders() {
       on.change={game.set_pace(value)}
     />
     <p class="traits">
-      "The time from one brick leaving the pile to the next. A catcher needs two turns and a wind-up for each, and a harder throw takes a longer wind-up."
+      "The least time from one brick leaving the pile to the next. A catcher needs two turns and a wind-up for each, and a harder throw takes a longer wind-up."
     </p>
   </div>
 }

@@ -1,5 +1,5 @@
 import test_tabs { css, open_tab, wait }
-import ../player { counts, place, set_aim, solve }
+import ../player { counts, open_quietly, place, set_aim, solve }
 
 with test_tabs
 
@@ -40,7 +40,7 @@ test "the verdict warns of a beam and of the bell" {
 }
 
 test "a ring is drawn at its catcher's hands, and is shut while they're busy" {
-  tab = open_tab("/")
+  tab = open_quietly()
   expect place(tab, ".ring[r='44']") == (240.0, -345.0) and tab.count(css(".ring.shut")) == 0
   tab.click("Start the load")
   wait(2s)
@@ -58,7 +58,7 @@ test "the buttons step a dial, and stop at its ends" {
 }
 
 test "a change of plan calls off the load, and the next one follows the new plan" {
-  tab = open_tab("/")
+  tab = open_quietly()
   tab.click("Start the load")
   wait(5s)
   set_aim(tab, "Agnes", 70, 74)

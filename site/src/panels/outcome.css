@@ -15,7 +15,7 @@
   box-shadow: 0 4px 18px #0003;
 }
 
-h2 { display: flex; flex-wrap: wrap; justify-content: space-between; gap: 0 .5rem; width: 100%; margin: 0; font-size: 1.25rem }
+h2 { display: flex; flex-wrap: wrap; justify-content: space-between; gap: 0 .5rem; width: 100%; margin: 0; font-family: var(--font-heading); font-size: 1.3rem }
 p, ul, li { margin: 0; padding: 0 }
 .goals { padding-inline: .75rem; color: var(--muted-foreground); font-size: .8rem }
 li { display: flex; gap: .5rem }

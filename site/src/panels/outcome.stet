@@ -41,7 +41,7 @@ pub view Goals() {
       <li><Stars count={2}/>"Lay all 20"</li>
       <li><Stars count={3}/>"Lay all 20 in {game.job.mortar_seconds} s, before the mortar sets"</li>
     </ul>
-    if game.best_on(game.job) is some(best) {
+    if game.best_on(game.job) is some(best) and best.laid > 0 {
       <p class="best">"Your best is {best.laid} laid in {words.seconds(best.ticks)}."</p>
     }
   </div>

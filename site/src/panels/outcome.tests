@@ -1,5 +1,5 @@
 import test_tabs { BrowserTab, css, open_blank_tab, open_tab, wait }
-import ../player { choose, set_aim, solve }
+import ../player { choose, open_quietly, set_aim, solve }
 import ../rules/job { Job }
 
 with test_tabs
@@ -11,7 +11,7 @@ fn stars_on(tab: BrowserTab, job: Job) -> Int {
 }
 
 test "a load that's played through earns its stars only at the end, and leads to the next job" {
-  tab = open_tab("/")
+  tab = open_quietly()
   tab.set_frame_rate(8)
   solve(tab, :porch)
   tab.click("4×")
@@ -49,7 +49,7 @@ test "the job, the plans and the stars outlast a reload" {
 }
 
 test "two tabs keep each other's stars, and neither disturbs the other's load" {
-  (one, other) = (open_tab("/"), open_tab("/"))
+  (one, other) = (open_quietly(), open_tab("/"))
   one.set_frame_rate(8)
   solve(one, :porch)
   one.click("Start the load")

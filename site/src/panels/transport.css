@@ -1,6 +1,6 @@
 .transport { display: flex; flex-wrap: wrap; align-items: center; gap: .5rem; padding: .625rem .75rem }
 .primary { min-width: 9.5rem }
-input { flex: 1 1 8rem; width: auto; min-width: 0 }
+input { flex: 1 1 4rem; width: auto; min-width: 0 }
 .clock { min-width: 3.25rem; text-align: end }
 
 .tally {

@@ -1,12 +1,12 @@
 import test_tabs { css, open_tab, wait }
-import ../player { choose, counts }
+import ../player { choose, counts, open_quietly }
 
 with test_tabs
 
 // On the porch, Hob lifts the first brick at 0.02 s and throws it at 1.16 s. Agnes has it by 1.9 s,
 // and her starting throw is too low.
 test "the counts follow the first brick up the scaffold" {
-  tab = open_tab("/")
+  tab = open_quietly()
   wait(1s)
   expect counts(tab) == [20, 0, 0, 0, 0]
   tab.click("Start the load")
@@ -21,7 +21,7 @@ test "the counts follow the first brick up the scaffold" {
 }
 
 test "the counts and their blocks total twenty on every frame of a load" {
-  tab = open_tab("/")
+  tab = open_quietly()
   tab.set_frame_rate(8)
   tab.click("4×")
   always(
@@ -36,7 +36,7 @@ test "the counts and their blocks total twenty on every frame of a load" {
 }
 
 test "a paused load stands still, and carries on from there" {
-  tab = open_tab("/")
+  tab = open_quietly()
   tab.click("Start the load")
   wait(1s)
   tab.click("Pause")
@@ -62,7 +62,7 @@ test "a load can be skipped, wound back and started again" {
 }
 
 test "choosing another job stops the load, and choosing the same one doesn't" {
-  tab = open_tab("/")
+  tab = open_quietly()
   tab.click("Start the load")
   wait(1s)
   choose(tab, :porch)

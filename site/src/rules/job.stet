@@ -22,7 +22,7 @@ pub table Job.brief(self) -> Str {
   :nave     => "Young Wat tires quickly, so he has to start high. Old Osbert takes only the gentlest bricks, and won't be hurried."
   :transept => "The carpenters have left their timbers in the way. Send one brick under a beam, and lob the next over a post."
   :belfry   => "The crane broke with a bell on its rope. It comes back every 2.0 seconds, so find a pace that keeps time with it."
-  :spire    => "Six masons, two timbers, and a bell that comes back every 2.4 seconds. The bishop is watching."
+  :spire    => "All six masons, two timbers, and a bell that comes back every 2.4 seconds."
 }
 
 pub fn Job.posts(self) -> List<Post> {

@@ -1,4 +1,5 @@
 .zenith { stop-color: var(--zenith) }
+.haze { stop-color: var(--haze) }
 .horizon { stop-color: var(--horizon) }
 .sun { fill: #fff6d8 }
 .glow { fill: #fff6d8; opacity: .28 }

@@ -5,6 +5,7 @@ pub view Sky(frame: Frame) {
   <defs>
     <linearGradient id="sky" gradientUnits="userSpaceOnUse" x1="0" x2="0" y1={frame.top} y2="0">
       <stop class="zenith" offset="0"/>
+      <stop class="haze" offset="0.5"/>
       <stop class="horizon" offset="1"/>
     </linearGradient>
   </defs>

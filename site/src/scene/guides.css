@@ -4,10 +4,10 @@
 .quiet {
   fill: none;
   stroke: #f2b01e;
-  stroke-width: calc(var(--pixel) * 11);
+  stroke-width: calc(var(--pixel) * 19);
   stroke-linecap: round;
   stroke-linejoin: round;
-  opacity: .8;
+  opacity: .6;
 }
 
 .quiet.good { stroke: #4cbb6c }

@@ -10,7 +10,7 @@ pub view Rings() {
     grasp = game.scaffold.masons[i].grasp()
     <circle
       class="ring"
-      class.shut={game.relay.hands(i) != :free}
+      class.shut={game.relay.hands(i) != :free and not game.relay.is_over()}
       transform="translate({Spot.of(grasp.center).pair()})"
       r={cm(grasp.reach)}
     />

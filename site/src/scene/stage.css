@@ -21,11 +21,11 @@
 }
 
 /* The day wears on from one job to the next. */
-.job-porch { --zenith: #9cc3e4; --horizon: #fde6c8 }
-.job-nave { --zenith: #86bde8; --horizon: #eaf3ee }
-.job-transept { --zenith: #7fb6d6; --horizon: #f7efcf }
-.job-belfry { --zenith: #a5b6dc; --horizon: #ffdca6 }
-.job-spire { --zenith: #b3a3d3; --horizon: #ffc9a3 }
+.job-porch { --zenith: #8fc0ea; --haze: #d5e9f3; --horizon: #fde6c8 }
+.job-nave { --zenith: #7db8ea; --haze: #bfe0f5; --horizon: #eaf3ee }
+.job-transept { --zenith: #74b4d8; --haze: #c6e5e6; --horizon: #f7efcf }
+.job-belfry { --zenith: #a3b9e6; --haze: #f6e3d3; --horizon: #ffdca6 }
+.job-spire { --zenith: #a99bd6; --haze: #f1c3c6; --horizon: #ffc9a3 }
 
 @media (width < 56rem) {
   .stage { height: auto; max-height: 70dvh; aspect-ratio: 5 / 4 }

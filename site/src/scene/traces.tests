@@ -1,10 +1,10 @@
 import test_tabs { css, open_tab, wait }
-import ../player { set_aim, solve }
+import ../player { open_quietly, set_aim, solve }
 
 with test_tabs
 
 test "a drop is labeled as it falls, and then counted under its catcher" {
-  tab = open_tab("/")
+  tab = open_quietly()
   tab.click("Start the load")
   wait(2500ms)
   expect tab.count(css(".falling")) == 0 and tab.count(css(".total")) == 0
