@@ -15,6 +15,8 @@ pub Progress is Json
 
 // A saved plan may have been edited by hand, or made for a different number of masons.
 pub fn Progress.plan_for(self, job: Job) -> Plan {
+  claim result.fits(job.scaffold())
+
   match @plans.get(job.name) {
     some(plan) if plan.fits(job.scaffold()) => plan
     else => job.starting_plan()

@@ -76,7 +76,8 @@ spec fn may_move(before: Relay, tick: Int, from: Brick, to: Brick) -> Bool {
     (:airborne(pass), :held(hold)) => hold.mason == pass.thrower + 1
       and is_free(before, hold.mason, tick)
       and catchable(pass.flight.throw, pass.flight.age + 1)
-    (:airborne(pass), :airborne(later)) => pass.thrower == later.thrower
+    (:airborne(pass), :airborne(later)) =>
+      pass.thrower == later.thrower and identical(later.flight.throw, pass.flight.throw)
     (:airborne(pass), :dropped(drop)) => identical(drop.pass.flight.throw, pass.flight.throw)
     else => identical(from, to)
   }
@@ -160,6 +161,14 @@ fn Relay.let_go(edit self, index: Size, mason: Size) {
   @throws[mason] += 1
 }
 
+spec fn flight_of(brick: Brick) -> Flight? {
+  match brick {
+    :airborne(pass) => pass.flight
+    :dropped(drop) => drop.pass.flight
+    else => none
+  }
+}
+
 fn Relay.fly(edit self, index: Size, pass: Pass) {
   proved require index < load_size and identical(@bricks[index], :airborne(pass))
   spec throw = pass.flight.throw
@@ -168,6 +177,12 @@ fn Relay.fly(edit self, index: Size, pass: Pass) {
   // A free catcher never lets a good brick go by.
   claim if is_free(old self, pass.catcher(), @now) and catchable(throw, age) {
     throw.is_blocked(age) or @bricks[index] is :held(_)
+  }
+
+  // A busy catcher is blamed for what their hands were really doing.
+  claim if flight_of(@bricks[index]) is some(flight) {
+    flight.missed_by == pass.flight.missed_by
+      or flight.missed_by == (old self).hands(pass.catcher())
   }
 
   var next = copy pass

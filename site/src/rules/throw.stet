@@ -79,6 +79,11 @@ proof fn is_farther_than(across: Int, up: Int, reach: Size) {
 
 // Whether the same throw by a fresh arm would have reached a free catcher.
 pub fn Throw.would_arrive_fresh(self) -> Bool {
+  spec if_fresh = Throw { ..self, arc: @fresh_arc }
+  claim result == any age in 1..longest_flight {
+    catchable(if_fresh, age) and every before in 1..=age { not if_fresh.is_blocked(before) }
+  }
+
   fresh = Throw { ..self, arc: @fresh_arc }
   for age in 1..longest_flight {
     if fresh.is_blocked(age) { return false }
