@@ -89,11 +89,12 @@ pub fn Relay.step(edit self) {
 
   @now += 1
   for index in 0..load_size {
-    invariant @now == old @now + 1 and identical(@scaffold, old @scaffold)
+    // Nobody becomes free partway through a tick, since letting go starts a turn.
     invariant every mason: Int {
       if is_free(self, mason, @now) { is_free(old self, mason, @now) }
     }
 
+    // The bricks so far have moved as they may, and the rest haven't moved yet.
     invariant every i in 0..index { may_move(old self, @now, (old @bricks)[i], @bricks[i]) }
     invariant every i in index..load_size { identical(@bricks[i], (old @bricks)[i]) }
 

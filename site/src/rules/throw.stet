@@ -66,9 +66,6 @@ pub proof fn lost_is_final(throw: Throw, age: Int, later: Int) {
   require throw.arc.across >= 0 and age <= later and throw.is_lost(age)
   claim not within_reach(throw, later)
 
-  prove right_of_hands(throw, later) >= right_of_hands(throw, age)
-  prove if throw.arc.climb(age) <= 0 { above_hands(throw, later) <= above_hands(throw, age) }
-
   is_farther_than(right_of_hands(throw, later), above_hands(throw, later), throw.grasp.reach)
 }
 
