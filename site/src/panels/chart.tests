@@ -9,6 +9,10 @@ test "before any load, the chart has its rows and says what to do" {
   expect tab.is_visible("Start a load, and each brick's climb is charted here.")
   expect tab.count(css(".plot rect")) == 0 and tab.count(css(".jammed")) == 0
   expect tab.attribute(css(".mortar"), "d") == "M2000 0v120"
+
+  // The plot is 41 s wide.
+  expect tab.texts(css(".axis span")) == ["0 s", "10 s", "20 s", "30 s", "40 s"]
+  expect tab.attribute(css(".axis span", text: "40 s"), "style")?.contains("97.56%") == true
 }
 
 test "the plot draws the first brick's climb to time" {

@@ -1,5 +1,5 @@
 import test_tabs { BrowserTab, css, open_tab }
-import ../player { counts, place }
+import ../player { choose, counts, place, set_aim }
 
 with test_tabs
 
@@ -33,4 +33,42 @@ test "a mason faces the pile to lift, and the catcher to throw" {
   tab.type("Time in the load", "50")
   expect tab.attribute(css(".worker-hob .body"), "transform") == "scale(1 1)"
   expect tab.attribute(css(".worker-agnes .body"), "transform") == "scale(-1 1)"
+}
+
+test "a held brick is in its mason's hands, and the first one laid is at the foot of the wall" {
+  // Agnes stands at 2.8 m across and 2.2 m up, and has turned with her first brick by tick 111.
+  tab = open_tab("/")
+  set_aim(tab, "Agnes", 70, 74)
+  tab.click("Skip to the end")
+  tab.type("Time in the load", "111")
+  expect place(tab, ".brick.held") == (302.0, -318.0)
+  tab.type("Time in the load", "260")
+  expect place(tab, ".brick.laid") == (82.0, -8.5)
+}
+
+test "an arc's dots are where the first brick will be" {
+  // After 0.6 s, Hob's brick has gone 1.519 m across and 4.172 - 1.764 m up.
+  tab = open_tab("/")
+  expect place(tab, ".arc.worker-hob .dot:nth-of-type(11)") == (191.9, -365.8)
+}
+
+test "the beams and the bell are drawn where they stop bricks" {
+  tab = open_tab("/")
+  choose(tab, :transept)
+  expect tab.count(css(".beam[x='90'][y='-430'][width='125'][height='25']")) == 1
+
+  // The bell rests at 5.98 m across, sways 0.8 m, and is farthest right at tick 45.
+  choose(tab, :belfry)
+  tab.click("Skip to the end")
+  tab.type("Time in the load", "45")
+  expect place(tab, ".bell") == (678.0, -780.0)
+  tab.type("Time in the load", "95")
+  expect place(tab, ".bell") == (518.0, -780.0)
+}
+
+test "the throwers sweat by the end of a load" {
+  tab = open_tab("/")
+  expect tab.count(css(".sweat")) == 0
+  tab.click("Skip to the end")
+  expect tab.count(css(".sweat")) == 2 and tab.count(css(".worker-hugh .sweat")) == 0
 }

@@ -12,6 +12,7 @@ test "a drop is labeled as it falls, and then counted under its catcher" {
   expect tab.texts(css(".falling")) == ["Too low"] and tab.texts(css(".total")) == ["Too low ×1"]
   tab.click("Skip to the end")
   expect tab.count(css(".falling")) == 0 and tab.texts(css(".total")) == ["Too low ×20"]
+  expect tab.count(css("[transform='translate(550 -440)'] > .total")) == 1
 }
 
 test "a trail runs from the thrower's hands to where the brick was lost" {
