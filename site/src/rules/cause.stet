@@ -22,6 +22,7 @@ pub table Cause | label: Str      | fault: Fault {
 // `missed_by` is what the catcher's hands were doing when they last let the brick go by.
 pub spec fn explains(cause: Cause, throw: Throw, end: Int, missed_by: Hands?) -> Bool {
   was_catchable = any age in 1..=end { catchable(throw, age) }
+  had_no_chance = missed_by is none and every age in 1..end { not catchable(throw, age) }
   was_in_reach = any age in 1..=end { within_reach(throw, age) }
   went_wide = not was_in_reach and not throw.is_blocked(end)
   was_bad_aim = went_wide and not throw.would_arrive_fresh()
@@ -32,8 +33,8 @@ pub spec fn explains(cause: Cause, throw: Throw, end: Int, missed_by: Hands?) ->
   match cause {
     :hands_full => was_catchable and missed_by == :full
     :turning => was_catchable and missed_by == :turning
-    :struck_beam => missed_by is none and throw.obstacle_at(end) is some(:beam(_))
-    :struck_bell => missed_by is none and throw.obstacle_at(end) is some(:bell(_))
+    :struck_beam => had_no_chance and throw.obstacle_at(end) is some(:beam(_))
+    :struck_bell => had_no_chance and throw.obstacle_at(end) is some(:bell(_))
     :too_fast => was_in_reach and not was_catchable and not throw.is_blocked(end)
     :tired => went_wide and throw.would_arrive_fresh()
     :over => was_bad_aim and went_over
@@ -54,8 +55,10 @@ pub fn diagnose(throw: Throw, end: Int, missed_by: Hands?) -> Cause {
     any age in 1..=end { catchable(throw, age) }
   }
 
-  proved require if missed_by is none and not throw.is_blocked(end) {
-    every age in 1..=end { not catchable(throw, age) }
+  proved require if missed_by is none {
+    every age in 1..=end {
+      not catchable(throw, age) or (age == end and throw.is_blocked(end))
+    }
   }
 
   claim explains(result, throw, end, missed_by)
