@@ -1,10 +1,13 @@
-// What the foreman says once a load is over.
+// What the foreman says about a finished load, and about each drop.
+import ./rules/brick { Drop, Hold }
 import ./rules/cause { Cause }
+import ./rules/crew { Worker }
+import ./rules/evidence { last_chance, missed_by_cm, weakened_by }
 import ./rules/job { Job }
 import ./rules/relay { Relay }
 import ./rules/report { Report }
 import ./rules/score { Score }
-import ./words { exact_seconds }
+import ./words { exact_seconds, least_speed, tenths }
 
 pub fn advice(job: Job, relay: Relay) -> Text {
   report = Report.of(relay, relay.now)
@@ -35,5 +38,23 @@ fn remedy(cause: Cause, bricks: Str, thrower: Str, catcher: Str) -> Text {
       "{catcher} was still turning back when {bricks} came by. Allow more time between bricks."
     :struck_beam => "{thrower} hit a beam with {bricks}. Give it a wider berth, and remember that the arc sinks as the arm tires."
     :struck_bell => "{thrower} hit the bell with {bricks}. Match the pace to its swing, or find an arc that clears it."
+  }
+}
+
+pub fn how_close(drop: Drop, catcher: Worker, holds: [Hold]) -> Text {
+  flight = drop.pass.flight
+  match drop.cause {
+    :short | :low | :over => "It missed the ring by {missed_by_cm(flight)} cm."
+    :tired =>
+      "It was {tenths(weakened_by(flight))}% weaker, and missed by {missed_by_cm(flight)} cm."
+    :too_fast =>
+      "It went by at {least_speed(flight)}, and {catcher.title} takes {tenths(catcher.top_speed)}."
+    :struck_beam | :struck_bell => "It was stopped {exact_seconds(flight.age)} after the throw."
+    :hands_full | :turning => {
+      chance = last_chance(flight) else panic("the brick was never catchable")
+      hold = holds.last_where(hold => hold.mason == drop.pass.catcher() and hold.from <= chance)
+        else panic("the catcher was never busy")
+      "{catcher.title} needed {exact_seconds(hold.free_at - chance)} more after brick {hold.brick + 1}."
+    }
   }
 }

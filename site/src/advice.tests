@@ -1,4 +1,5 @@
-import ./rules/scaffold { Plan }
+import ./rules/mason { Aim }
+import ./rules/scaffold { Pace, Plan }
 import ./rules/solutions { plan_of, played, solution }
 
 fn said(job: Job, plan: Plan) -> Text { advice(job, played(job, plan)) }
@@ -17,4 +18,22 @@ test "a clean load that's late is told who holds the pace back" {
   // Osbert turns twice at 0.64 s, and winds up for 1.08 s.
   expect said(:nave, Plan { ..solution(:nave), pace: 30 })
     == "The mortar set at 53 s, so allow less time between bricks. Osbert is the slowest, at 2.36 s a brick."
+}
+
+test "any load ends, and there's something to say about it and each of its drops" (
+  job: Job,
+  pace: Pace,
+  changes: List<(u8, Aim)>,
+) {
+  set_time_limit(120s)
+  var aims = copy solution(job).aims
+  for (mason, aim) in changes { aims[Int(mason) % aims.size] = aim }
+  relay = played(job, Plan { aims, pace })
+  expect not advice(job, relay).is_empty()
+  for drop in Report.of(relay, relay.now).drops {
+    evidence = how_close(drop, job.posts()[drop.pass.catcher()].worker, relay.holds)
+    expect not evidence.contains("-")
+      and not evidence.contains(" 0 cm")
+      and not evidence.contains(" 0.00 s")
+  }
 }

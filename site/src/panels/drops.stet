@@ -1,10 +1,10 @@
 // A table of every dropped brick, with its cause and the evidence for that.
 import fields
 import extra/data_table
+import ../advice { how_close }
 import ../game
 import ../rules/brick { Drop, Hold }
-import ../rules/evidence { last_chance, missed_by_cm, weakened_by }
-import ../words { exact_seconds, least_speed, seconds, tenths }
+import ../words { seconds }
 
 // A replay starts this long before the throw.
 const run_up_ticks = 25
@@ -29,27 +29,8 @@ fn line_for(drop: Drop, holds: [Hold]) -> Line {
     link: "{masons[drop.pass.thrower].name} to {masons[drop.pass.catcher()].name}",
     cause: drop.cause.label,
     fault: drop.cause.fault.name,
-    detail: detail(drop, holds),
+    detail: how_close(drop, game.posts[drop.pass.catcher()].worker, holds),
     thrown_at: drop.pass.flight.throw.tick,
-  }
-}
-
-fn detail(drop: Drop, holds: [Hold]) -> Text {
-  flight = drop.pass.flight
-  catcher = game.posts[drop.pass.catcher()].worker
-  match drop.cause {
-    :short | :low | :over => "It missed the ring by {missed_by_cm(flight)} cm."
-    :tired =>
-      "It was {tenths(weakened_by(flight))}% weaker, and missed by {missed_by_cm(flight)} cm."
-    :too_fast =>
-      "It went by at {least_speed(flight)}, and {catcher.title} takes {tenths(catcher.top_speed)}."
-    :struck_beam | :struck_bell => "It was stopped {exact_seconds(flight.age)} after the throw."
-    :hands_full | :turning => {
-      chance = last_chance(flight) else panic("the brick was never catchable")
-      hold = holds.last_where(hold => hold.mason == drop.pass.catcher() and hold.from <= chance)
-        else panic("the catcher was never busy")
-      "{catcher.title} needed {exact_seconds(hold.free_at - chance)} more after brick {hold.brick + 1}."
-    }
   }
 }
 
