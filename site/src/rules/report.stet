@@ -33,8 +33,8 @@ pub fn Report.lost_by(self, thrower: Size) -> Size {
   @drops.count(drop => drop.pass.thrower == thrower)
 }
 
-// The thrower of the link that lost the most bricks. Of equals, it's the one that lost a brick
-// first.
+// The thrower of the link that lost the most bricks. Of equals, it's the one that lost the earliest
+// brick.
 pub fn Report.worst_link(self) -> Size? {
   claim (result is none) == @drops.is_empty()
   claim if result is some(worst) {
