@@ -1,6 +1,7 @@
 // What the page tests do and read, in a player's terms.
 import test_tabs { BrowserTab, css, open_tab }
 import ./rules/job { Job }
+import ./rules/scaffold { Plan }
 import ./rules/solutions { solution }
 
 // Sound needs a real browser, which is slower, so most tests turn it off.
@@ -32,12 +33,12 @@ pub fn choose(tab: BrowserTab, job: Job) {
   tab.click(css("[role=tab]:nth-of-type({Int(job) + 1})"))
 }
 
-// Opens a job and enters its three-star plan.
-pub fn solve(tab: BrowserTab, job: Job) {
+// Opens a job and enters a plan for it.
+pub fn enter(tab: BrowserTab, job: Job, plan: Plan) {
   choose(tab, job)
-  for i, aim in solution(job).aims {
-    set_aim(tab, job.posts()[i].worker.title, aim.angle, aim.strength)
-  }
-
-  tab.type("Pace", "{solution(job).pace}")
+  for i, aim in plan.aims { set_aim(tab, job.posts()[i].worker.title, aim.angle, aim.strength) }
+  tab.type("Pace", "{plan.pace}")
 }
+
+// Opens a job and enters its three-star plan.
+pub fn solve(tab: BrowserTab, job: Job) { enter(tab, job, solution(job)) }

@@ -1,0 +1,92 @@
+// The proofs are about causes, and the player reads words. So the words are written out again here,
+// and read back from each place where the page shows them.
+import test_tabs { css, open_tab }
+import ./player { enter }
+import ./rules/cause { Cause }
+import ./rules/job { Job }
+import ./rules/report { Report }
+import ./rules/scaffold { Plan }
+import ./rules/solutions { plan_of, played, solution }
+
+with test_tabs
+
+// A load in which every drop has the given cause.
+fn mishap(cause: Cause) -> (Job, Plan) {
+  match cause {
+    :short => (:porch, plan_of([(84, 74), (70, 74)], 30))
+    :low => (:porch, plan_of([(70, 74), (60, 56)], 30))
+    :over => (:porch, plan_of([(72, 90), (70, 74)], 30))
+    :too_fast => (:porch, plan_of([(55, 80), (70, 74)], 30))
+    :tired => (:nave, plan_of([(60, 78), (72, 72), (69, 79)], 30))
+    :hands_full => (:nave, Plan { ..solution(:nave), pace: 15 })
+    :turning => (:nave, Plan { ..solution(:nave), pace: 18 })
+    :struck_beam => (:transept, plan_of([(67, 76), (45, 66), (70, 83)], 30))
+    :struck_bell => (:belfry, Plan { ..solution(:belfry), pace: 25 })
+  }
+}
+
+// The label, and the class that gives it its color.
+table wording(cause: Cause) -> (Str, Str) {
+  :short       => ("Fell short", "fault-aim")
+  :low         => ("Too low", "fault-aim")
+  :over        => ("Went over", "fault-aim")
+  :too_fast    => ("Too fast", "fault-aim")
+  :tired       => ("Thrower tired", "fault-tiring")
+  :hands_full  => ("Hands full", "fault-timing")
+  :turning     => ("Still turning", "fault-timing")
+  :struck_beam => ("Hit a beam", "fault-hazard")
+  :struck_bell => ("Hit the bell", "fault-hazard")
+}
+
+table diagnosis(cause: Cause) -> Str {
+  :short       => "Hob threw 20 bricks short of Agnes. Try a flatter or a harder throw."
+  :low         => "Agnes threw 20 bricks too low for Hugh. Raise the top of the arc."
+  :over        => "Hob threw 20 bricks over Agnes's hands. Lower the top of the arc."
+  :too_fast    => "Hob threw 20 bricks too fast for Agnes. Throw more steeply"
+  :tired       => "Wat tired, and 4 bricks never reached Osbert. Start high in the ring"
+  :hands_full  => "Osbert's hands were full when 10 bricks came by. Allow more time"
+  :turning     => "Osbert was still turning back when 10 bricks came by. Allow more time"
+  :struck_beam => "Agnes hit a beam with 20 bricks. Give it a wider berth"
+  :struck_bell => "Agnes hit the bell with 3 bricks. Match the pace to its swing"
+}
+
+test "each cause reads the same in the table, the chart, the picture and the advice" {
+  set_time_limit(120s)
+  cause = each(Cause.all)
+  (job, plan) = mishap(cause)
+  (label, color) = wording(cause)
+  relay = played(job, plan)
+  drops = Report.of(relay, relay.now).drops
+  expect not drops.is_empty() and drops.all(drop => drop.cause == cause)
+
+  tab = open_tab("/")
+  enter(tab, job, plan)
+  tab.click("Skip to the end")
+  expect tab.texts(css(".drops b.{color}")) == drops.map(_ => Text(label))
+  expect tab.texts(css(".trouble.{color}")) == ["{label} ×{drops.size}"]
+  expect tab.texts(css(".total.{color}")) == ["{label} ×{drops.size}"]
+  expect tab.count(css(".drop.{color}")) == drops.size
+  expect tab.count(css(".lost.{color}")) == drops.size
+  expect tab.has_text(css(".outcome p"), diagnosis(cause))
+
+  tab.type("Time in the load", "{drops[0].pass.flight.tick()}")
+  expect tab.texts(css(".falling.{color}")) == [label]
+}
+
+test "in a load with two causes, each brick keeps its own" {
+  // Osbert misses every other brick, until Wat is too tired to reach him with the last two.
+  tab = open_tab("/")
+  enter(tab, :nave, plan_of([(60, 78), (72, 73), (69, 79)], 20))
+  tab.click("Skip to the end")
+  expect tab.texts(css(".drops tbody td:nth-child(1)"))
+    == [2, 4, 6, 8, 10, 12, 14, 16, 18, 19, 20].map(number => "No. {number}")
+  expect tab.texts(css(".drops b"))
+    == List.filled(9, Text("Still turning")) + List.filled(2, Text("Thrower tired"))
+  expect tab.texts(css(".trouble")) == ["Still turning ×9", "Thrower tired ×2"]
+  expect tab.texts(css(".total")) == ["Still turning ×9", "Thrower tired ×2"]
+  expect tab.has_text(css(".outcome p"), "Osbert was still turning back when 9 bricks came by.")
+
+  // The last brick is lost after 41.9 s.
+  tab.type("Time in the load", "2100")
+  expect tab.texts(css(".falling")) == ["Thrower tired"]
+}
