@@ -21,7 +21,31 @@ pub fn Bell.center(self, tick: Int) -> Point {
   Point { x: @rest.x + (if phase < @swing_ticks { offset } else { -offset }), y: @rest.y }
 }
 
+// The bell is back where it was after each two swings, which is what the player keeps time with.
+pub proof fn the_bell_comes_back(bell: Bell, tick: Int, later: Int) {
+  require later == tick + 2 * bell.swing_ticks
+  claim bell.center(later) == bell.center(tick)
+}
+
+// Whether a brick whose middle is at (x, y) is within its own radius of an obstacle. To a beam the
+// brick is a square, and to the bell it's a circle.
+pub spec fn in_contact(obstacle: Obstacle, x: Int, y: Int, tick: Int) -> Bool {
+  opaque
+  match obstacle {
+    :beam(beam) => {
+      (across, up) = (max(beam.low.x - x, x - beam.high.x), max(beam.low.y - y, y - beam.high.y))
+      max(across, up) <= brick_radius
+    }
+    :bell(bell) => {
+      (across, up) = (x - bell.center(tick).x, y - bell.center(tick).y)
+      across * across + up * up <= (bell.radius + brick_radius) * (bell.radius + brick_radius)
+    }
+  }
+}
+
 pub fn Obstacle.touches(self, brick: Point, tick: Int) -> Bool {
+  claim result == in_contact(self, brick.x, brick.y, tick)
+
   match self {
     :beam(beam) => beam.low.x - brick_radius <= brick.x <= beam.high.x + brick_radius
       and beam.low.y - brick_radius <= brick.y <= beam.high.y + brick_radius

@@ -1,7 +1,7 @@
 // A throw at a catcher, and the facts about each moment of its path.
 import ./arc { Arc, gravity }
 import ./mason { Grasp }
-import ./obstacle { Obstacle }
+import ./obstacle { Obstacle, in_contact }
 
 // Nothing that a mason can throw stays up for this long.
 pub const longest_flight = 250
@@ -34,6 +34,13 @@ pub spec fn catchable(throw: Throw, age: Int) -> Bool {
   within_reach(throw, age) and slow_enough(throw, age)
 }
 
+// The bell is taken where it is at that moment of the load.
+pub spec fn strikes(throw: Throw, age: Int, obstacle: Obstacle) -> Bool {
+  x = throw.grasp.center.x + right_of_hands(throw, age)
+  y = throw.grasp.center.y + above_hands(throw, age)
+  in_contact(obstacle, x, y, throw.tick + age)
+}
+
 pub fn Throw.is_in_reach(self, age: Int) -> Bool {
   claim result == within_reach(self, age)
 
@@ -49,10 +56,19 @@ pub fn Throw.is_slow(self, age: Int) -> Bool {
 pub fn Throw.is_catchable(self, age: Int) -> Bool { @is_in_reach(age) and @is_slow(age) }
 
 pub fn Throw.obstacle_at(self, age: Int) -> Obstacle? {
+  claim match result {
+    some(struck) => @obstacles.has(struck) and strikes(self, age, struck)
+    none => every obstacle in @obstacles { not strikes(self, age, obstacle) }
+  }
+
   @obstacles.first_where(obstacle => obstacle.touches(@arc.at(age), @tick + age))
 }
 
-pub fn Throw.is_blocked(self, age: Int) -> Bool { @obstacle_at(age) is not none }
+pub fn Throw.is_blocked(self, age: Int) -> Bool {
+  claim result == any obstacle in @obstacles { strikes(self, age, obstacle) }
+
+  @obstacle_at(age) is not none
+}
 
 // Whether the brick is beyond the catcher's reach, or is below it and falling.
 pub fn Throw.is_lost(self, age: Int) -> Bool {
