@@ -1,7 +1,7 @@
 // One brick on its way from one mason to the next, a tick at a time.
 import ./arc { Point }
 import ./cause { Cause, Hands, diagnose, explains }
-import ./throw { Throw, catchable }
+import ./throw { Throw, catchable, longest_flight, lost_is_final, within_reach }
 
 pub type Outcome = flying | caught | dropped(Cause)
 
@@ -58,4 +58,16 @@ pub fn rehearse(throw: Throw) -> Flight {
   var flight = Flight(throw)
   while flight.outcome == :flying { flight.advance(:free) }
   flight
+}
+
+// An arm that hasn't tired is never told that it has.
+pub proof fn a_fresh_arm_is_never_blamed(flight: Flight) {
+  require flight.throw.arc == flight.throw.fresh_arc and flight.throw.arc.across >= 0
+  claim flight.outcome != :dropped(:tired)
+
+  if flight.outcome == :dropped(:tired) {
+    prove every later in flight.age..longest_flight { not within_reach(flight.throw, later) } by {
+      lost_is_final(flight.throw, flight.age, later)
+    }
+  }
 }

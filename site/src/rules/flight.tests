@@ -2,7 +2,6 @@ import ./arc { Arc, centimeter, decimeter_per_second }
 import ./evidence { slowest_in_reach }
 import ./mason { Grasp }
 import ./obstacle { Beam, Bell, Obstacle }
-import ./throw { longest_flight }
 
 // Speeds here are in tenths of a meter a second.
 fn launched(across: Int, up: Int) -> Arc {

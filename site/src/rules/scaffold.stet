@@ -20,6 +20,28 @@ pub fn Scaffold.throwers(self) -> Size { @masons.size - 1 }
 
 pub fn Plan.fits(self, scaffold: Scaffold) -> Bool { @aims.size == scaffold.throwers() }
 
+// Whether this is the throw that a mason makes with an aim, after some earlier throws. It's a fresh
+// arm's throw less a share for each of those, at the next mason, past all that's on the scaffold.
+pub spec fn is_thrown_by(
+  throw: Throw,
+  scaffold: Scaffold,
+  thrower: Int,
+  aim: Aim,
+  earlier_throws: Int,
+) -> Bool {
+  opaque
+  if not (0 <= thrower < scaffold.masons.size - 1) { return false }
+  (mason, catcher) = (scaffold.masons[thrower], scaffold.masons[thrower + 1])
+  (arc, fresh) = (throw.arc, throw.fresh_arc)
+  left = 1000 - mason.tiring * earlier_throws
+  fresh == mason.throw(aim, 0)
+    and arc.from == fresh.from
+    and arc.across == fresh.across * left / 1000
+    and arc.up == fresh.up * left / 1000
+    and throw.grasp == catcher.grasp()
+    and throw.obstacles == scaffold.obstacles
+}
+
 pub fn Scaffold.throw(
   self,
   thrower: Int,
@@ -27,6 +49,8 @@ pub fn Scaffold.throw(
   earlier_throws: Int = 0,
   tick: Int = 0,
 ) -> Throw {
+  claim is_thrown_by(result, self, thrower, aim, earlier_throws) and result.tick == tick
+
   Throw {
     arc: @masons[thrower].throw(aim, earlier_throws),
     fresh_arc: @masons[thrower].throw(aim, 0),
