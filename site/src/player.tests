@@ -36,7 +36,10 @@ pub fn choose(tab: BrowserTab, job: Job) {
 // Opens a job and enters a plan for it.
 pub fn enter(tab: BrowserTab, job: Job, plan: Plan) {
   choose(tab, job)
-  for i, aim in plan.aims { set_aim(tab, job.posts()[i].worker.title, aim.angle, aim.strength) }
+  for i, aim in plan.aims {
+    set_aim(tab, job.posts()[i].worker.title, aim.angle, aim.strength)
+  }
+
   tab.type("Pace", "{plan.pace}")
 }
 

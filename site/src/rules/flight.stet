@@ -16,6 +16,10 @@ pub type Flight {
   claim if @outcome == :caught { catchable(@throw, @age) }
   claim if @outcome is :dropped(cause) { explains(cause, @throw, @age, @missed_by) }
   claim if @outcome is :dropped(_) { @throw.is_blocked(@age) or @throw.is_lost(@age) }
+  // No brick flies on, or is caught, once it has hit something or is lost.
+  claim every age in 1..@age { not @throw.is_blocked(age) and not @throw.is_lost(age) }
+  claim if @age > 0 and @outcome is not :dropped(_) { not @throw.is_blocked(@age) }
+  claim if @age > 0 and @outcome == :flying { not @throw.is_lost(@age) }
   claim @missed_by != :free
   claim if @missed_by is not none {
     any age in 1..=@age { catchable(@throw, age) }

@@ -3,6 +3,7 @@ import ./arc { Point, ticks_per_second }
 import ./brick { Brick, Drop, Hold, Pass, Tally }
 import ./cause { Hands }
 import ./flight { Flight }
+import ./laws { flight_of, hands_at, is_blamed_truly, is_free, is_taken_if_good, may_move }
 import ./mason { load_size }
 import ./scaffold { Plan, Scaffold }
 import ./throw { catchable }
@@ -18,7 +19,7 @@ pub type Relay {
   pub readonly throws: List<Int>,
   pub readonly holds: List<Hold> = [],
   pub readonly passes: List<Pass> = [],
-  turning_until: List<Int>,
+  pub readonly turning_until: List<Int>,
   next_lift: Int = 0,
 }
   claim @bricks.size == load_size
@@ -56,46 +57,38 @@ pub fn Relay.is_over(self) -> Bool { @bricks.all(brick => brick is :laid | :drop
 pub fn Relay.hands(self, mason: Int) -> Hands {
   claim (result == :full) == any brick in @bricks { brick.is_held_by(mason) }
   claim (result == :free) == is_free(self, mason, @now)
+  claim result == hands_at(self, mason, @now)
 
   if @bricks.any(brick => brick.is_held_by(mason)) { return :full }
   if @now < @turning_until[mason] { :turning } else { :free }
 }
 
-spec fn is_free(relay: Relay, mason: Int, tick: Int) -> Bool {
-  0 <= mason < relay.turning_until.size
-    and relay.turning_until[mason] <= tick
-    and every brick in relay.bricks { not brick.is_held_by(mason) }
-}
-
-// The only ways in which a brick may move during the tick `tick`, from how things stood before.
-spec fn may_move(before: Relay, tick: Int, from: Brick, to: Brick) -> Bool {
-  match (from, to) {
-    (:waiting, :held(hold)) => hold.mason == 0 and is_free(before, 0, tick)
-    (:held(hold), :airborne(pass)) => pass.thrower == hold.mason and tick >= hold.let_go
-    (:held(hold), :laid) => hold.mason == before.scaffold.masons.size - 1
-    (:airborne(pass), :held(hold)) => hold.mason == pass.thrower + 1
-      and is_free(before, hold.mason, tick)
-      and catchable(pass.flight.throw, pass.flight.age + 1)
-    (:airborne(pass), :airborne(later)) =>
-      pass.thrower == later.thrower and identical(later.flight.throw, pass.flight.throw)
-    (:airborne(pass), :dropped(drop)) => identical(drop.pass.flight.throw, pass.flight.throw)
-    else => identical(from, to)
-  }
-}
-
 pub fn Relay.step(edit self) {
   claim @now == old @now + 1
   claim every i in 0..load_size { may_move(old self, @now, (old @bricks)[i], @bricks[i]) }
+  claim every i in 0..load_size { is_taken_if_good((old @bricks)[i], old self, self) }
+  claim every i in 0..load_size {
+    is_blamed_truly((old @bricks)[i], @bricks[i], old self, self)
+  }
 
   @now += 1
   for index in 0..load_size {
-    // Nobody becomes free partway through a tick, since letting go starts a turn.
+    // A mason's hands change at most once in a tick, by letting go or by taking a brick.
     invariant every mason: Int {
-      if is_free(self, mason, @now) { is_free(old self, mason, @now) }
+      match (hands_at(old self, mason, @now), hands_at(self, mason, @now)) {
+        (:full, :turning) => true
+        (:free, :full) => any i in 0..index { @bricks[i].is_held_by(mason) }
+        (before, after) => before == after
+      }
     }
 
-    // The bricks so far have moved as they may, and the rest haven't moved yet.
+    // The bricks so far have moved as they should, and the rest haven't moved yet.
     invariant every i in 0..index { may_move(old self, @now, (old @bricks)[i], @bricks[i]) }
+    invariant every i in 0..index { is_taken_if_good((old @bricks)[i], old self, self) }
+    invariant every i in 0..index {
+      is_blamed_truly((old @bricks)[i], @bricks[i], old self, self)
+    }
+
     invariant every i in index..load_size { identical(@bricks[i], (old @bricks)[i]) }
 
     @move(index)
@@ -112,8 +105,14 @@ fn Relay.move(edit self, index: Size) {
   claim @now == old @now and identical(@scaffold, old @scaffold)
   claim may_move(old self, @now, (old @bricks)[index], @bricks[index])
   claim every i in 0..load_size { i == index or identical(@bricks[i], (old @bricks)[i]) }
+  claim is_taken_if_good((old @bricks)[index], old self, self)
+  claim is_blamed_truly((old @bricks)[index], @bricks[index], old self, self)
   claim every mason: Int {
-    if is_free(self, mason, @now) { is_free(old self, mason, @now) }
+    match (hands_at(old self, mason, @now), hands_at(self, mason, @now)) {
+      (:full, :turning) => (old @bricks)[index].is_held_by(mason)
+      (:free, :full) => @bricks[index].is_held_by(mason)
+      (before, after) => before == after
+    }
   }
 
   match @bricks[index] {
@@ -160,14 +159,6 @@ fn Relay.let_go(edit self, index: Size, mason: Size) {
   throw = @scaffold.throw(mason, @plan.aims[mason], earlier_throws: @throws[mason], tick: @now)
   @bricks[index] = :airborne(Pass { brick: index, thrower: mason, flight: Flight(throw) })
   @throws[mason] += 1
-}
-
-spec fn flight_of(brick: Brick) -> Flight? {
-  match brick {
-    :airborne(pass) => pass.flight
-    :dropped(drop) => drop.pass.flight
-    else => none
-  }
 }
 
 fn Relay.fly(edit self, index: Size, pass: Pass) {

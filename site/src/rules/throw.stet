@@ -72,6 +72,10 @@ pub fn Throw.is_blocked(self, age: Int) -> Bool {
 
 // Whether the brick is beyond the catcher's reach, or is below it and falling.
 pub fn Throw.is_lost(self, age: Int) -> Bool {
+  spec is_beyond = right_of_hands(self, age) > @grasp.reach
+  spec is_sinking = above_hands(self, age) < -@grasp.reach and @arc.up <= gravity * age
+  claim result == (is_beyond or is_sinking)
+
   brick = @arc.at(age)
   brick.x > @grasp.center.x + @grasp.reach
     or (@arc.climb(age) <= 0 and brick.y < @grasp.center.y - @grasp.reach)

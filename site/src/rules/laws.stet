@@ -1,0 +1,73 @@
+// What has to happen in each tick of a load. `Relay.step` is proved to do just this. None of it is
+// ever run, and it's kept apart from the code that it judges.
+import ./brick { Brick, Pass }
+import ./cause { Hands }
+import ./flight { Flight }
+import ./relay { Relay }
+import ./throw { catchable }
+
+pub spec fn is_free(relay: Relay, mason: Int, tick: Int) -> Bool {
+  0 <= mason < relay.turning_until.size
+    and relay.turning_until[mason] <= tick
+    and every brick in relay.bricks { not brick.is_held_by(mason) }
+}
+
+pub spec fn hands_at(relay: Relay, mason: Int, tick: Int) -> Hands {
+  if any brick in relay.bricks { brick.is_held_by(mason) } { return :full }
+  if is_free(relay, mason, tick) { :free } else { :turning }
+}
+
+// The only ways in which a brick may move during the tick `tick`, from how things stood before.
+pub spec fn may_move(before: Relay, tick: Int, from: Brick, to: Brick) -> Bool {
+  match (from, to) {
+    (:waiting, :held(hold)) => hold.mason == 0 and is_free(before, 0, tick)
+    (:held(hold), :airborne(pass)) => pass.thrower == hold.mason and tick >= hold.let_go
+    (:held(hold), :laid) => hold.mason == before.scaffold.masons.size - 1
+    (:airborne(pass), :held(hold)) =>
+      hold.mason == pass.thrower + 1 and is_free(before, hold.mason, tick) and has_chance(pass)
+    (:airborne(pass), :airborne(later)) => flies_on(pass, later)
+    (:airborne(pass), :dropped(drop)) => flies_on(pass, drop.pass)
+    (:airborne(_), _) => false
+    else => identical(from, to)
+  }
+}
+
+// A brick never hangs in the air, skips ahead or changes course.
+spec fn flies_on(pass: Pass, later: Pass) -> Bool {
+  (later.brick, later.thrower) == (pass.brick, pass.thrower)
+    and identical(later.flight.throw, pass.flight.throw)
+    and later.flight.age == pass.flight.age + 1
+}
+
+// Whether the coming tick has the brick in reach and slow, with nothing in its way.
+pub spec fn has_chance(pass: Pass) -> Bool {
+  opaque
+  (throw, age) = (pass.flight.throw, pass.flight.age + 1)
+  catchable(throw, age) and not throw.is_blocked(age)
+}
+
+// A good brick that goes by is blamed on what the catcher's hands were doing, as the tick began or
+// as it ended. At any other time, the blame stays as it was.
+pub spec fn is_blamed_truly(from: Brick, to: Brick, before: Relay, after: Relay) -> Bool {
+  :airborne(pass) = from else return true
+  flight = flight_of(to) else return true
+  if not has_chance(pass) { return flight.missed_by == pass.flight.missed_by }
+  flight.missed_by == hands_at(before, pass.thrower + 1, after.now)
+    or flight.missed_by == hands_at(after, pass.thrower + 1, after.now)
+}
+
+pub spec fn flight_of(brick: Brick) -> Flight? {
+  match brick {
+    :airborne(pass) => pass.flight
+    :dropped(drop) => drop.pass.flight
+    else => none
+  }
+}
+
+// A free catcher never lets a good brick go by, unless it's to take another in the same tick.
+pub spec fn is_taken_if_good(brick: Brick, before: Relay, after: Relay) -> Bool {
+  :airborne(pass) = brick else return true
+  if has_chance(pass) and is_free(before, pass.thrower + 1, after.now) {
+    hands_at(after, pass.thrower + 1, after.now) == :full
+  }
+}
