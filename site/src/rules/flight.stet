@@ -12,6 +12,7 @@ pub type Flight {
   pub readonly outcome: Outcome = :flying,
   pub readonly missed_by: Hands? = none,
 }
+  claim @throw.arc.across > 0
   // A brick is only caught within reach and slow, and every drop has a label that's true of it.
   claim if @outcome == :caught { catchable(@throw, @age) }
   claim if @outcome is :dropped(cause) { explains(cause, @throw, @age, @missed_by) }
@@ -28,7 +29,11 @@ pub type Flight {
     every age in 1..=@age { not catchable(@throw, age) }
   }
 
-pub fn Flight.new(throw: Throw) -> Flight { Flight { throw } }
+pub fn Flight.new(throw: Throw) -> Flight {
+  proved require throw.arc.across > 0
+
+  Flight { throw }
+}
 
 pub fn Flight.position(self) -> Point { @throw.arc.at(@age) }
 
@@ -59,14 +64,25 @@ pub fn Flight.advance(edit self, hands: Hands) {
 
 // Flies a throw to its end, toward a catcher who is free all the while.
 pub fn rehearse(throw: Throw) -> Flight {
+  proved require throw.arc.across > 0
+
   var flight = Flight(throw)
   while flight.outcome == :flying { flight.advance(:free) }
   flight
 }
 
+// A brick that hit nothing is given up only once it can never come within reach.
+pub proof fn none_is_given_up_early(flight: Flight, later: Int) {
+  require flight.outcome is :dropped(_) and not flight.throw.is_blocked(flight.age)
+  require later >= flight.age
+  claim not within_reach(flight.throw, later)
+
+  lost_is_final(flight.throw, flight.age, later)
+}
+
 // An arm that hasn't tired is never told that it has.
 pub proof fn a_fresh_arm_is_never_blamed(flight: Flight) {
-  require flight.throw.arc == flight.throw.fresh_arc and flight.throw.arc.across >= 0
+  require flight.throw.arc == flight.throw.fresh_arc
   claim flight.outcome != :dropped(:tired)
 
   if flight.outcome == :dropped(:tired) {

@@ -1,9 +1,10 @@
 // What has to happen in each tick of a load. `Relay.step` is proved to do just this. None of it is
 // ever run, and it's kept apart from the code that it judges.
-import ./brick { Brick, Pass }
+import ./brick { Brick, Hold, Pass }
 import ./cause { Hands }
 import ./flight { Flight }
 import ./relay { Relay }
+import ./scaffold { is_thrown_by }
 import ./throw { catchable }
 
 pub spec fn is_free(relay: Relay, mason: Int, tick: Int) -> Bool {
@@ -21,7 +22,7 @@ pub spec fn hands_at(relay: Relay, mason: Int, tick: Int) -> Hands {
 pub spec fn may_move(before: Relay, tick: Int, from: Brick, to: Brick) -> Bool {
   match (from, to) {
     (:waiting, :held(hold)) => hold.mason == 0 and is_free(before, 0, tick)
-    (:held(hold), :airborne(pass)) => pass.thrower == hold.mason and tick >= hold.let_go
+    (:held(hold), :airborne(pass)) => tick >= hold.let_go and is_thrown(before, tick, hold, pass)
     (:held(hold), :laid) => hold.mason == before.scaffold.masons.size - 1
     (:airborne(pass), :held(hold)) =>
       hold.mason == pass.thrower + 1 and is_free(before, hold.mason, tick) and has_chance(pass)
@@ -30,6 +31,26 @@ pub spec fn may_move(before: Relay, tick: Int, from: Brick, to: Brick) -> Bool {
     (:airborne(_), _) => false
     else => identical(from, to)
   }
+}
+
+// Whether a brick has got far enough up the chain that this mason must have thrown it.
+pub spec fn has_left(brick: Brick, mason: Int) -> Bool {
+  match brick {
+    :waiting => false
+    :held(hold) => hold.mason > mason
+    :airborne(pass) => pass.thrower >= mason
+    :dropped(drop) => drop.pass.thrower >= mason
+    :laid => true
+  }
+}
+
+// A brick leaves as the player aimed it, weakened by its thrower's own earlier throws.
+spec fn is_thrown(before: Relay, tick: Int, hold: Hold, pass: Pass) -> Bool {
+  (mason, throw) = (hold.mason, pass.flight.throw)
+  pass.thrower == mason
+    and mason < before.scaffold.masons.size - 1
+    and (throw.tick, pass.flight.age) == (tick, 0)
+    and is_thrown_by(throw, before.scaffold, mason, before.plan.aims[mason], before.throws[mason])
 }
 
 // A brick never hangs in the air, skips ahead or changes course.

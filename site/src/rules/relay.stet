@@ -3,7 +3,9 @@ import ./arc { Point, ticks_per_second }
 import ./brick { Brick, Drop, Hold, Pass, Tally }
 import ./cause { Hands }
 import ./flight { Flight }
-import ./laws { flight_of, hands_at, is_blamed_truly, is_free, is_taken_if_good, may_move }
+import ./laws {
+  flight_of, hands_at, has_left, is_blamed_truly, is_free, is_taken_if_good, may_move,
+}
 import ./mason { load_size }
 import ./scaffold { Plan, Scaffold }
 import ./throw { catchable }
@@ -28,6 +30,11 @@ pub type Relay {
     every j, other in @bricks {
       if one is :held(a) and other is :held(b) and i != j { a.mason != b.mason }
     }
+  }
+  claim @plan.aims.size == @scaffold.masons.size - 1 and @throws.size == @scaffold.masons.size
+  // A mason tires from the bricks that they've thrown, and from no others.
+  claim every mason in 0..@scaffold.masons.size - 1 {
+    @throws[mason] == @bricks.count(brick => has_left(brick, mason))
   }
   // A brick in the air is aimed at the hands of the next mason in the chain.
   claim every brick in @bricks {
@@ -65,6 +72,7 @@ pub fn Relay.hands(self, mason: Int) -> Hands {
 
 pub fn Relay.step(edit self) {
   claim @now == old @now + 1
+  claim identical(@scaffold, old @scaffold) and identical(@plan, old @plan)
   claim every i in 0..load_size { may_move(old self, @now, (old @bricks)[i], @bricks[i]) }
   claim every i in 0..load_size { is_taken_if_good((old @bricks)[i], old self, self) }
   claim every i in 0..load_size {
@@ -80,6 +88,11 @@ pub fn Relay.step(edit self) {
         (:free, :full) => any i in 0..index { @bricks[i].is_held_by(mason) }
         (before, after) => before == after
       }
+    }
+
+    // Only a mason who's now turning back can have thrown in this tick.
+    invariant every mason in 0..@throws.size {
+      if hands_at(self, mason, @now) != :turning { @throws[mason] == (old @throws)[mason] }
     }
 
     // The bricks so far have moved as they should, and the rest haven't moved yet.
@@ -102,7 +115,7 @@ pub fn Relay.run_to(edit self, tick: Int = Int.max_value()) {
 
 fn Relay.move(edit self, index: Size) {
   require index < load_size
-  claim @now == old @now and identical(@scaffold, old @scaffold)
+  claim @now == old @now and identical(@scaffold, old @scaffold) and identical(@plan, old @plan)
   claim may_move(old self, @now, (old @bricks)[index], @bricks[index])
   claim every i in 0..load_size { i == index or identical(@bricks[i], (old @bricks)[i]) }
   claim is_taken_if_good((old @bricks)[index], old self, self)
@@ -115,6 +128,10 @@ fn Relay.move(edit self, index: Size) {
     }
   }
 
+  claim every mason in 0..@throws.size {
+    if hands_at(self, mason, @now) != :turning { @throws[mason] == (old @throws)[mason] }
+  }
+
   match @bricks[index] {
     :waiting => if @now >= @next_lift and @hands(0) == :free { @lift(index) }
     :held(hold) => if @now >= hold.let_go { @let_go(index, hold.mason) }
@@ -124,14 +141,24 @@ fn Relay.move(edit self, index: Size) {
 }
 
 fn Relay.lift(edit self, index: Size) {
+  proved require index < load_size and @bricks[index] is :waiting
   proved require is_free(self, 0, @now)
 
   @take_hold(index, 0, none)
   @next_lift = @now + @plan.pace * ticks_per_second / 10
 }
 
+spec fn is_coming_to(brick: Brick, mason: Int) -> Bool {
+  if brick is :airborne(pass) {
+    mason == pass.thrower + 1
+  } else {
+    brick is :waiting and mason == 0
+  }
+}
+
 // The mason turns around, winds up or lays the brick, lets go, and turns back.
 fn Relay.take_hold(edit self, index: Size, mason: Size, caught_at: Point?) {
+  proved require index < load_size and is_coming_to(@bricks[index], mason)
   proved require is_free(self, mason, @now)
 
   turn = @scaffold.masons[mason].turn_ticks
@@ -148,6 +175,7 @@ fn Relay.take_hold(edit self, index: Size, mason: Size, caught_at: Point?) {
 }
 
 fn Relay.let_go(edit self, index: Size, mason: Size) {
+  proved require index < load_size and @bricks[index].is_held_by(mason)
   claim @turning_until[mason] == @now + @scaffold.masons[mason].turn_ticks
 
   @turning_until[mason] = @now + @scaffold.masons[mason].turn_ticks

@@ -78,6 +78,14 @@ test "a tiring arm delivers the first bricks and not the last" {
   expect causes[11..].all(cause => cause == :tired)
 }
 
+test "a mason doesn't tire from bricks that never reached them" {
+  // The middle mason gets every other brick, so the last of theirs is their tenth.
+  relay = finished(stairs([10, 40, 10]), [good, good], 20)
+  expect relay.throws == [20, 10, 0]
+  last = relay.passes.last_where(pass => pass.thrower == 1) else panic("nothing was thrown")
+  expect last.brick == 18 and last.flight.throw.arc == relay.scaffold.masons[1].throw(good, 9)
+}
+
 // The aims are near a good one, so that most bricks get far enough to crowd the catchers.
 type Nudge = Int where -4 <= it <= 4
 
