@@ -3,14 +3,12 @@ import ./arc { Point, ticks_per_second }
 import ./brick { Brick, Drop, Hold, Pass, Tally }
 import ./cause { Hands }
 import ./flight { Flight }
-import ./laws {
-  flight_of, hands_at, has_left, is_blamed_truly, is_free, is_taken_if_good, may_move,
-}
+import ./laws { brick_obeys, flight_of, hands_at, has_left, is_free, mason_obeys }
 import ./mason { load_size }
 import ./scaffold { Plan, Scaffold }
 import ./throw { catchable }
 
-const laying_ticks = 25
+pub const laying_ticks = 25
 
 // `holds` and `passes` are the load's history. A pass is added once it has ended.
 pub type Relay {
@@ -22,7 +20,7 @@ pub type Relay {
   pub readonly holds: List<Hold> = [],
   pub readonly passes: List<Pass> = [],
   pub readonly turning_until: List<Int>,
-  next_lift: Int = 0,
+  pub readonly next_lift: Int = 0,
 }
   claim @bricks.size == load_size
   // No mason ever holds two bricks.
@@ -31,7 +29,7 @@ pub type Relay {
       if one is :held(a) and other is :held(b) and i != j { a.mason != b.mason }
     }
   }
-  claim @plan.aims.size == @scaffold.masons.size - 1 and @throws.size == @scaffold.masons.size
+  claim @plan.aims.size + 1 == @scaffold.masons.size == @throws.size == @turning_until.size
   // A mason tires from the bricks that they've thrown, and from no others.
   claim every mason in 0..@scaffold.masons.size - 1 {
     @throws[mason] == @bricks.count(brick => has_left(brick, mason))
@@ -46,7 +44,10 @@ pub type Relay {
 
 pub fn Relay.new(scaffold: Scaffold, plan: Plan) -> Relay {
   require plan.fits(scaffold)
+  claim identical(result.scaffold, scaffold) and identical(result.plan, plan)
   claim every brick in result.bricks { brick is :waiting }
+  claim result.now == 0 and result.next_lift == 0
+  claim every mason in 0..scaffold.masons.size { is_free(result, mason, 0) }
 
   zeros = List.filled(scaffold.masons.size, 0)
   bricks = List.filled(load_size, Brick.waiting)
@@ -73,11 +74,8 @@ pub fn Relay.hands(self, mason: Int) -> Hands {
 pub fn Relay.step(edit self) {
   claim @now == old @now + 1
   claim identical(@scaffold, old @scaffold) and identical(@plan, old @plan)
-  claim every i in 0..load_size { may_move(old self, @now, (old @bricks)[i], @bricks[i]) }
-  claim every i in 0..load_size { is_taken_if_good((old @bricks)[i], old self, self) }
-  claim every i in 0..load_size {
-    is_blamed_truly((old @bricks)[i], @bricks[i], old self, self)
-  }
+  claim every i in 0..load_size { brick_obeys(old self, self, i) }
+  claim every mason in 0..@scaffold.masons.size { mason_obeys(old self, self, mason) }
 
   @now += 1
   for index in 0..load_size {
@@ -90,18 +88,10 @@ pub fn Relay.step(edit self) {
       }
     }
 
-    // Only a mason who's now turning back can have thrown in this tick.
-    invariant every mason in 0..@throws.size {
-      if hands_at(self, mason, @now) != :turning { @throws[mason] == (old @throws)[mason] }
-    }
+    invariant every mason in 0..@scaffold.masons.size { mason_obeys(old self, self, mason) }
 
     // The bricks so far have moved as they should, and the rest haven't moved yet.
-    invariant every i in 0..index { may_move(old self, @now, (old @bricks)[i], @bricks[i]) }
-    invariant every i in 0..index { is_taken_if_good((old @bricks)[i], old self, self) }
-    invariant every i in 0..index {
-      is_blamed_truly((old @bricks)[i], @bricks[i], old self, self)
-    }
-
+    invariant every i in 0..index { brick_obeys(old self, self, i) }
     invariant every i in index..load_size { identical(@bricks[i], (old @bricks)[i]) }
 
     @move(index)
@@ -116,20 +106,15 @@ pub fn Relay.run_to(edit self, tick: Int = Int.max_value()) {
 fn Relay.move(edit self, index: Size) {
   require index < load_size
   claim @now == old @now and identical(@scaffold, old @scaffold) and identical(@plan, old @plan)
-  claim may_move(old self, @now, (old @bricks)[index], @bricks[index])
+  claim brick_obeys(old self, self, index)
   claim every i in 0..load_size { i == index or identical(@bricks[i], (old @bricks)[i]) }
-  claim is_taken_if_good((old @bricks)[index], old self, self)
-  claim is_blamed_truly((old @bricks)[index], @bricks[index], old self, self)
+  claim every mason in 0..@scaffold.masons.size { mason_obeys(old self, self, mason) }
   claim every mason: Int {
     match (hands_at(old self, mason, @now), hands_at(self, mason, @now)) {
       (:full, :turning) => (old @bricks)[index].is_held_by(mason)
       (:free, :full) => @bricks[index].is_held_by(mason)
       (before, after) => before == after
     }
-  }
-
-  claim every mason in 0..@throws.size {
-    if hands_at(self, mason, @now) != :turning { @throws[mason] == (old @throws)[mason] }
   }
 
   match @bricks[index] {
