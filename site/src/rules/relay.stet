@@ -41,6 +41,16 @@ pub type Relay {
         and pass.flight.throw.grasp == @scaffold.masons[pass.thrower + 1].grasp()
     }
   }
+  // Whatever is done to a load, it keeps its plan, and a brick that's laid or dropped stays so.
+  claim every method { keeps_its_past(old self, self) }
+
+spec fn keeps_its_past(before: Relay, after: Relay) -> Bool {
+  identical(after.scaffold, before.scaffold)
+    and identical(after.plan, before.plan)
+    and every i in 0..load_size {
+      if before.bricks[i] is :laid | :dropped(_) { identical(after.bricks[i], before.bricks[i]) }
+    }
+}
 
 pub fn Relay.new(scaffold: Scaffold, plan: Plan) -> Relay {
   require plan.fits(scaffold)
@@ -60,7 +70,11 @@ pub fn Relay.tally(self) -> Tally {
   Tally.of(@bricks)
 }
 
-pub fn Relay.is_over(self) -> Bool { @bricks.all(brick => brick is :laid | :dropped(_)) }
+pub fn Relay.is_over(self) -> Bool {
+  claim result == (@tally().laid + @tally().dropped == 20)
+
+  @bricks.all(brick => brick is :laid | :dropped(_))
+}
 
 pub fn Relay.hands(self, mason: Int) -> Hands {
   claim (result == :full) == any brick in @bricks { brick.is_held_by(mason) }
@@ -100,6 +114,9 @@ pub fn Relay.step(edit self) {
 
 // Steps to the given tick, or to the end of the load if that comes first.
 pub fn Relay.run_to(edit self, tick: Int = Int.max_value()) {
+  claim @now >= tick or @is_over()
+  claim old @now <= @now <= max(old @now, tick)
+
   while @now < tick and not @is_over() { @step() }
 }
 
