@@ -1,0 +1,215 @@
+// A second, plain version of a load, written from README.md. It goes a mason at a time where the
+// relay goes a tick at a time, and takes only the jobs' numbers and the bell's path from the rules.
+// So it also checks what the claims share with the code, and the history that the chart draws.
+import ./arc { Point }
+import ./cause { Cause }
+import ./crew { Post }
+import ./job { Job }
+import ./mason { Aim }
+import ./obstacle { Obstacle }
+import ./relay { Relay }
+import ./scaffold { Pace, Plan }
+import ./solutions { played, solution }
+
+// A mason had a brick from the tick `from`.
+data Spell { mason: Int, brick: Int, from: Int, let_go: Int, free_at: Int }
+
+// A throw ended at the tick `at`, with no cause if it was caught.
+data Ending { thrower: Int, brick: Int, at: Int, cause: Cause? }
+
+data History { spells: List<Spell> = [], endings: List<Ending> = [] }
+
+// Lengths are in micrometers, and are measured from the catcher's hands.
+data Instant {
+  tick: Int,
+  x: Int,
+  y: Int,
+  is_rising: Bool,
+  is_near: Bool,
+  is_slow: Bool,
+  hit: Cause?,
+}
+
+const cm = 10_000
+
+fn hit_at(obstacles: [Obstacle], x: Int, y: Int, tick: Int) -> Cause? {
+  for obstacle in obstacles {
+    match obstacle {
+      :beam(beam) => {
+        (near_x, near_y) = (x.clamp(beam.low.x, beam.high.x), y.clamp(beam.low.y, beam.high.y))
+        if max((x - near_x).abs(), (y - near_y).abs()) <= 12 * cm { return :struck_beam }
+      }
+      :bell(bell) => {
+        Point { x: bell_x, y: bell_y } = bell.center(tick)
+        if is_within(x - bell_x, y - bell_y, bell.radius + 12 * cm) { return :struck_bell }
+      }
+    }
+  }
+
+  none
+}
+
+fn is_within(x: Int, y: Int, limit: Int) -> Bool { x * x + y * y <= limit * limit }
+
+// Three seconds of a throw, as if nothing stopped it. The first instant is the one of letting go.
+fn path(
+  from: Post,
+  to: Post,
+  aim: Aim,
+  throws: Int,
+  tick: Int,
+  obstacles: [Obstacle],
+) -> List<Instant> {
+  (speed, angle) = (F64(aim.strength) * 2000.0, F64(aim.angle).to_radians())
+  left = 1000 - from.worker.tiring * throws
+  across = (speed * angle.cos()).round().to_int_clamped() * left / 1000
+  var up = (speed * angle.sin()).round().to_int_clamped() * left / 1000
+  var x = (from.x + 40) * cm, y = (from.y + 125) * cm, instants = List<Instant>()
+  for age in 0..150 {
+    (right, above) = (x - (to.x - 40) * cm, y - (to.y + 125) * cm)
+    instants.push(Instant {
+      tick: tick + age,
+      x: right,
+      y: above,
+      is_rising: up > 0,
+      is_near: is_within(right, above, to.worker.reach * cm),
+      is_slow: is_within(across, up, to.worker.top_speed * 2000),
+      hit: hit_at(obstacles, x, y, tick + age),
+    })
+
+    x += across
+    y += up - 1960
+    up -= 3920
+  }
+
+  instants
+}
+
+fn is_good(instant: Instant) -> Bool { instant.is_near and instant.is_slow and instant.hit is none }
+
+// When a throw ends, and why it was dropped if it was. `busy` is the catcher's last brick.
+fn fate(thrown: [Instant], fresh: [Instant], reach: Int, busy: Spell?) -> (Int, Cause?) {
+  end = thrown.find_where(
+    m => m.hit is not none or m.x > reach or (m.y < -reach and not m.is_rising)
+  ) else panic("it's still in the air")
+  (flown, tick) = (thrown[..end + 1], thrown[end].tick)
+  if flown.first_where(m => is_good(m) and m.tick >= (busy?.free_at else 0)) is some(instant) {
+    return (instant.tick, none)
+  }
+
+  if flown.last_where(is_good) is some(chance) {
+    return (tick, if chance.tick < (busy?.let_go else 0) { :hands_full } else { :turning })
+  }
+
+  if thrown[end].hit is some(cause) { return (tick, cause) }
+  if flown.any(m => m.is_near) { return (tick, :too_fast) }
+  if fresh.first_where(m => is_good(m) or m.hit is not none) is some(m) and is_good(m) {
+    return (tick, :tired)
+  }
+
+  if flown.first_where(m => m.x >= 0) is some(passing) {
+    return (tick, if passing.y > 0 { :over } else { :low })
+  }
+
+  (tick, if thrown.all(m => m.y < -reach) { :low } else { :short })
+}
+
+fn spell(job: Job, plan: Plan, mason: Int, brick: Int, from: Int) -> Spell {
+  turn = job.posts()[mason].worker.turn_ticks
+  work = if mason < plan.aims.size { plan.aims[mason].strength - 25 } else { 25 }
+  Spell { mason, brick, from, let_go: from + turn + work, free_at: from + 2 * turn + work }
+}
+
+fn modeled(job: Job, plan: Plan) -> History {
+  (posts, obstacles) = (job.posts(), job.scaffold().obstacles)
+  var history = History {}, due = 1
+  for brick in 0..20 {
+    lifted = spell(job, plan, 0, brick, due)
+    due = max(due + 5 * plan.pace, lifted.free_at)
+    history.spells.push(lifted)
+  }
+
+  for thrower, aim in plan.aims {
+    (from, to) = (posts[thrower], posts[thrower + 1])
+    var busy: Spell? = none
+    for throws, held in history.spells.filter(held => held.mason == thrower) {
+      thrown = path(from, to, aim, throws, held.let_go, obstacles)
+      fresh = path(from, to, aim, 0, held.let_go, obstacles)
+      (at, cause) = fate(thrown[1..], fresh[1..], to.worker.reach * cm, busy)
+      history.endings.push(Ending { thrower, brick: held.brick, at, cause })
+      if cause is not none { continue }
+      caught = spell(job, plan, thrower + 1, held.brick, at)
+      busy = caught
+      history.spells.push(caught)
+    }
+  }
+
+  history
+}
+
+fn recorded(relay: Relay) -> History {
+  spells = relay.holds.map(hold => Spell {
+    mason: hold.mason,
+    brick: hold.brick,
+    from: hold.from,
+    let_go: hold.let_go,
+    free_at: hold.free_at,
+  })
+
+  endings = relay.passes.map(pass => Ending {
+    thrower: pass.thrower,
+    brick: pass.brick,
+    at: pass.flight.tick(),
+    cause: if pass.flight.outcome is :dropped(cause) { some(cause) } else { none },
+  })
+
+  History { spells: spells.sorted_by(it => it.mason), endings: endings.sorted_by(it => it.thrower) }
+}
+
+// Expects the relay and the model to agree, and returns the causes that the load had.
+fn compare(job: Job, plan: Plan) -> List<Cause> {
+  (relay, model) = (played(job, plan), modeled(job, plan))
+  expect recorded(relay) == model
+  for i, brick in relay.bricks {
+    last = model.endings.last_where(ending => ending.brick == i) else panic("it was never thrown")
+    expect last.cause == if brick is :dropped(drop) { some(drop.cause) } else { none }
+  }
+
+  model.endings.filter_map(ending => ending.cause)
+}
+
+// The aims are near a winning plan's, so that most bricks get far enough for things to go wrong.
+type Nudge = Int where -6 <= it <= 6
+
+test "any load goes as the plain version says" (
+  job: Job,
+  pace: Pace,
+  nudges: List<(u8, Nudge, Nudge)>,
+  wild: (u8, Aim)?,
+) {
+  set_time_limit(120s)
+  winning = solution(job).aims
+  var aims = copy winning
+  for (mason, steeper, harder) in nudges {
+    i = Int(mason) % aims.size
+    aims[i] = Aim { angle: winning[i].angle + steeper, strength: winning[i].strength + harder }
+  }
+
+  if wild is some((mason, aim)) { aims[Int(mason) % aims.size] = aim }
+  _ = compare(job, Plan { aims, pace })
+}
+
+test "loads with every cause between them go as the plain version says" {
+  set_time_limit(120s)
+  var seen = List<Cause>()
+  for job in Job.all {
+    for pace in [15, 18, 25] { seen.append(compare(job, Plan { ..solution(job), pace })) }
+    for (steeper, harder) in [(0, -4), (0, 14), (-12, 6), (12, 0), (0, -20)] {
+      var aims = copy solution(job).aims
+      aims[1] = Aim { angle: aims[1].angle + steeper, strength: aims[1].strength + harder }
+      seen.append(compare(job, Plan { aims, pace: 30 }))
+    }
+  }
+
+  expect Cause.all.filter(cause => not seen.has(cause)) == []
+}
