@@ -6,6 +6,15 @@ import ./relay { Relay }
 pub data Report { holds: List<Hold>, passes: List<Pass>, drops: List<Drop> }
 
 pub fn Report.of(relay: Relay, until: Int) -> Report {
+  // No drop is left out or made up.
+  claim every brick in relay.bricks {
+    if brick is :dropped(drop) and drop.pass.flight.tick() <= until { result.drops.has(drop) }
+  }
+
+  claim every drop in result.drops {
+    relay.bricks.has(:dropped(drop)) and drop.pass.flight.tick() <= until
+  }
+
   drops = relay.bricks.filter_map(brick => if brick is :dropped(drop) { some(drop) } else { none })
   Report {
     holds: relay.holds.filter(hold => hold.from <= until),
@@ -23,6 +32,15 @@ fn Report.count(self, thrower: Size, cause: Cause) -> Size {
 
 // What went wrong after a thrower let go, with the commonest cause first.
 pub fn Report.troubles(self, thrower: Size) -> List<Trouble> {
+  claim every trouble in result {
+    trouble.thrower == thrower
+      and 0
+        < trouble.count
+        == @drops.count(drop => drop.pass.thrower == thrower and drop.cause == trouble.cause)
+  }
+
+  claim every i in 1..result.size { result[i - 1].count >= result[i].count }
+
   var troubles = Cause.all.map(cause => Trouble { thrower, cause, count: @count(thrower, cause) })
   troubles.retain(trouble => trouble.count > 0)
   troubles.sort_by(trouble => 0 - Int(trouble.count))
@@ -33,12 +51,16 @@ pub fn Report.lost_by(self, thrower: Size) -> Size {
   @drops.count(drop => drop.pass.thrower == thrower)
 }
 
+spec fn losses(drops: [Drop], thrower: Int) -> Int {
+  drops.count(drop => drop.pass.thrower == thrower)
+}
+
 // The thrower of the link that lost the most bricks. Of equals, it's the one that lost the earliest
 // brick.
 pub fn Report.worst_link(self) -> Size? {
   claim (result is none) == @drops.is_empty()
   claim if result is some(worst) {
-    every drop in @drops { @lost_by(drop.pass.thrower) <= @lost_by(worst) }
+    every drop in @drops { losses(@drops, drop.pass.thrower) <= losses(@drops, worst) }
   }
 
   var worst = (try @drops.first()).pass.thrower

@@ -1,3 +1,6 @@
+import ./job { Job }
+import ./mason { Aim }
+import ./scaffold { Pace, Plan }
 import ./solutions { plan_of, played, solution }
 
 // Wat throws too gently to last, and the pace is too fast for Osbert.
@@ -9,6 +12,40 @@ test "a report only knows what had happened by its tick" {
   for tick in 0..relay.now by 97 {
     earlier.run_to(tick)
     expect Report.of(relay, tick) == Report.of(earlier, Int.max_value())
+  }
+}
+
+test "a report knows of a lift, a catch and a drop from the very tick that each happens" {
+  // Hob lifts the first brick at tick 1, Agnes takes it at 91, and it's lost at 167.
+  relay = played(:porch, Job.porch.starting_plan())
+  sizes = [0, 1, 90, 91, 166, 167].map(tick => {
+    report = Report.of(relay, tick)
+    (report.holds.size, report.passes.size, report.drops.size)
+  })
+
+  expect sizes == [(0, 0, 0), (1, 0, 0), (1, 0, 0), (2, 1, 0), (3, 1, 0), (3, 2, 1)]
+}
+
+test "the worst link has lost the most, and of equals it's the one that lost the earliest brick" {
+  // Agnes loses every brick that she gets, and Hob loses them all from the tenth on.
+  relay = played(:porch, plan_of([(70, 68), (60, 56)], 24))
+  drops = Report.of(relay, relay.now).drops
+  expect drops.map(drop => Int(drop.pass.thrower)) == List.filled(9, 1) + List.filled(11, 0)
+  worst = [9, 17, 18, 19, 20].map(
+    count => Report { holds: [], passes: [], drops: drops[..count] }.worst_link()
+  )
+  expect worst == [1, 1, 1, 0, 0]
+}
+
+test "a link's troubles add up to its drops, on any job" (job: Job, pace: Pace, aim: Aim) {
+  var aims = copy solution(job).aims
+  aims[1] = aim
+  relay = played(job, Plan { aims, pace })
+  report = Report.of(relay, relay.now)
+  expect report.drops.size == relay.tally().dropped
+  for thrower in 0..aims.size {
+    expect report.troubles(thrower).sum(trouble => Int(trouble.count))
+      == report.drops.count(drop => drop.pass.thrower == thrower)
   }
 }
 
