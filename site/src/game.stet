@@ -13,7 +13,7 @@ import ./rules/score { Score }
 
 pub type Mode = planning | playing | paused
 
-live progress = storage.slot("bricks-up-the-scaffold", Progress {})
+live progress = storage.slot("bricks-up-the-scaffold", Progress())
 
 // These two start from what was saved, but don't follow it, so another tab can't disturb a load.
 pub var job = @progress.value.job
@@ -52,7 +52,7 @@ pub fn choose(job: Job) {
   @plan = @progress.value.plan_for(job)
   @mode = :planning
   @load = none
-  @progress.change(it => it.job = job)
+  @progress.change(it => it.keep_job(job))
 }
 
 pub fn set_aim(thrower: Int, aim: Aim) {

@@ -1,6 +1,8 @@
 import test_tabs { BrowserTab, css, open_blank_tab, open_tab, wait }
-import ../player { choose, open_quietly, set_aim, solve }
+import ../player { choose, enter, open_quietly, set_aim, solve }
 import ../rules/job { Job }
+import ../rules/scaffold { Plan }
+import ../rules/solutions { solution }
 
 with test_tabs
 
@@ -21,9 +23,23 @@ test "a load that's played through earns its stars only at the end, and leads to
   wait(2s)
   expect tab.texts(css(".outcome h2")) == ["20 of 20 laid in 38.9 s ★★★"]
   expect tab.count(css(".outcome .earned")) == 3 and stars_on(tab, :porch) == 3
+  expect tab.texts(css(".outcome p")) == ["Not a brick lost, and the mortar is still wet."]
   tab.click("On to the nave")
   expect tab.is_visible("Lay all 20 in 53 s, before the mortar sets")
   expect tab.count(css(".outcome")) == 0 and tab.count(css(".best")) == 0
+}
+
+test "a load that loses a few bricks earns one star, and a slow clean one earns two and leads on" {
+  tab = open_tab("/")
+  enter(tab, :belfry, Plan { ..solution(:belfry), pace: 25 })
+  tab.click("Skip to the end")
+  expect tab.texts(css(".outcome h2"))[0].starts_with("17 of 20 laid in ")
+  expect tab.count(css(".outcome .earned")) == 1 and stars_on(tab, :belfry) == 1
+  expect not tab.is_visible("On to the spire")
+  tab.type("Pace", "30")
+  tab.click("Skip to the end")
+  expect tab.count(css(".outcome .earned")) == 2 and stars_on(tab, :belfry) == 2
+  expect tab.is_visible("On to the spire")
 }
 
 test "a worse load leaves the best one standing" {
@@ -80,4 +96,30 @@ test "three stars on every job finish the cathedral" {
   }
 
   expect tab.has_text(css("main"), "Fifteen stars.")
+}
+
+test "fourteen stars don't finish the cathedral" {
+  tab = open_tab("/")
+  for job in Job.all {
+    solve(tab, job)
+    if job == :spire { tab.type("Pace", "27") }
+    tab.click("Skip to the end")
+  }
+
+  expect tab.count(css("[role=tab] .earned")) == 14
+  expect not tab.has_text(css("main"), "Fifteen stars.")
+}
+
+test "what an earlier visit saved is read back" {
+  tab = open_blank_tab()
+  aims = `[{"angle":61,"strength":71},{"angle":62,"strength":72},{"angle":63,"strength":73}]`
+  bests = `{"porch":{"laid":20,"ticks":2000},"nave":{"laid":12,"ticks":2500}}`
+  tab.store(
+    :local,
+    saved,
+    `{"job":"nave","plans":{"nave":{"pace":33,"aims":` + aims + `}},"bests":` + bests + "}",
+  )
+  tab.visit("/")
+  expect tab.value("Wat's strength") == "72" and tab.value("Pace") == "33"
+  expect stars_on(tab, :porch) == 3 and tab.is_visible("Your best is 12 laid in 50.0 s.")
 }

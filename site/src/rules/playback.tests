@@ -19,3 +19,12 @@ test "a playback stops at both ends" {
   playback.seek(-5.0)
   expect playback.shown.now == 0 and playback.is_all_seen() and not playback.is_at_end()
 }
+
+test "a load isn't all seen until its last tick" {
+  var playback = Playback(Job.porch.scaffold(), Job.porch.starting_plan())
+  last = F64(playback.outcome.now)
+  playback.seek(last - 0.1)
+  expect not playback.is_all_seen() and not playback.shown.is_over()
+  playback.seek(last)
+  expect playback.is_all_seen() and playback.shown.is_over()
+}

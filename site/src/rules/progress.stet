@@ -5,13 +5,27 @@ import ./scaffold { Plan }
 import ./score { Score }
 
 // Both maps go by the job's name.
-pub data Progress {
-  job: Job = :porch,
+pub type Progress {
+  pub readonly job: Job = :porch,
   plans: Map<Text, Plan> = Map(),
   bests: Map<Text, Score> = Map(),
 }
+  // Nothing that's done here ever costs the player a star, on any job.
+  claim every method { keeps_stars(old self, self) }
 
 pub Progress is Json
+
+spec fn keeps_stars(before: Progress, after: Progress) -> Bool {
+  every job: Job {
+    if before.best_on(job) is some(earned) {
+      after.best_on(job) is some(kept) and kept.stars(job) >= earned.stars(job)
+    }
+  }
+}
+
+pub fn Progress.new() -> Progress { Progress {} }
+
+pub fn Progress.keep_job(edit self, job: Job) { @job = job }
 
 // A saved plan may have been edited by hand, or made for a different number of masons.
 pub fn Progress.plan_for(self, job: Job) -> Plan {
@@ -30,12 +44,13 @@ pub fn Progress.best_on(self, job: Job) -> Score? { @bests.get(job.name) }
 pub fn Progress.record(edit self, job: Job, score: Score) {
   claim @best_on(job) is some(best) and best.stars(job) >= score.stars(job)
 
-  // No load ever costs the player a star, on this job or another.
-  claim every other: Job {
-    if (old self).best_on(other) is some(before) {
-      @best_on(other) is some(after) and after.stars(other) >= before.stars(other)
-    }
+  // The best has the most bricks, in the least time, and is a score that was really made.
+  claim @best_on(job) is some(best) and match (old self).best_on(job) {
+    some(before) if (before.laid, score.ticks) >= (score.laid, before.ticks) => best == before
+    else => best == score
   }
+
+  claim every other: Job { other == job or @best_on(other) == (old self).best_on(other) }
 
   if @best_on(job) is some(best) and not score.beats(best) { return }
   @bests[job.name] = score

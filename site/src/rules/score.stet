@@ -11,7 +11,11 @@ pub type Bricks = Int where 0 <= it <= load_size
 pub data Score { laid: Bricks, ticks: Size }
 pub Score is Json
 
-pub fn Score.of(relay: Relay) -> Score { Score { laid: relay.tally().laid, ticks: relay.now } }
+pub fn Score.of(relay: Relay) -> Score {
+  claim result.laid == relay.bricks.count(brick => brick is :laid) and result.ticks == relay.now
+
+  Score { laid: relay.tally().laid, ticks: relay.now }
+}
 
 pub fn Score.stars(self, job: Job) -> Int {
   if @laid < bricks_for_a_star { return 0 }
