@@ -20,6 +20,13 @@ test "a clean load that's late is told who holds the pace back" {
     == "The mortar set at 53 s, so allow less time between bricks. Osbert is the slowest, at 2.36 s a brick."
 }
 
+test "a brick that hit something is timed from its throw" {
+  // At 4.67 m/s across, Agnes's brick needs 9 ticks for the 83 cm to within a radius of the post.
+  relay = played(:transept, plan_of([(67, 76), (45, 66), (70, 83)], 30))
+  drop = Report.of(relay, relay.now).drops[0]
+  expect how_close(drop, :wat, relay.holds) == "It was stopped 0.18 s after the throw."
+}
+
 test "any load ends, and there's something to say about it and each of its drops" (
   job: Job,
   pace: Pace,

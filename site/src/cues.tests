@@ -1,5 +1,6 @@
 import ./rules/job { Job }
-import ./rules/solutions { solution }
+import ./rules/scaffold { Plan }
+import ./rules/solutions { plan_of, solution }
 
 fn all_heard(take relay: Relay, ticks_a_frame: Int) -> List<Cue> {
   var heard = List<Cue>()
@@ -19,4 +20,12 @@ test "each catch, drop and laid brick sounds once, at any frame rate" {
   expect clean.count(cue => cue == :laid) == 20 and clean.size == 80
   spoiled = all_heard(Relay(Job.porch.scaffold(), Job.porch.starting_plan()), ticks_a_frame)
   expect spoiled.count(cue => cue == :dropped) == 20 and spoiled.size == 60
+}
+
+test "the bell rings when it's hit, and a beam doesn't" {
+  belfry = all_heard(Relay(Job.belfry.scaffold(), Plan { ..solution(:belfry), pace: 25 }), 7)
+  expect belfry.count(cue => cue == :rang) == 3 and not belfry.has(:dropped)
+  into_post = plan_of([(67, 76), (45, 66), (70, 83)], 30)
+  transept = all_heard(Relay(Job.transept.scaffold(), into_post), 7)
+  expect transept.count(cue => cue == :dropped) == 20 and not transept.has(:rang)
 }

@@ -1,5 +1,5 @@
-import ./arc { Arc, centimeter, decimeter_per_second }
-import ./evidence { slowest_in_reach }
+import ./arc { Arc, centimeter, decimeter_per_second, gravity }
+import ./evidence { last_chance, slowest_in_reach }
 import ./mason { Grasp }
 import ./obstacle { Beam, Bell, Obstacle }
 
@@ -73,6 +73,19 @@ test "a beam stops a brick, unless the brick was already lost" {
   expect fly(toward_hands(launched(28, 85), obstacles: [beyond])) == :dropped(:over)
 }
 
+test "a beam in the ring takes away the chances that come after it, and no others" {
+  // The brick is catchable from the age 28. It's 1.68 m across at 30, and touches this beam at 31.
+  post = Obstacle.beam(Beam { low: Point.from_cm(182, 0), high: Point.from_cm(200, 400) })
+  throw = toward_hands(good, obstacles: [post])
+  expect fly(throw, busy: :turning, until: 30) == :caught
+  var flight = Flight(throw)
+  while flight.outcome == :flying {
+    flight.advance(if flight.age < 30 { :full } else { :free })
+  }
+
+  expect flight.outcome == :dropped(:hands_full) and flight.age == 31 and last_chance(flight) == 30
+}
+
 test "the bell stops a brick only while it's in the way" {
   // The brick is at 1 m across after 18 ticks, when the bell is at the left end of its swing.
   bell = Bell {
@@ -92,5 +105,9 @@ test "the bell stops a brick only while it's in the way" {
 test "a brick's least speed in reach is rounded up" {
   // This one crosses at 3.3 m/s, and is always rising or falling a little as well.
   expect slowest_in_reach(rehearse(toward_hands(launched(33, 70)))) == 34
+
+  // This one has no climb at all at the age 35.
+  level = Arc { ..launched(33, 70), up: 35 * gravity }
+  expect slowest_in_reach(rehearse(toward_hands(level))) == 33
   expect slowest_in_reach(rehearse(toward_hands(launched(10, 70)))) is none
 }
