@@ -1,5 +1,6 @@
 import test_tabs { css, open_tab, wait }
-import ../player { open_quietly, set_aim, solve }
+import ../player { enter, open_quietly, set_aim, solve }
+import ../rules/solutions { plan_of }
 
 with test_tabs
 
@@ -46,6 +47,27 @@ test "the chart finds the mason who can't keep up, and stays whole when the load
     == ["10 caught", "10 caught", "Still turning ×10", "20 caught", "20 lifted"]
   expect tab.count(css(".drop.fault-timing")) == 10 and tab.count(css(".climb.failed")) == 10
   expect tab.attribute(css(".playhead"), "d") == "M100 0v160"
+}
+
+test "the chart marks the link that lost the most, which needn't be the first to lose one" {
+  // Agnes loses the first nine bricks, and then Hob is too tired to reach her.
+  tab = open_tab("/")
+  enter(tab, :porch, plan_of([(70, 68), (60, 56)], 24))
+  tab.click("Skip to the end")
+  expect tab.texts(css(".figures span"))
+    == ["0 caught", "Too low ×9", "9 caught", "Thrower tired ×11", "20 lifted"]
+  expect tab.texts(css(".jammed b")) == ["Agnes"]
+  expect tab.is_visible("The worst link was from Hob to Agnes.")
+  expect tab.has_text(css(".outcome p"), "Hob tired, and 11 bricks never reached Agnes.")
+}
+
+test "the plot widens to hold a load that outlasts the mortar" {
+  // At 4 s a brick, the last leaves the pile after 76 s.
+  tab = open_tab("/")
+  solve(tab, :porch)
+  tab.type("Pace", "40")
+  tab.click("Skip to the end")
+  expect tab.texts(css(".axis span")).last() == "80 s"
 }
 
 test "after a change, the chart says that it's about the earlier plan" {

@@ -54,7 +54,11 @@ test "a jam is listed with how late the catcher was, and can be watched again" {
     "Still turning",
     "Osbert needed 0.46 s more after brick 1.",
   ]
+
+  // A replay is at the ordinary speed, whatever the load's was.
+  tab.click("4×")
   tab.click("Watch brick 2")
+  expect tab.attribute("1×", "aria-pressed") == "true"
   expect tab.is_visible("Pause") and tab.count(css(".total")) == 0
   wait(1500ms)
   expect tab.texts(css(".falling")) == ["Still turning"] and tab.count(css(".drops b")) == 10

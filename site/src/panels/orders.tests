@@ -29,6 +29,14 @@ test "the verdict and the band follow the sliders" {
   expect tab.texts(css(".crew .badge")) == ["Fell short", "Went over"]
 }
 
+test "the band covers just the ticks at which the brick is slow enough" {
+  // Hob's brick crosses at 2.53 m/s, so Agnes can take it while it climbs or falls at under 1.61.
+  // That's from the age 28 to 43, at 5.06 cm a tick from 40 cm.
+  tab = open_tab("/")
+  band = tab.attribute(css(".quiet.good"), "d") else panic("there's no band")
+  expect band.starts_with("M181.7 -360.7L") and band.ends_with("L257.7 -360.6")
+}
+
 test "the verdict warns of a beam and of the bell" {
   tab = open_tab("/")
   solve(tab, :belfry)
@@ -45,6 +53,13 @@ test "a ring is drawn at its catcher's hands, and is shut while they're busy" {
   tab.click("Start the load")
   wait(2s)
   expect place(tab, ".ring.shut") == (240.0, -345.0)
+
+  // Agnes lets go at tick 142, and has turned back at 162.
+  wait(2s)
+  tab.type("Time in the load", "161")
+  expect place(tab, ".ring.shut") == (240.0, -345.0)
+  tab.type("Time in the load", "162")
+  expect tab.count(css(".ring.shut")) == 0
 }
 
 test "the buttons step a dial, and stop at its ends" {

@@ -61,6 +61,26 @@ test "a load can be skipped, wound back and started again" {
   expect counts(tab) == [20, 0, 0, 0, 0] and tab.is_visible("Pause")
 }
 
+test "winding a load pauses it there" {
+  tab = open_quietly()
+  tab.click("Start the load")
+  wait(1s)
+  tab.type("Time in the load", "500")
+  wait(1s)
+  expect tab.texts(css(".clock")) == ["10.0 s"] and tab.is_visible("Carry on")
+}
+
+test "a load doesn't run on unseen while its tab is hidden" {
+  tab = open_quietly()
+  tab.click("Start the load")
+  wait(500ms)
+  tab.hide()
+  wait(60s)
+  tab.show()
+  wait(100ms)
+  expect counts(tab) == [19, 1, 0, 0, 0]
+}
+
 test "choosing another job stops the load, and choosing the same one doesn't" {
   tab = open_quietly()
   tab.click("Start the load")

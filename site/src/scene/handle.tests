@@ -39,6 +39,17 @@ test "a drag that's cut short by starting the load changes nothing more" {
   expect agnes_aim(tab) == ("60", "56") and tab.is_visible("Carry on")
 }
 
+test "a drag that's too small to change the aim doesn't call off a paused load" {
+  tab = open_tab("/")
+  tab.click("Skip to the end")
+  tab.type("Time in the load", "70")
+  (x, y) = place(tab, ".handle.worker-agnes")
+  pick_up_agnes(tab)
+  tab.point_at(css("#stage"), x + 1.0, y)
+  tab.pointer_up()
+  expect agnes_aim(tab) == ("60", "56") and tab.is_visible("Carry on")
+}
+
 test "a handle stays in the picture when its arc doesn't" {
   tab = open_tab("/")
   tab.type("Agnes's strength", "100")

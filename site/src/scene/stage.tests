@@ -1,5 +1,5 @@
 import test_tabs { BrowserTab, css, open_tab }
-import ../player { choose, counts, place, set_aim }
+import ../player { choose, counts, place, set_aim, solve }
 
 with test_tabs
 
@@ -46,6 +46,20 @@ test "a held brick is in its mason's hands, and the first one laid is at the foo
   expect place(tab, ".brick.laid") == (82.0, -8.5)
 }
 
+test "the wall rises with each delivery" {
+  // Its courses are 17 cm high, and have three bricks and two in turn. One comes every 1.8 s.
+  set_time_limit(120s)
+  tab = open_tab("/")
+  solve(tab, :porch)
+  tab.click("Skip to the end")
+  courses = [1, 1, 1, 2, 2, 3, 3, 3, 4, 4, 5, 5, 5, 6, 6, 7, 7, 7, 8, 8]
+  for i, course in courses {
+    tab.type("Time in the load", "{270 + 90 * i}")
+    expect tab.count(css(".brick.laid")) == i + 1
+    expect place(tab, ".brick.laid:last-of-type").1 == 8.5 - 17.0 * F64(course)
+  }
+}
+
 test "an arc's dots are where the first brick will be" {
   // After 0.6 s, Hob's brick has gone 1.519 m across and 4.172 - 1.764 m up.
   tab = open_tab("/")
@@ -59,6 +73,7 @@ test "the beams and the bell are drawn where they stop bricks" {
 
   // The bell rests at 5.98 m across, sways 0.8 m, and is farthest right at tick 45.
   choose(tab, :belfry)
+  expect tab.count(css(".sweep[d='M518 -780h160'][stroke-width='64']")) == 1
   tab.click("Skip to the end")
   tab.type("Time in the load", "45")
   expect place(tab, ".bell") == (678.0, -780.0)
@@ -71,4 +86,12 @@ test "the throwers sweat by the end of a load" {
   expect tab.count(css(".sweat")) == 0
   tab.click("Skip to the end")
   expect tab.count(css(".sweat")) == 2 and tab.count(css(".worker-hugh .sweat")) == 0
+}
+
+test "a mason who's had few bricks doesn't sweat" {
+  // Hob tires so soon that Agnes gets only nine, which cost her 3.6%.
+  tab = open_tab("/")
+  set_aim(tab, "Hob", 70, 68)
+  tab.click("Skip to the end")
+  expect tab.count(css(".sweat")) == 1 and tab.count(css(".worker-hob .sweat")) == 1
 }
