@@ -12,7 +12,15 @@ pub data Pass { brick: Size, thrower: Size, flight: Flight }
 
 pub fn Pass.catcher(self) -> Int { @thrower + 1 }
 
-pub data Drop { pass: Pass, cause: Cause } where pass.flight.outcome == :dropped(cause)
+pub type Drop { pub readonly pass: Pass, pub readonly cause: Cause }
+  // The cause that's shown is the one that was proved true of the flight.
+  claim @pass.flight.outcome == :dropped(@cause)
+
+pub fn Drop.new(pass: Pass, cause: Cause) -> Drop {
+  proved require pass.flight.outcome == :dropped(cause)
+
+  Drop { pass, cause }
+}
 
 pub type Brick = waiting | held(Hold) | airborne(Pass) | laid | dropped(Drop)
 

@@ -41,7 +41,7 @@ pub fn Flight.tick(self) -> Int { @throw.tick + @age }
 
 // Moves the brick on by a tick, toward a catcher whose hands are as given.
 pub fn Flight.advance(edit self, hands: Hands) {
-  require @outcome == :flying
+  proved require @outcome == :flying
   spec has_chance =
     catchable(old @throw, old @age + 1) and not (old @throw).is_blocked(old @age + 1)
   claim @age == old @age + 1 and identical(@throw, old @throw)

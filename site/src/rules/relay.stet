@@ -34,10 +34,11 @@ pub type Relay {
   claim every mason in 0..@scaffold.masons.size - 1 {
     @throws[mason] == @bricks.count(brick => has_left(brick, mason))
   }
-  // A brick in the air is aimed at the hands of the next mason in the chain.
+  // A brick in the air is still flying, and is aimed at the hands of the next mason in the chain.
   claim every brick in @bricks {
     if brick is :airborne(pass) {
-      pass.thrower + 1 < @scaffold.masons.size
+      pass.flight.outcome == :flying
+        and pass.thrower + 1 < @scaffold.masons.size
         and pass.flight.throw.grasp == @scaffold.masons[pass.thrower + 1].grasp()
     }
   }
@@ -213,6 +214,6 @@ fn Relay.fly(edit self, index: Size, pass: Pass) {
   match next.flight.outcome {
     :flying => @bricks[index] = :airborne(next)
     :caught => @take_hold(index, pass.catcher(), next.flight.position())
-    :dropped(cause) => @bricks[index] = :dropped(Drop { pass: next, cause })
+    :dropped(cause) => @bricks[index] = :dropped(Drop(next, cause))
   }
 }
