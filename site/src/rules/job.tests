@@ -28,6 +28,14 @@ test "each bell comes back when its job's brief says" {
   }
 }
 
+// "Fell short" and "Went over" mean what they say only for a catcher who's ahead of the thrower.
+test "each catcher's ring is wholly to the right of their thrower's hands" {
+  masons = each(Job.all).scaffold().masons
+  for i in 1..masons.size {
+    expect masons[i - 1].release_point().x < masons[i].grasp().center.x - masons[i].reach
+  }
+}
+
 test "any throw on any job ends in good time" (job: Job, aim: Aim) {
   scaffold = job.scaffold()
   for thrower in 0..scaffold.throwers() {

@@ -39,6 +39,10 @@ pub fn Report.troubles(self, thrower: Size) -> List<Trouble> {
         == @drops.count(drop => drop.pass.thrower == thrower and drop.cause == trouble.cause)
   }
 
+  claim every drop in @drops {
+    if drop.pass.thrower == thrower { any trouble in result { trouble.cause == drop.cause } }
+  }
+
   claim every i in 1..result.size { result[i - 1].count >= result[i].count }
 
   var troubles = Cause.all.map(cause => Trouble { thrower, cause, count: @count(thrower, cause) })
