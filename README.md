@@ -15,20 +15,27 @@ who can't keep up. The chart shows where the relay jammed, and the table replays
 
 ## The rules
 
-These are **proved**, for any scaffold and any plan:
+These are **proved**, for any scaffold and any plan. A load moves in ticks, fifty to a second.
 
 - Bricks waiting, held, airborne, laid and dropped always total twenty, and a brick that's laid or
   dropped stays that way.
 - A mason never holds two bricks.
 - A mason catches a brick only if it's within reach and slow enough, their hands are empty, and
   they've had their time to turn back. If all of that is so, and nothing is in the way, they do
-  catch it.
+  catch it, unless they take another in the same tick.
+- A mason keeps a brick for just a turn and then a wind-up or the laying, and needs just one turn
+  after it. The first mason lifts a brick as soon as he's free and the pace allows.
+- A brick in the air moves along its arc at every tick. It's stopped at the first tick that finds
+  it within its own radius of a beam or the bell.
 - A brick that hasn't hit anything isn't given up while it could still come within reach.
-- Every drop has a label that's true of its flight, as in the table below. Whether a brick touches
-  a beam or the bell is only tested.
-- A throw gets weaker, both across and up, with each earlier throw that it's told of. Counting
-  those throws is only tested.
-- Recording a score never loses a star.
+- Each throw is a fresh arm's throw with that mason's aim, less a share for each brick that they've
+  thrown before. So it's weaker than their last, both across and up.
+- Every drop has a cause that's true of its flight, as in the table below. A mason's first throw is
+  never put down to tiredness.
+- The report behind the chart and the table has every drop up to its moment, and no others. It
+  counts them rightly by link and cause, and its worst link is one that lost the most.
+- Recording a score keeps the better one. Neither that, nor saving a plan or the choice of job, ever
+  loses a star.
 
 | Label | What happened |
 |-|-|
@@ -40,13 +47,36 @@ These are **proved**, for any scaffold and any plan:
 | Too low | Likewise, but it passed under the hands or never rose to the ring |
 | Fell short | Likewise, but it rose high enough and came down too soon |
 
-The proofs say nothing of a sum that overflows, which would panic. The five jobs' numbers are far
-from that.
+The proofs **stop** here:
 
-These are **only tested**: that a throw leaves at the angle and strength that were set, how long a
-mason holds a brick, the pace, that a load ends, that every job can be won with three stars, winding
-a load back, saving, and all that the page draws and says. Nobody has listened to the sound. The
-tests check only when each note is due.
+- They look only at ticks, so a brick can graze a corner between two of them. To a beam the brick
+  is a square, and to the bell it's a circle.
+- "Thrower tired" follows the fresh throw for five seconds, and the three labels below it take the
+  catcher to be ahead of the thrower. Tests check that both suit the five jobs.
+- What has to happen in a tick is proved of one tick. That the page plays a load by those ticks and
+  nothing else is only tested.
+- They say nothing of a sum that overflows, which would panic. The five jobs' numbers are far from
+  that.
+- Stars are proved safe only in a save that can be read. If one is damaged, the page starts afresh.
+  Two tabs that save within a few milliseconds can also lose one change.
+
+These are **checked as the page runs**: that angles, strengths and paces are in range, saved ones
+included, and that a load's plan has an aim for each thrower.
+
+These are **only tested**:
+
+- What the claims take from the code: that a fresh throw leaves at the angle and strength that were
+  set, where a mason's hands are, how long a wind-up and the laying take, and the bell's path.
+- The words and the color for each cause, which are read back from the table, the chart and the
+  picture, and the advice that goes with it.
+- The history of holds and throws that the chart draws. Whole loads on the five jobs are compared
+  with a second, plain version of the rules, in rules/model.tests.
+- That a load ends, what earns each star, and that every job can be won with three.
+- The forecast, how close each drop came, winding a load back, saving, and the rest of what the
+  page draws and says, such as the wall rising.
+
+Nobody has listened to the sound. The tests check only when each note is due, and that the button
+keeps its setting, but not that turning it off brings silence.
 
 ## What the brief left open
 
@@ -66,8 +96,8 @@ tests check only when each note is due.
 ## The code
 
 It's all in site/src. rules/ has the simulation, in whole numbers, with its claims: start at
-relay.stet and cause.stet. game.stet has the page's state, scene/ draws the picture, and panels/
-has the controls, the chart and the table.
+relay.stet, laws.stet and cause.stet. game.stet has the page's state, scene/ draws the picture, and
+panels/ has the controls, the chart and the table.
 
 The page uses Stet's look, icons, tabs and data table. It leaves out dialogs and toasts, since a
 load's result has to stay in view while the player aims. It leaves out tooltips, since the masons'
