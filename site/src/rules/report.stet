@@ -40,7 +40,9 @@ pub fn Report.troubles(self, thrower: Size) -> List<Trouble> {
   }
 
   claim every drop in @drops {
-    if drop.pass.thrower == thrower { any trouble in result { trouble.cause == drop.cause } }
+    if drop.pass.thrower == thrower {
+      any trouble in result { trouble.cause == drop.cause }
+    }
   }
 
   claim every i in 1..result.size { result[i - 1].count >= result[i].count }
