@@ -90,3 +90,21 @@ test "in a load with two causes, each brick keeps its own" {
   tab.type("Time in the load", "2100")
   expect tab.texts(css(".falling")) == ["Thrower tired"]
 }
+
+test "a miss is put down to tiring once the aim has delivered, though a fresh arm's was too fast" {
+  // Wat's first three are too fast for Osbert, the next four are caught, and the rest sink away.
+  tab = open_tab("/")
+  enter(tab, :nave, plan_of([(60, 78), (69, 68), (69, 79)], 30))
+  tab.click("Skip to the end")
+  expect tab.texts(css(".outcome h2"))[0].starts_with("4 of 20 laid")
+  expect tab.texts(css(".trouble")) == ["Thrower tired ×13", "Too fast ×3"]
+  expect tab.has_text(css(".outcome p"), "Wat tired, and 13 bricks never reached Osbert.")
+}
+
+test "a miss is put down to tiring even if a fresh arm's throw would have met the bell" {
+  // Agnes's thirteenth brick passes under the bell, and misses just as her tenth and fourteenth do.
+  tab = open_tab("/")
+  enter(tab, :belfry, plan_of([(67, 75), (64, 68), (76, 85), (69, 71)], 25))
+  tab.click("Skip to the end")
+  expect tab.texts(css(".trouble")) == ["Hit the bell ×10", "Thrower tired ×7", "Too fast ×1"]
+}
