@@ -1,5 +1,6 @@
 // A chain of masons with whatever is in their way, and the player's plan for them.
 import json { Json }
+import ./flight { Flight }
 import ./mason { Aim, Mason }
 import ./obstacle { Obstacle }
 import ./throw { Throw }
@@ -58,4 +59,20 @@ pub fn Scaffold.throw(
     grasp: @masons[thrower + 1].grasp(),
     obstacles: @obstacles,
   }
+}
+
+// Once a mason has delivered a brick, no later miss in that load is blamed on their aim.
+pub proof fn a_good_aim_is_never_blamed(
+  scaffold: Scaffold,
+  thrower: Int,
+  aim: Aim,
+  delivered: Flight,
+  delivered_after: Size,
+  later: Flight,
+  later_after: Size,
+) {
+  require is_thrown_by(delivered.throw, scaffold, thrower, aim, delivered_after)
+  require is_thrown_by(later.throw, scaffold, thrower, aim, later_after)
+  require delivered.outcome == :caught and delivered_after < later_after
+  claim later.outcome is not :dropped(:short | :low | :over)
 }
