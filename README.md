@@ -31,7 +31,8 @@ These are **proved**, for any scaffold and any plan. A load moves in ticks, fift
 - Each throw is a fresh arm's throw with that mason's aim, less a share for each brick that they've
   thrown before. So it's weaker than their last, both across and up.
 - Every drop has a cause that's true of its flight, as in the table below. A mason's first throw is
-  never put down to tiredness.
+  never put down to tiredness, and once they've delivered a brick, no later one of theirs is said to
+  have gone over, been too low or fallen short.
 - The report behind the chart and the table has every drop up to its moment, and no others. It
   counts them rightly by link and cause, and its worst link is one that lost the most.
 - Recording a score keeps the better one. Neither that, nor saving a plan or the choice of job, ever
@@ -42,7 +43,7 @@ These are **proved**, for any scaffold and any plan. A load moves in ticks, fift
 | Hands full, Still turning | The brick was in reach and slow, and this is what the catcher was doing at their last chance |
 | Hit a beam, Hit the bell | It was stopped before any chance to catch it |
 | Too fast | It came within reach, but was never slow enough there |
-| Thrower tired | It never came within reach, and the same throw by a fresh arm could have been caught |
+| Thrower tired | It never came within reach, and one of the thrower's earlier throws could have been caught, leaving the bell aside |
 | Went over | It missed, not from tiredness, and passed above the hands |
 | Too low | Likewise, but it passed under the hands or never rose to the ring |
 | Fell short | Likewise, but it rose high enough and came down too soon |
@@ -51,8 +52,8 @@ The proofs **stop** here:
 
 - They look only at ticks, so a brick can graze a corner between two of them. To a beam the brick
   is a square, and to the bell it's a circle.
-- "Thrower tired" follows the fresh throw for five seconds, and the three labels below it take the
-  catcher to be ahead of the thrower. Tests check that both suit the five jobs.
+- The last three labels take the catcher to be ahead of the thrower. A test checks that of the five
+  jobs.
 - What has to happen in a tick is proved of one tick. That the page plays a load by those ticks and
   nothing else is only tested.
 - They say nothing of a sum that overflows, which would panic. The five jobs' numbers are far from

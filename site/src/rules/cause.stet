@@ -1,5 +1,7 @@
 // Why a brick was dropped.
-import ./throw { Throw, above_hands, catchable, right_of_hands, within_reach }
+import ./throw {
+  Throw, above_hands, catchable, right_of_hands, was_on_target_earlier, within_reach,
+}
 
 pub type Hands = free | full | turning
 
@@ -25,10 +27,9 @@ pub spec fn explains(cause: Cause, throw: Throw, end: Int, missed_by: Hands?) ->
   had_no_chance = missed_by is none and every age in 1..end { not catchable(throw, age) }
   was_in_reach = any age in 1..=end { within_reach(throw, age) }
   went_wide = not was_in_reach and not throw.is_blocked(end)
-  was_bad_aim = went_wide and not throw.would_arrive_fresh()
+  was_bad_aim = went_wide and not was_on_target_earlier(throw)
   went_over = any age in 1..=end { passes_hands(throw, age) and above_hands(throw, age) > 0 }
   went_under = any age in 1..=end { passes_hands(throw, age) and above_hands(throw, age) <= 0 }
-  rose_enough = above_hands(throw, throw.arc.peak_age()) >= -throw.grasp.reach
 
   match cause {
     :hands_full => was_catchable and missed_by == :full
@@ -36,11 +37,15 @@ pub spec fn explains(cause: Cause, throw: Throw, end: Int, missed_by: Hands?) ->
     :struck_beam => had_no_chance and throw.obstacle_at(end) is some(:beam(_))
     :struck_bell => had_no_chance and throw.obstacle_at(end) is some(:bell(_))
     :too_fast => was_in_reach and not was_catchable and not throw.is_blocked(end)
-    :tired => went_wide and throw.would_arrive_fresh()
+    :tired => went_wide and was_on_target_earlier(throw)
     :over => was_bad_aim and went_over
-    :low => was_bad_aim and (went_under or not rose_enough)
-    :short => was_bad_aim and rose_enough and not went_over and not went_under
+    :low => was_bad_aim and (went_under or not rises_enough(throw))
+    :short => was_bad_aim and rises_enough(throw) and not went_over and not went_under
   }
+}
+
+spec fn rises_enough(throw: Throw) -> Bool {
+  above_hands(throw, throw.arc.peak_age()) >= -throw.grasp.reach
 }
 
 spec fn passes_hands(throw: Throw, age: Int) -> Bool {
@@ -84,7 +89,7 @@ fn came_in_reach(throw: Throw, end: Int) -> Bool {
 }
 
 fn diagnose_miss(throw: Throw, end: Int) -> Cause {
-  if throw.would_arrive_fresh() { return :tired }
+  if throw.would_arrive_fresher() { return :tired }
 
   (arc, hands) = (throw.arc, throw.grasp.center)
   if passing_age(throw, end) is some(age) {

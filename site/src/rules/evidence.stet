@@ -33,5 +33,6 @@ pub fn last_chance(flight: Flight) -> Int? {
 
 // The thousandths of its speed that the throw had lost to tiredness.
 pub fn weakened_by(flight: Flight) -> Int {
-  (flight.throw.fresh_arc.up - flight.throw.arc.up) * 1000 / flight.throw.fresh_arc.up
+  fresh = flight.throw.earlier_arcs.first() else panic("the arm was fresh")
+  (fresh.up - flight.throw.arc.up) * 1000 / fresh.up
 }

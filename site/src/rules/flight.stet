@@ -1,7 +1,7 @@
 // One brick on its way from one mason to the next, a tick at a time.
 import ./arc { Point }
 import ./cause { Cause, Hands, diagnose, explains }
-import ./throw { Throw, catchable, longest_flight, lost_is_final, within_reach }
+import ./throw { Throw, catchable, lost_is_final, strikes_a_beam, within_reach }
 
 pub type Outcome = flying | caught | dropped(Cause)
 
@@ -14,13 +14,16 @@ pub type Flight {
 }
   claim @throw.arc.across > 0
   // A brick is only caught within reach and slow, and every drop has a label that's true of it.
-  claim if @outcome == :caught { catchable(@throw, @age) }
+  claim if @outcome == :caught { @age > 0 and catchable(@throw, @age) }
   claim if @outcome is :dropped(cause) { explains(cause, @throw, @age, @missed_by) }
   claim if @outcome is :dropped(_) { @throw.is_blocked(@age) or @throw.is_lost(@age) }
   // No brick flies on, or is caught, once it has hit something or is lost.
   claim every age in 1..@age { not @throw.is_blocked(age) and not @throw.is_lost(age) }
   claim if @age > 0 and @outcome is not :dropped(_) { not @throw.is_blocked(@age) }
   claim if @age > 0 and @outcome == :flying { not @throw.is_lost(@age) }
+  claim if @outcome is not :dropped(_) {
+    every age in 1..=@age { not strikes_a_beam(@throw, age) }
+  }
   claim @missed_by != :free
   claim if @missed_by is not none {
     any age in 1..=@age { catchable(@throw, age) }
@@ -82,12 +85,6 @@ pub proof fn none_is_given_up_early(flight: Flight, later: Int) {
 
 // An arm that hasn't tired is never told that it has.
 pub proof fn a_fresh_arm_is_never_blamed(flight: Flight) {
-  require flight.throw.arc == flight.throw.fresh_arc
+  require flight.throw.earlier_arcs.is_empty()
   claim flight.outcome != :dropped(:tired)
-
-  if flight.outcome == :dropped(:tired) {
-    prove every later in flight.age..longest_flight { not within_reach(flight.throw, later) } by {
-      lost_is_final(flight.throw, flight.age, later)
-    }
-  }
 }

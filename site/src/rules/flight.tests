@@ -2,6 +2,7 @@ import ./arc { Arc, centimeter, decimeter_per_second, gravity }
 import ./evidence { last_chance, slowest_in_reach }
 import ./mason { Grasp }
 import ./obstacle { Beam, Bell, Obstacle }
+import ./throw { longest_flight }
 
 // Speeds here are in tenths of a meter a second.
 fn launched(across: Int, up: Int) -> Arc {
@@ -14,7 +15,7 @@ fn launched(across: Int, up: Int) -> Arc {
 fn toward_hands(arc: Arc, obstacles: List<Obstacle> = []) -> Throw {
   center = Point.from_cm(200, 250)
   grasp = Grasp { center, reach: 50 * centimeter, top_speed: 32 * decimeter_per_second }
-  Throw { arc, fresh_arc: arc, tick: 0, grasp, obstacles }
+  Throw { arc, tick: 0, grasp, obstacles }
 }
 
 const good = launched(28, 70)
@@ -43,14 +44,16 @@ test "each kind of bad throw has its own cause" {
   expect fly(toward_hands(launched(40, 75))) == :dropped(:too_fast)
 }
 
-test "a tired arm is blamed only if a fresh one would have delivered the brick" {
+test "a tired arm is blamed only if one of its earlier throws was on target" {
   weak = toward_hands(launched(24, 60))
-  expect fly(Throw { ..weak, fresh_arc: good }) == :dropped(:tired)
-  expect fly(Throw { ..weak, fresh_arc: launched(25, 61) }) == :dropped(:low)
+  expect fly(Throw { ..weak, earlier_arcs: [good] }) == :dropped(:tired)
+  expect fly(Throw { ..weak, earlier_arcs: [launched(25, 61)] }) == :dropped(:low)
+  expect fly(Throw { ..weak, earlier_arcs: [launched(28, 85), good, launched(25, 61)] })
+    == :dropped(:tired)
 
   // Only the fresh throw rises as far as this beam.
   lintel = Obstacle.beam(Beam { low: Point.from_cm(100, 215), high: Point.from_cm(140, 250) })
-  expect fly(Throw { ..weak, fresh_arc: good, obstacles: [lintel] }) == :dropped(:low)
+  expect fly(Throw { ..weak, earlier_arcs: [good], obstacles: [lintel] }) == :dropped(:low)
 }
 
 test "a busy catcher is blamed only for a brick that a free one would have caught" {

@@ -87,8 +87,12 @@ fn path(
 
 fn is_good(instant: Instant) -> Bool { instant.is_near and instant.is_slow and instant.hit is none }
 
+fn is_on_target(thrown: [Instant]) -> Bool {
+  thrown.first_where(m => is_good(m) or m.hit is not none) is some(m) and is_good(m)
+}
+
 // When a throw ends, and why it was dropped if it was. `busy` is the catcher's last brick.
-fn fate(thrown: [Instant], fresh: [Instant], reach: Int, busy: Spell?) -> (Int, Cause?) {
+fn fate(thrown: [Instant], was_on_target: Bool, reach: Int, busy: Spell?) -> (Int, Cause?) {
   end = thrown.find_where(
     m => m.hit is not none or m.x > reach or (m.y < -reach and not m.is_rising)
   ) else panic("it's still in the air")
@@ -103,9 +107,7 @@ fn fate(thrown: [Instant], fresh: [Instant], reach: Int, busy: Spell?) -> (Int, 
 
   if thrown[end].hit is some(cause) { return (tick, cause) }
   if flown.any(m => m.is_near) { return (tick, :too_fast) }
-  if fresh.first_where(m => is_good(m) or m.hit is not none) is some(m) and is_good(m) {
-    return (tick, :tired)
-  }
+  if was_on_target { return (tick, :tired) }
 
   if flown.first_where(m => m.x >= 0) is some(passing) {
     return (tick, if passing.y > 0 { :over } else { :low })
@@ -122,6 +124,7 @@ fn spell(job: Job, plan: Plan, mason: Int, brick: Int, from: Int) -> Spell {
 
 fn modeled(job: Job, plan: Plan) -> History {
   (posts, obstacles) = (job.posts(), job.scaffold().obstacles)
+  beams = obstacles.filter(obstacle => obstacle is :beam(_))
   var history = History {}, due = 1
   for brick in 0..20 {
     lifted = spell(job, plan, 0, brick, due)
@@ -131,11 +134,11 @@ fn modeled(job: Job, plan: Plan) -> History {
 
   for thrower, aim in plan.aims {
     (from, to) = (posts[thrower], posts[thrower + 1])
-    var busy: Spell? = none
+    var busy: Spell? = none, was_on_target = false
     for throws, held in history.spells.filter(held => held.mason == thrower) {
       thrown = path(from, to, aim, throws, held.let_go, obstacles)
-      fresh = path(from, to, aim, 0, held.let_go, obstacles)
-      (at, cause) = fate(thrown[1..], fresh[1..], to.worker.reach * cm, busy)
+      (at, cause) = fate(thrown[1..], was_on_target, to.worker.reach * cm, busy)
+      if is_on_target(path(from, to, aim, throws, 0, beams)[1..]) { was_on_target = true }
       history.endings.push(Ending { thrower, brick: held.brick, at, cause })
       if cause is not none { continue }
       caught = spell(job, plan, thrower + 1, held.brick, at)

@@ -1,9 +1,10 @@
 // A chain of masons with whatever is in their way, and the player's plan for them.
 import json { Json }
+import ./arc { Arc }
 import ./flight { Flight }
 import ./mason { Aim, Mason }
 import ./obstacle { Obstacle }
-import ./throw { Throw }
+import ./throw { Throw, catchable, is_on_target, strikes_a_beam }
 
 // The first mason lifts bricks off the pile, and the last one lays them. All but the last throw.
 pub data Scaffold { masons: List<Mason>, obstacles: List<Obstacle> = [] } where masons.size >= 2
@@ -33,14 +34,19 @@ pub spec fn is_thrown_by(
   opaque
   if not (0 <= thrower < scaffold.masons.size - 1) { return false }
   (mason, catcher) = (scaffold.masons[thrower], scaffold.masons[thrower + 1])
-  (arc, fresh) = (throw.arc, throw.fresh_arc)
-  left = 1000 - mason.tiring * earlier_throws
-  fresh == mason.throw(aim, 0)
-    and arc.from == fresh.from
-    and arc.across == fresh.across * left / 1000
-    and arc.up == fresh.up * left / 1000
+  fresh = mason.throw(aim, 0)
+  is_weakened(throw.arc, fresh, mason.tiring * earlier_throws)
+    and throw.earlier_arcs.size == earlier_throws
+    and (every throws, arc in throw.earlier_arcs { is_weakened(arc, fresh, mason.tiring * throws) })
     and throw.grasp == catcher.grasp()
     and throw.obstacles == scaffold.obstacles
+}
+
+spec fn is_weakened(arc: Arc, fresh: Arc, thousandths: Int) -> Bool {
+  left = 1000 - thousandths
+  arc.from == fresh.from
+    and arc.across == fresh.across * left / 1000
+    and arc.up == fresh.up * left / 1000
 }
 
 pub fn Scaffold.throw(
@@ -54,7 +60,7 @@ pub fn Scaffold.throw(
 
   Throw {
     arc: @masons[thrower].throw(aim, earlier_throws),
-    fresh_arc: @masons[thrower].throw(aim, 0),
+    earlier_arcs: List.filled_by(earlier_throws, throws => @masons[thrower].throw(aim, throws)),
     tick,
     grasp: @masons[thrower + 1].grasp(),
     obstacles: @obstacles,
@@ -75,4 +81,13 @@ pub proof fn a_good_aim_is_never_blamed(
   require is_thrown_by(later.throw, scaffold, thrower, aim, later_after)
   require delivered.outcome == :caught and delivered_after < later_after
   claim later.outcome is not :dropped(:short | :low | :over)
+
+  earlier = Throw { ..later.throw, arc: later.throw.earlier_arcs[delivered_after] }
+  prove earlier.arc == delivered.throw.arc
+  prove catchable(earlier, delivered.age)
+  prove delivered.age >= 1
+  prove every age in 1..=delivered.age { not strikes_a_beam(delivered.throw, age) }
+  prove every age in 1..=delivered.age { not strikes_a_beam(earlier, age) }
+  prove every age in 1..delivered.age { not earlier.is_lost(age) }
+  prove is_on_target(earlier)
 }

@@ -6,8 +6,14 @@ import ./obstacle { Obstacle, in_contact }
 // Nothing that a mason can throw stays up for this long.
 pub const longest_flight = 250
 
-// `fresh_arc` is the way that the brick would have gone if its thrower weren't tired.
-pub data Throw { arc: Arc, fresh_arc: Arc, tick: Int, grasp: Grasp, obstacles: List<Obstacle> }
+// `earlier_arcs` are the thrower's other throws so far in this load, from a fresh arm's onward.
+pub data Throw {
+  arc: Arc,
+  earlier_arcs: List<Arc> = [],
+  tick: Int,
+  grasp: Grasp,
+  obstacles: List<Obstacle>,
+}
 
 // Claims use these words. They work from the laws of motion, apart from the code that they judge.
 pub spec fn right_of_hands(throw: Throw, age: Int) -> Int {
@@ -39,6 +45,10 @@ pub spec fn strikes(throw: Throw, age: Int, obstacle: Obstacle) -> Bool {
   x = throw.grasp.center.x + right_of_hands(throw, age)
   y = throw.grasp.center.y + above_hands(throw, age)
   in_contact(obstacle, x, y, throw.tick + age)
+}
+
+pub spec fn strikes_a_beam(throw: Throw, age: Int) -> Bool {
+  any obstacle in throw.obstacles { obstacle is :beam(_) and strikes(throw, age, obstacle) }
 }
 
 pub fn Throw.is_in_reach(self, age: Int) -> Bool {
@@ -94,18 +104,48 @@ proof fn is_farther_than(across: Int, up: Int, reach: Size) {
   claim across * across + up * up > reach * reach
 }
 
-// Whether the same throw by a fresh arm would have reached a free catcher.
-pub fn Throw.would_arrive_fresh(self) -> Bool {
-  spec if_fresh = Throw { ..self, arc: @fresh_arc }
-  claim result == any age in 1..longest_flight {
-    catchable(if_fresh, age) and every before in 1..=age { not if_fresh.is_blocked(before) }
+// Whether a free catcher would get this throw, with the bell out of the way. The bell is left out
+// since where it happens to be says nothing about the aim or the arm.
+pub spec fn is_on_target(throw: Throw) -> Bool {
+  any age: Int {
+    age >= 1
+      and catchable(throw, age)
+      and (every before in 1..=age { not strikes_a_beam(throw, before) })
+      and (every before in 1..age { not throw.is_lost(before) })
   }
+}
 
-  fresh = Throw { ..self, arc: @fresh_arc }
-  for age in 1..longest_flight {
-    if fresh.is_blocked(age) { return false }
-    if fresh.is_catchable(age) { return true }
+// Whether the same aim was on target before the arm had tired this much.
+pub spec fn was_on_target_earlier(throw: Throw) -> Bool {
+  any arc in throw.earlier_arcs { is_on_target(Throw { ..throw, arc }) }
+}
+
+fn Throw.hits_a_beam(self, age: Int) -> Bool {
+  claim result == strikes_a_beam(self, age)
+
+  @obstacles.any(obstacle => obstacle is :beam(_) and obstacle.touches(@arc.at(age), @tick + age))
+}
+
+fn Throw.would_arrive(self) -> Bool {
+  claim result == is_on_target(self)
+
+  var age = 1
+  while not @hits_a_beam(age) {
+    invariant age >= 1
+    invariant every before in 1..age {
+      not catchable(self, before) and not strikes_a_beam(self, before) and not @is_lost(before)
+    }
+
+    if @is_catchable(age) { return true }
+    if @is_lost(age) { return false }
+    age += 1
   }
 
   false
+}
+
+pub fn Throw.would_arrive_fresher(self) -> Bool {
+  claim result == was_on_target_earlier(self)
+
+  @earlier_arcs.any(arc => Throw { ..copy self, arc }.would_arrive())
 }
