@@ -33,3 +33,11 @@ test "the trails outlast a change of plan, but not a change of job" {
   solve(tab, :nave)
   expect tab.count(css(".trail")) == 0
 }
+
+test "the last brick reaches the ground, even when it's hurled past the top of the spire" {
+  tab = open_tab("/")
+  solve(tab, :spire)
+  set_aim(tab, "Agnes", 58, 100)
+  tab.click("Skip to the end")
+  expect tab.texts(css(".total")) == ["Too fast ×20"] and tab.texts(css(".falling")) == []
+}
