@@ -1,4 +1,8 @@
+import ../rules/flight { Flight }
 import ../rules/job { Job }
+import ../rules/mason { Aim, max_angle, max_strength, min_angle, min_strength }
+import ../rules/playback { Playback }
+import ../rules/brick { Pass }
 import ../rules/solutions { played }
 
 test "no two bricks share a place in the wall, and it's built from the bottom up" {
@@ -16,4 +20,24 @@ test "a dropped brick falls, and so keeps its label, until it reaches the ground
   (spot, has_landed) = debris(drop, 215.0)
   expect not has_landed and -brick_height < spot.y < 0.0
   expect debris(drop, 216.0).1
+}
+
+// A catcher with full hands drops every throw, and a fresh arm's goes the highest.
+test "any throw that ends a load has landed before the picture stops" {
+  set_time_limit(120s)
+  job = each(Job.all)
+  scaffold = job.scaffold()
+  playback = Playback(scaffold, job.starting_plan())
+  runs_on = playback.end() - playback.outcome.now
+  for thrower in 0..scaffold.throwers() {
+    for angle in min_angle..=max_angle {
+      for strength in min_strength..=max_strength {
+        var flight = Flight(scaffold.throw(thrower, Aim { angle, strength }))
+        while flight.outcome == :flying { flight.advance(:full) }
+        :dropped(cause) = flight.outcome else panic("full hands caught it")
+        drop = Drop(Pass { brick: 19, thrower, flight }, cause)
+        expect debris(drop, F64(flight.tick() + runs_on)).1
+      }
+    }
+  }
 }
