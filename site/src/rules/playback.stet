@@ -4,7 +4,7 @@ import ./relay { Relay }
 import ./scaffold { Plan, Scaffold }
 
 // The picture runs on for this long after a load ends, while the last brick falls to the ground.
-const settling_ticks = 90
+const settling_ticks = 105
 
 // `time` is in ticks, with a fraction for smooth drawing. `shown` is the load at that time, and
 // `seen` is the latest tick that the player has got to.
