@@ -123,3 +123,13 @@ test "what an earlier visit saved is read back" {
   expect tab.value("Wat's strength") == "72" and tab.value("Pace") == "33"
   expect stars_on(tab, :porch) == 3 and tab.is_visible("Your best is 12 laid in 50.0 s.")
 }
+
+test "the cathedral is finished by the fifteenth star, even if that's won on the porch" {
+  tab = open_tab("/")
+  for job in Job.all.reversed() {
+    solve(tab, job)
+    tab.click("Skip to the end")
+  }
+
+  expect tab.has_text(css("main"), "Fifteen stars.")
+}
