@@ -133,3 +133,21 @@ test "the cathedral is finished by the fifteenth star, even if that's won on the
 
   expect tab.has_text(css("main"), "Fifteen stars.")
 }
+
+test "whichever job is played last, the ending shows just when no job is short of a star" {
+  set_time_limit(120s)
+  last = each(Job.all)
+  short = each([none] + Job.all.map(job => some(job)))
+  bests = Job.all.filter(job => job != last).map(job => {
+    ticks = if job == short { 5000 } else { 1000 }
+    `"` + job.name + `":{"laid":20,"ticks":` + "{ticks}}"
+  })
+
+  tab = open_blank_tab()
+  tab.store(:local, saved, `{"bests":{` + bests.join(",") + "}}")
+  tab.visit("/")
+  solve(tab, last)
+  if last == short { tab.type("Pace", "40") }
+  tab.click("Skip to the end")
+  expect tab.has_text(css(".outcome"), "Fifteen stars.") == (short is none)
+}
