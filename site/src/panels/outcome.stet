@@ -22,12 +22,12 @@ pub view Outcome() {
           <Stars count={score.stars(game.job)}/>
         </h2>
         <p>{advice(game.job, game.relay)}</p>
-        if score.stars(game.job) >= 2 and game.job.next() is some(next) {
+        if Job.all.all(job => game.best_on(job)?.stars(job) == 3) {
+          <p><b>"Fifteen stars. The cathedral is finished, and nobody misses the crane."</b></p>
+        } else if score.stars(game.job) >= 2 and game.job.next() is some(next) {
           <button on.click={game.choose(next)}>
             "On to the {next.name}"<Icon name={icons.arrow_right}/>
           </button>
-        } else if Job.all.all(job => game.best_on(job)?.stars(job) == 3) {
-          <p><b>"Fifteen stars. The cathedral is finished, and nobody misses the crane."</b></p>
         }
       </div>
     }
