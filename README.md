@@ -58,8 +58,8 @@ The proofs **stop** here:
   nothing else is only tested.
 - They say nothing of a sum that overflows, which would panic. The five jobs' numbers are far from
   that.
-- Stars are proved safe only in a save that can be read. If one is damaged, the page starts afresh.
-  Two tabs that save within a few milliseconds can also lose one change.
+- Stars are proved safe only once a save has been read. Two tabs that save within a few milliseconds
+  can lose one change.
 
 These are **checked as the page runs**: that angles, strengths and paces are in range, saved ones
 included, and that a load's plan has an aim for each thrower.
@@ -73,6 +73,8 @@ These are **only tested**:
 - The history of holds and throws that the chart draws. Whole loads on the five jobs are compared
   with a second, plain version of the rules, in rules/model.tests.
 - That a load ends, what earns each star, and that every job can be won with three.
+- Reading a save. A damaged value loses only the plan or the score that it's in, but if the save
+  isn't JSON at all, the page starts afresh. Either way, the old text is set aside in the browser.
 - The forecast, how close each drop came, winding a load back, saving, and the rest of what the
   page draws and says, such as the wall rising.
 

@@ -5,7 +5,7 @@ import ./rules/forecast { Forecast }
 import ./rules/job { Job }
 import ./rules/mason { Aim }
 import ./rules/playback { Playback }
-import ./rules/progress { Progress }
+import ./rules/progress { Progress, read_progress }
 import ./rules/relay { Relay }
 import ./rules/report { Report }
 import ./rules/scaffold { Pace, Plan }
@@ -13,7 +13,7 @@ import ./rules/score { Score }
 
 pub type Mode = planning | playing | paused
 
-live progress = storage.slot("bricks-up-the-scaffold", Progress())
+live progress = storage.slot("bricks-up-the-scaffold", Progress(), from_text: read_progress)
 
 // These two start from what was saved, but don't follow it, so another tab can't disturb a load.
 pub var job = @progress.value.job

@@ -25,6 +25,28 @@ spec fn keeps_stars(before: Progress, after: Progress) -> Bool {
 
 pub fn Progress.new() -> Progress { Progress {} }
 
+// A save that can't be read whole is read one plan and one score at a time, so that a value that's
+// damaged, or is from a version with other limits, takes nothing else with it.
+pub fn read_progress(text: Str) -> Progress? {
+  if json.try_decode<Progress>(text) is some(whole) { return whole }
+
+  save = try json.parse_object(text)
+  Progress {
+    job: json.try_decode<Job>(save.at("job").json()) else :porch,
+    plans: readable_entries<Plan>(save.at("plans")),
+    bests: readable_entries<Score>(save.at("bests")),
+  }
+}
+
+fn readable_entries<T: Json + Owned>(object: json.Node) -> Map<Text, T> {
+  var entries = Map<Text, T>()
+  for member in object.as_object() else json.no_members {
+    if json.try_decode<T>(member.value.json()) is some(value) { entries[member.name] = value }
+  }
+
+  entries
+}
+
 pub fn Progress.keep_job(edit self, job: Job) { @job = job }
 
 // A saved plan may have been edited by hand, or made for a different number of masons.
