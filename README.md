@@ -78,8 +78,8 @@ These are **only tested**:
 - The forecast, how close each drop came, winding a load back, saving, and the rest of what the
   page draws and says, such as the wall rising.
 
-Nobody has listened to the sound. The tests check only when each note is due, and that the button
-keeps its setting, but not that turning it off brings silence.
+Nobody has listened to the sound. The tests check which notes are played, and that none is while
+the sound is off.
 
 ## What the brief left open
 

@@ -4,9 +4,12 @@ import ./panels/chart { Chart }
 import ./panels/drops { Drops }
 import ./panels/orders { Orders }
 import ./panels/outcome { Goals, Outcome, Stars }
+import ./panels/sound { BrowserSpeaker, Speaker }
 import ./panels/transport { TallyBar, Transport }
 import ./rules/job { Job }
 import ./scene/stage { Stage }
+
+with Speaker = BrowserSpeaker {}
 
 view Page() {
   <main>

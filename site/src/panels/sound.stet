@@ -13,6 +13,11 @@ const longest_frame = 60
 
 live is_muted = storage.slot("bricks-up-the-scaffold-muted", false)
 
+// Every note goes through this port, so that a test can listen.
+pub port Speaker {
+  pluck(frequency: F64, volume: F64, seconds: F64)
+}
+
 // A browser allows sound only after a click or a key press, so this is made for the first note.
 var audio: AudioContext? = none
 
@@ -40,14 +45,22 @@ pub view SoundButton() {
 
 fn sound(cue: Cue) {
   match cue {
-    :taken(mason) => pluck(notes[mason], volume: 0.07, seconds: 0.4)
-    :laid => pluck(783.99, volume: 0.06, seconds: 0.8)
-    :dropped => pluck(92.5, volume: 0.25, seconds: 0.25)
-    :rang => for overtone in [311.0, 740.0, 1245.0] { pluck(overtone, volume: 0.05, seconds: 1.8) }
+    :taken(mason) => Speaker.pluck(notes[mason], volume: 0.07, seconds: 0.4)
+    :laid => Speaker.pluck(783.99, volume: 0.06, seconds: 0.8)
+    :dropped => Speaker.pluck(92.5, volume: 0.25, seconds: 0.25)
+    :rang => for overtone in [311.0, 740.0, 1245.0] {
+      Speaker.pluck(overtone, volume: 0.05, seconds: 1.8)
+    }
   }
 }
 
-fn pluck(frequency: F64, volume: F64 = 0.1, seconds: F64 = 0.5) {
+pub data BrowserSpeaker {}
+
+pub BrowserSpeaker is Speaker {
+  fn pluck(self, frequency: F64, volume: F64, seconds: F64) { play(frequency, volume, seconds) }
+}
+
+fn play(frequency: F64, volume: F64, seconds: F64) {
   if @audio is none and window.supports("AudioContext") { @audio = AudioContext() }
   context = @audio else return
   now = context.current_time
