@@ -59,7 +59,14 @@ pub fn Progress.plan_for(self, job: Job) -> Plan {
   }
 }
 
-pub fn Progress.keep_plan(edit self, job: Job, plan: Plan) { @plans[job.name] = plan }
+pub fn Progress.keep_plan(edit self, job: Job, plan: Plan) {
+  claim @plans.get(job.name) == plan
+  claim every other: Job {
+    other == job or @plans.get(other.name) == (old @plans).get(other.name)
+  }
+
+  @plans[job.name] = plan
+}
 
 pub fn Progress.best_on(self, job: Job) -> Score? { @bests.get(job.name) }
 

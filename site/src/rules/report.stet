@@ -15,6 +15,10 @@ pub fn Report.of(relay: Relay, until: Int) -> Report {
     relay.bricks.has(:dropped(drop)) and drop.pass.flight.tick() <= until
   }
 
+  // Nor is one counted twice.
+  claim result.drops.size
+    == relay.bricks.count(brick => brick is :dropped(drop) and drop.pass.flight.tick() <= until)
+
   drops = relay.bricks.filter_map(brick => if brick is :dropped(drop) { some(drop) } else { none })
   Report {
     holds: relay.holds.filter(hold => hold.from <= until),
@@ -45,10 +49,13 @@ pub fn Report.troubles(self, thrower: Size) -> List<Trouble> {
     }
   }
 
+  claim every cause: Cause { result.count(trouble => trouble.cause == cause) <= 1 }
   claim every i in 1..result.size { result[i - 1].count >= result[i].count }
 
   var troubles = Cause.all.map(cause => Trouble { thrower, cause, count: @count(thrower, cause) })
+  prove every cause: Cause { troubles.count(trouble => trouble.cause == cause) <= 1 }
   troubles.retain(trouble => trouble.count > 0)
+  prove every cause: Cause { troubles.count(trouble => trouble.cause == cause) <= 1 }
   troubles.sort_by(trouble => 0 - Int(trouble.count))
   troubles
 }
