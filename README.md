@@ -13,6 +13,21 @@ who can't keep up. The chart shows where the relay jammed, and the table replays
     stet test           # some of the tests need Chromium
     stet prove
 
+## Questions for the owner
+
+- **Should tiring outrank "Too fast" and "Hit a beam"?** A good throw can sink, as the arm tires,
+  into a beam or into a part of the ring where it's too fast. It's labeled with what stopped it, and
+  only a clean miss is "Thrower tired". About 230 aims on the five jobs do this.
+- **Should the rules look between ticks?** They don't, so a brick can clip a beam's corner by up to
+  2 cm and be caught, though the one before it hit. That's one catch in twelve over the two upright
+  posts. Likewise a brick is "Too fast" if it was catchable only between two ticks. Looking between
+  them would change which plans win, saved ones included.
+- **Should a timber stop a brick that's already lost?** Such a brick is drawn falling through it,
+  and keeps its label, such as "Too low". It could be drawn bouncing off.
+- **Should two tabs on one job share a plan?** Each keeps its own, and any change saves the whole of
+  it. So one nudge in an old tab replaces the plan that another saved, though never its stars.
+  Following the other tab would call off a load that's under way.
+
 ## The rules
 
 These are **proved**, for any scaffold and any plan. A load moves in ticks, fifty to a second.
@@ -33,10 +48,10 @@ These are **proved**, for any scaffold and any plan. A load moves in ticks, fift
 - Every drop has a cause that's true of its flight, as in the table below. A mason's first throw is
   never put down to tiredness, and once they've delivered a brick, no later one of theirs is said to
   have gone over, been too low or fallen short.
-- The report behind the chart and the table has every drop up to its moment, and no others. It
-  counts them rightly by link and cause, and its worst link is one that lost the most.
+- The report behind the chart and the table has every drop up to its moment, once, and no others.
+  It counts them rightly by link and cause, and its worst link is one that lost the most.
 - Recording a score keeps the better one. Neither that, nor saving a plan or the choice of job, ever
-  loses a star.
+  loses a star. Saving a plan leaves the other jobs' plans as they were.
 
 | Label | What happened |
 |-|-|
@@ -72,7 +87,8 @@ These are **only tested**:
   picture, and the advice that goes with it.
 - The history of holds and throws that the chart draws. Whole loads on the five jobs are compared
   with a second, plain version of the rules, in rules/model.tests.
-- That a load ends, what earns each star, and that every job can be won with three.
+- That a load ends, and its last brick lands before the picture stops.
+- What earns each star, and that every job can be won with three.
 - Reading a save. A damaged value loses only the plan or the score that it's in, but if the save
   isn't JSON at all, the page starts afresh. Either way, the old text is set aside in the browser.
 - The forecast, how close each drop came, winding a load back, saving, and the rest of what the
@@ -93,8 +109,8 @@ the sound is off.
 - Only the dark timbers and the bell stop a brick. It flies in front of everything else.
 - A brick counts as dropped from the moment that it's lost, though it's still drawn falling.
 - Nothing is random. Changing the plan calls off a load, but leaves its trails and its chart.
-- All five jobs are open from the start. Plans, best scores and the sound setting are kept in the
-  browser.
+- All five jobs are open from the start, and fifteen stars in any order finish the cathedral. Plans,
+  best scores and the sound setting are kept in the browser.
 
 ## The code
 

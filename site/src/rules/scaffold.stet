@@ -82,6 +82,7 @@ pub proof fn a_good_aim_is_never_blamed(
   require delivered.outcome == :caught and delivered_after < later_after
   claim later.outcome is not :dropped(:short | :low | :over)
 
+  // The delivered brick's arc is among the later throw's earlier ones, and was on target.
   earlier = Throw { ..later.throw, arc: later.throw.earlier_arcs[delivered_after] }
   prove earlier.arc == delivered.throw.arc
   prove catchable(earlier, delivered.age)
