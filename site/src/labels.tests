@@ -1,6 +1,6 @@
 // The proofs are about causes, and the player reads words. So the words are written out again here,
 // and read back from each place where the page shows them.
-import test_tabs { css, open_tab }
+import test_tabs { BrowserTab, css, open_tab }
 import ./player { enter }
 import ./rules/cause { Cause }
 import ./rules/job { Job }
@@ -107,4 +107,68 @@ test "a miss is put down to tiring even if a fresh arm's throw would have met th
   enter(tab, :belfry, plan_of([(67, 75), (64, 68), (76, 85), (69, 71)], 25))
   tab.click("Skip to the end")
   expect tab.texts(css(".trouble")) == ["Hit the bell ×10", "Thrower tired ×7", "Too fast ×1"]
+}
+
+fn after_load(job: Job, plan: Plan) -> BrowserTab {
+  tab = open_tab("/")
+  enter(tab, job, plan)
+  tab.click("Skip to the end")
+  tab
+}
+
+// One column of the table, counting from 1.
+fn column(tab: BrowserTab, number: Int) -> List<Text> {
+  tab.texts(css(".drops tbody td:nth-child({number})"))
+}
+
+// The numbers of the bricks that have a label in the table.
+fn labeled(tab: BrowserTab, label: Str) -> List<Int> {
+  causes = column(tab, 4)
+  var numbers = List<Int>()
+  for i, brick in column(tab, 1) {
+    number = brick.strip_prefix("No. ")?.to_int() else panic("it has no number")
+    if causes[i] == label { numbers.push(number) }
+  }
+
+  numbers
+}
+
+test "a worn-out aim that goes by too fast is put down to tiring" {
+  tab = after_load(:nave, plan_of([(60, 78), (72, 75), (77, 80)], 28))
+  expect tab.texts(css(".outcome h2"))[0].starts_with("16 of 20 laid in 59.9 s")
+  expect labeled(tab, "Thrower tired") == [17, 18, 19, 20]
+  expect column(tab, 3) == List.filled(4, Text("Osbert to Hugh"))
+  expect column(tab, 5)[0] == "It was 4.8% weaker. It went by at 3.0 m/s, and Hugh takes 2.9."
+  expect tab.texts(css(".trouble.fault-tiring")) == ["Thrower tired ×4"]
+  expect tab.texts(css(".total.fault-tiring")) == ["Thrower tired ×4"]
+  for mark in [".drops b", ".drop", ".lost"] { expect tab.count(css("{mark}.fault-tiring")) == 4 }
+  expect tab.texts(css(".outcome p")) == [
+    "Osbert tired, and 4 bricks sank too far for Hugh to catch. Start high in the ring, so that the arc has room to sink.",
+  ]
+}
+
+test "a throw that sinks into a post is put down to tiring once no later one would clear it" {
+  tab = after_load(:transept, plan_of([(67, 76), (67, 66), (70, 83)], 24))
+  expect tab.texts(css(".outcome h2"))[0].starts_with("12 of 20 laid")
+  expect labeled(tab, "Hit a beam") == [11, 12, 13, 14]
+  expect labeled(tab, "Thrower tired") == [17, 18, 19, 20]
+
+  // Agnes loses 0.4% a throw.
+  expect column(tab, 5)[4..]
+    == ["6.4", "6.8", "7.2", "7.6"].map(share => "It was {share}% weaker, and hit a beam.")
+  expect tab.texts(css(".trouble.fault-hazard")) == ["Hit a beam ×4"]
+  expect tab.texts(css(".trouble.fault-tiring")) == ["Thrower tired ×4"]
+}
+
+test "a brick stays too fast, after one was caught, if a weaker throw would be on target again" {
+  tab = after_load(:porch, plan_of([(68, 73), (77, 77)], 24))
+  expect tab.texts(css(".outcome h2"))[0].starts_with("17 of 20 laid")
+  expect labeled(tab, "Too fast") == [1, 3, 4]
+}
+
+test "a worn-out aim that hits the bell has still hit the bell" {
+  tab = after_load(:belfry, plan_of([(67, 75), (64, 68), (65, 80), (69, 71)], 28))
+  expect tab.texts(css(".outcome h2"))[0].starts_with("8 of 20 laid")
+  expect labeled(tab, "Hit the bell") == [8, 13]
+  expect labeled(tab, "Thrower tired") == [10, 11, 12, 14, 15, 16, 17, 18, 19, 20]
 }
