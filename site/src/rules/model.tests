@@ -92,7 +92,13 @@ fn is_on_target(thrown: [Instant]) -> Bool {
 }
 
 // When a throw ends, and why it was dropped if it was. `busy` is the catcher's last brick.
-fn fate(thrown: [Instant], was_on_target: Bool, reach: Int, busy: Spell?) -> (Int, Cause?) {
+fn fate(
+  thrown: [Instant],
+  was_on_target: Bool,
+  is_worn_out: Bool,
+  reach: Int,
+  busy: Spell?,
+) -> (Int, Cause?) {
   end = thrown.find_where(
     m => m.hit is not none or m.x > reach or (m.y < -reach and not m.is_rising)
   ) else panic("it's still in the air")
@@ -105,7 +111,9 @@ fn fate(thrown: [Instant], was_on_target: Bool, reach: Int, busy: Spell?) -> (In
     return (tick, if chance.tick < (busy?.let_go else 0) { :hands_full } else { :turning })
   }
 
-  if thrown[end].hit is some(cause) { return (tick, cause) }
+  if thrown[end].hit == :struck_bell { return (tick, :struck_bell) }
+  if is_worn_out { return (tick, :tired) }
+  if thrown[end].hit == :struck_beam { return (tick, :struck_beam) }
   if flown.any(m => m.is_near) { return (tick, :too_fast) }
   if was_on_target { return (tick, :tired) }
 
@@ -134,11 +142,14 @@ fn modeled(job: Job, plan: Plan) -> History {
 
   for thrower, aim in plan.aims {
     (from, to) = (posts[thrower], posts[thrower + 1])
-    var busy: Spell? = none, was_on_target = false
+    on_target =
+      List.filled_by(20, throws => is_on_target(path(from, to, aim, throws, 0, beams)[1..]))
+    var busy: Spell? = none
     for throws, held in history.spells.filter(held => held.mason == thrower) {
       thrown = path(from, to, aim, throws, held.let_go, obstacles)
-      (at, cause) = fate(thrown[1..], was_on_target, to.worker.reach * cm, busy)
-      if is_on_target(path(from, to, aim, throws, 0, beams)[1..]) { was_on_target = true }
+      was_on_target = on_target[..throws].has(true)
+      is_worn_out = was_on_target and not on_target[throws..].has(true)
+      (at, cause) = fate(thrown[1..], was_on_target, is_worn_out, to.worker.reach * cm, busy)
       history.endings.push(Ending { thrower, brick: held.brick, at, cause })
       if cause is not none { continue }
       caught = spell(job, plan, thrower + 1, held.brick, at)

@@ -2,7 +2,7 @@
 import json { Json }
 import ./arc { Arc }
 import ./flight { Flight }
-import ./mason { Aim, Mason }
+import ./mason { Aim, Mason, load_size }
 import ./obstacle { Obstacle }
 import ./throw { Throw, catchable, is_on_target, strikes_a_beam }
 
@@ -91,4 +91,25 @@ pub proof fn a_good_aim_is_never_blamed(
   prove every age in 1..=delivered.age { not strikes_a_beam(earlier, age) }
   prove every age in 1..delivered.age { not earlier.is_lost(age) }
   prove is_on_target(earlier)
+}
+
+// Once a mason has delivered a brick, a later one is said to be too fast or to have hit a beam only
+// if the same aim would be on target again before the twentieth throw is out.
+pub proof fn a_worn_out_aim_is_never_blamed(
+  scaffold: Scaffold,
+  thrower: Int,
+  aim: Aim,
+  delivered: Flight,
+  delivered_after: Size,
+  later: Flight,
+  later_after: Size,
+) {
+  require is_thrown_by(delivered.throw, scaffold, thrower, aim, delivered_after)
+  require is_thrown_by(later.throw, scaffold, thrower, aim, later_after)
+  require delivered.outcome == :caught and delivered_after < later_after < load_size
+  claim if later.outcome is :dropped(:too_fast | :struck_beam) {
+    any throws in later_after..load_size {
+      is_on_target(Throw { ..later.throw, arc: scaffold.masons[thrower].throw(aim, throws) })
+    }
+  }
 }
