@@ -15,9 +15,6 @@ who can't keep up. The chart shows where the relay jammed, and the table replays
 
 ## Questions for the owner
 
-- **Should tiring outrank "Too fast" and "Hit a beam"?** A good throw can sink, as the arm tires,
-  into a beam or into a part of the ring where it's too fast. It's labeled with what stopped it, and
-  only a clean miss is "Thrower tired". About 230 aims on the five jobs do this.
 - **Should the rules look between ticks?** They don't, so a brick can clip a beam's corner by up to
   2 cm and be caught, though the one before it hit. That's one catch in twelve over the two upright
   posts. Likewise a brick is "Too fast" if it was catchable only between two ticks. Looking between
@@ -47,18 +44,25 @@ These are **proved**, for any scaffold and any plan. A load moves in ticks, fift
   thrown before. So it's weaker than their last, both across and up.
 - Every drop has a cause that's true of its flight, as in the table below. A mason's first throw is
   never put down to tiredness, and once they've delivered a brick, no later one of theirs is said to
-  have gone over, been too low or fallen short.
+  have gone over, been too low or fallen short. Nor is it said to be too fast or to have hit a beam,
+  unless their aim would be on target again by a twentieth throw. If they go on to deliver another,
+  tiring isn't blamed for a brick in between that came within reach or hit something.
 - The report behind the chart and the table has every drop up to its moment, once, and no others.
   It counts them rightly by link and cause, and its worst link is one that lost the most.
 - Recording a score keeps the better one. Neither that, nor saving a plan or the choice of job, ever
   loses a star. Saving a plan leaves the other jobs' plans as they were.
 
+A throw is *on target* if a free catcher would get it, leaving the bell aside. An aim is *worn out*
+at a throw if one of that mason's earlier throws in the load was on target, and none would be from
+this one through a twentieth, however many bricks they really get.
+
 | Label | What happened |
 |-|-|
 | Hands full, Still turning | The brick was in reach and slow, and this is what the catcher was doing at their last chance |
-| Hit a beam, Hit the bell | It was stopped before any chance to catch it |
-| Too fast | It came within reach, but was never slow enough there |
-| Thrower tired | It never came within reach, and one of the thrower's earlier throws could have been caught, leaving the bell aside |
+| Hit the bell | It was stopped by the bell before any chance to catch it |
+| Hit a beam | Likewise by a beam, and the aim wasn't worn out |
+| Too fast | It came within reach, but was never slow enough there, and the aim wasn't worn out |
+| Thrower tired | It hit a beam or was too fast, and the aim was worn out. Or it hit nothing and never came within reach, and one of the thrower's earlier throws was on target |
 | Went over | It missed, not from tiredness, and passed above the hands |
 | Too low | Likewise, but it passed under the hands or never rose to the ring |
 | Fell short | Likewise, but it rose high enough and came down too soon |
@@ -105,7 +109,7 @@ the sound is off.
 - A harder throw takes a longer wind-up. Each throw costs a fixed share of a fresh arm's speed, and
   arms recover only between loads.
 - Where two labels would be true, the one that's higher in the table is given. So a tired throw
-  that sinks into a beam has hit a beam.
+  that sinks into the bell has hit the bell.
 - Only the dark timbers and the bell stop a brick. It flies in front of everything else.
 - A brick counts as dropped from the moment that it's lost, though it's still drawn falling.
 - Nothing is random. Changing the plan calls off a load, but leaves its trails and its chart.

@@ -2,7 +2,8 @@
 import ./rules/brick { Drop, Hold }
 import ./rules/cause { Cause }
 import ./rules/crew { Worker }
-import ./rules/evidence { last_chance, missed_by_cm, weakened_by }
+import ./rules/evidence { last_chance, missed_by_cm, slowest_in_reach, weakened_by }
+import ./rules/flight { Flight }
 import ./rules/job { Job }
 import ./rules/relay { Relay }
 import ./rules/report { Report }
@@ -31,7 +32,7 @@ fn remedy(cause: Cause, bricks: Str, thrower: Str, catcher: Str) -> Text {
     :low => "{thrower} threw {bricks} too low for {catcher}. Raise the top of the arc."
     :over => "{thrower} threw {bricks} over {catcher}'s hands. Lower the top of the arc."
     :too_fast => "{thrower} threw {bricks} too fast for {catcher}. Throw more steeply, with the top of the arc near the ring."
-    :tired => "{thrower} tired, and {bricks} never reached {catcher}. Start high in the ring, so that the arc has room to sink."
+    :tired => "{thrower} tired, and {bricks} sank too far for {catcher} to catch. Start high in the ring, so that the arc has room to sink."
     :hands_full =>
       "{catcher}'s hands were full when {bricks} came by. Allow more time between bricks."
     :turning =>
@@ -45,10 +46,8 @@ pub fn how_close(drop: Drop, catcher: Worker, holds: [Hold]) -> Text {
   flight = drop.pass.flight
   match drop.cause {
     :short | :low | :over => "It missed the ring by {missed_by_cm(flight)} cm."
-    :tired =>
-      "It was {tenths(weakened_by(flight))}% weaker, and missed by {missed_by_cm(flight)} cm."
-    :too_fast =>
-      "It went by at {least_speed(flight)}, and {catcher.title} takes {tenths(catcher.top_speed)}."
+    :tired => how_tired(flight, catcher)
+    :too_fast => how_fast(flight, catcher)
     :struck_beam | :struck_bell => "It was stopped {exact_seconds(flight.age)} after the throw."
     :hands_full | :turning => {
       chance = last_chance(flight) else panic("the brick was never catchable")
@@ -57,4 +56,16 @@ pub fn how_close(drop: Drop, catcher: Worker, holds: [Hold]) -> Text {
       "{catcher.title} needed {exact_seconds(hold.free_at - chance)} more after brick {hold.brick + 1}."
     }
   }
+}
+
+fn how_fast(flight: Flight, catcher: Worker) -> Text {
+  "It went by at {least_speed(flight)}, and {catcher.title} takes {tenths(catcher.top_speed)}."
+}
+
+// A tired throw hits a beam, goes by too fast or misses the ring.
+fn how_tired(flight: Flight, catcher: Worker) -> Text {
+  weaker = "It was {tenths(weakened_by(flight))}% weaker"
+  if flight.throw.is_blocked(flight.age) { return "{weaker}, and hit a beam." }
+  if slowest_in_reach(flight) is not none { return "{weaker}. {how_fast(flight, catcher)}" }
+  "{weaker}, and missed by {missed_by_cm(flight)} cm."
 }

@@ -29,3 +29,10 @@ test "the bell rings when it's hit, and a beam doesn't" {
   transept = all_heard(Relay(Job.transept.scaffold(), into_post), 7)
   expect transept.count(cue => cue == :dropped) == 20 and not transept.has(:rang)
 }
+
+test "a brick that hits a beam sounds the same when it's put down to tiring" {
+  // Four of these read "Hit a beam", and four "Thrower tired".
+  sinking = plan_of([(67, 76), (67, 66), (70, 83)], 24)
+  heard = all_heard(Relay(Job.transept.scaffold(), sinking), 7)
+  expect heard.count(cue => cue == :dropped) == 8 and not heard.has(:rang)
+}

@@ -43,7 +43,7 @@ table diagnosis(cause: Cause) -> Str {
   :low         => "Agnes threw 20 bricks too low for Hugh. Raise the top of the arc."
   :over        => "Hob threw 20 bricks over Agnes's hands. Lower the top of the arc."
   :too_fast    => "Hob threw 20 bricks too fast for Agnes. Throw more steeply"
-  :tired       => "Wat tired, and 4 bricks never reached Osbert. Start high in the ring"
+  :tired       => "Wat tired, and 4 bricks sank too far for Osbert to catch. Start high in the ring"
   :hands_full  => "Osbert's hands were full when 10 bricks came by. Allow more time"
   :turning     => "Osbert was still turning back when 10 bricks came by. Allow more time"
   :struck_beam => "Agnes hit a beam with 20 bricks. Give it a wider berth"
@@ -98,7 +98,10 @@ test "a miss is put down to tiring once the aim has delivered, though a fresh ar
   tab.click("Skip to the end")
   expect tab.texts(css(".outcome h2"))[0].starts_with("4 of 20 laid")
   expect tab.texts(css(".trouble")) == ["Thrower tired ×13", "Too fast ×3"]
-  expect tab.has_text(css(".outcome p"), "Wat tired, and 13 bricks never reached Osbert.")
+  expect tab.has_text(
+    css(".outcome p"),
+    "Wat tired, and 13 bricks sank too far for Osbert to catch.",
+  )
 }
 
 test "a miss is put down to tiring even if a fresh arm's throw would have met the bell" {
@@ -106,7 +109,7 @@ test "a miss is put down to tiring even if a fresh arm's throw would have met th
   tab = open_tab("/")
   enter(tab, :belfry, plan_of([(67, 75), (64, 68), (76, 85), (69, 71)], 25))
   tab.click("Skip to the end")
-  expect tab.texts(css(".trouble")) == ["Hit the bell ×10", "Thrower tired ×7", "Too fast ×1"]
+  expect tab.texts(css(".trouble")) == ["Hit the bell ×10", "Thrower tired ×8"]
 }
 
 fn after_load(job: Job, plan: Plan) -> BrowserTab {

@@ -58,7 +58,10 @@ test "the chart marks the link that lost the most, which needn't be the first to
     == ["0 caught", "Too low ×9", "9 caught", "Thrower tired ×11", "20 lifted"]
   expect tab.texts(css(".jammed b")) == ["Agnes"]
   expect tab.is_visible("The worst link was from Hob to Agnes.")
-  expect tab.has_text(css(".outcome p"), "Hob tired, and 11 bricks never reached Agnes.")
+  expect tab.has_text(
+    css(".outcome p"),
+    "Hob tired, and 11 bricks sank too far for Agnes to catch.",
+  )
 }
 
 test "the plot widens to hold a load that outlasts the mortar" {

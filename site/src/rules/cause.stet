@@ -1,6 +1,6 @@
 // Why a brick was dropped.
 import ./throw {
-  Throw, above_hands, catchable, right_of_hands, was_on_target_earlier, within_reach,
+  Throw, above_hands, catchable, has_worn_out, right_of_hands, was_on_target_earlier, within_reach,
 }
 
 pub type Hands = free | full | turning
@@ -26,6 +26,8 @@ pub spec fn explains(cause: Cause, throw: Throw, end: Int, missed_by: Hands?) ->
   was_catchable = any age in 1..=end { catchable(throw, age) }
   had_no_chance = missed_by is none and every age in 1..end { not catchable(throw, age) }
   was_in_reach = any age in 1..=end { within_reach(throw, age) }
+  hit_a_beam = had_no_chance and throw.obstacle_at(end) is some(:beam(_))
+  went_by_fast = was_in_reach and not was_catchable and not throw.is_blocked(end)
   went_wide = not was_in_reach and not throw.is_blocked(end)
   was_bad_aim = went_wide and not was_on_target_earlier(throw)
   went_over = any age in 1..=end { passes_hands(throw, age) and above_hands(throw, age) > 0 }
@@ -34,10 +36,11 @@ pub spec fn explains(cause: Cause, throw: Throw, end: Int, missed_by: Hands?) ->
   match cause {
     :hands_full => was_catchable and missed_by == :full
     :turning => was_catchable and missed_by == :turning
-    :struck_beam => had_no_chance and throw.obstacle_at(end) is some(:beam(_))
+    :struck_beam => hit_a_beam and not has_worn_out(throw)
     :struck_bell => had_no_chance and throw.obstacle_at(end) is some(:bell(_))
-    :too_fast => was_in_reach and not was_catchable and not throw.is_blocked(end)
-    :tired => went_wide and was_on_target_earlier(throw)
+    :too_fast => went_by_fast and not has_worn_out(throw)
+    :tired => (went_wide and was_on_target_earlier(throw))
+      or ((hit_a_beam or went_by_fast) and has_worn_out(throw))
     :over => was_bad_aim and went_over
     :low => was_bad_aim and (went_under or not rises_enough(throw))
     :short => was_bad_aim and rises_enough(throw) and not went_over and not went_under
@@ -72,9 +75,10 @@ pub fn diagnose(throw: Throw, end: Int, missed_by: Hands?) -> Cause {
   if missed_by == :turning { return :turning }
 
   match throw.obstacle_at(end) {
-    some(:beam(_)) => :struck_beam
+    some(:beam(_)) => if throw.is_worn_out() { :tired } else { :struck_beam }
     some(:bell(_)) => :struck_bell
-    none => if came_in_reach(throw, end) { :too_fast } else { diagnose_miss(throw, end) }
+    none if came_in_reach(throw, end) => if throw.is_worn_out() { :tired } else { :too_fast }
+    none => diagnose_miss(throw, end)
   }
 }
 

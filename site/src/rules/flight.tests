@@ -56,6 +56,16 @@ test "a tired arm is blamed only if one of its earlier throws was on target" {
   expect fly(Throw { ..weak, earlier_arcs: [good], obstacles: [lintel] }) == :dropped(:low)
 }
 
+test "a fast or stopped throw is put down to tiring only if no later one would be on target" {
+  // This post is too low for a good throw or the fast one to touch.
+  post = Obstacle.beam(Beam { low: Point.from_cm(90, 0), high: Point.from_cm(110, 110) })
+  (arc, cause) = each((launched(40, 75), Cause.too_fast), (launched(28, 50), Cause.struck_beam))
+  (throw, weak) = (toward_hands(arc, obstacles: [post]), launched(10, 40))
+  expect fly(Throw { ..throw, earlier_arcs: [good], later_arcs: [weak] }) == :dropped(:tired)
+  expect fly(Throw { ..throw, earlier_arcs: [good], later_arcs: [weak, good] }) == :dropped(cause)
+  expect fly(Throw { ..throw, earlier_arcs: [weak], later_arcs: [weak] }) == :dropped(cause)
+}
+
 test "a busy catcher is blamed only for a brick that a free one would have caught" {
   expect fly(toward_hands(good), busy: :full) == :dropped(:hands_full)
   expect fly(toward_hands(good), busy: :turning) == :dropped(:turning)

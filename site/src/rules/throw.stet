@@ -7,9 +7,11 @@ import ./obstacle { Obstacle, in_contact }
 pub const longest_flight = 250
 
 // `earlier_arcs` are the thrower's other throws so far in this load, from a fresh arm's onward.
+// `later_arcs` are the ones that would follow through a twentieth, whether or not they're made.
 pub data Throw {
   arc: Arc,
   earlier_arcs: List<Arc> = [],
+  later_arcs: List<Arc> = [],
   tick: Int,
   grasp: Grasp,
   obstacles: List<Obstacle>,
@@ -120,6 +122,13 @@ pub spec fn was_on_target_earlier(throw: Throw) -> Bool {
   any arc in throw.earlier_arcs { is_on_target(Throw { ..throw, arc }) }
 }
 
+// Whether the aim was on target earlier, and won't be from this throw on.
+pub spec fn has_worn_out(throw: Throw) -> Bool {
+  was_on_target_earlier(throw)
+    and not is_on_target(throw)
+    and every arc in throw.later_arcs { not is_on_target(Throw { ..throw, arc }) }
+}
+
 fn Throw.hits_a_beam(self, age: Int) -> Bool {
   claim result == strikes_a_beam(self, age)
 
@@ -148,4 +157,12 @@ pub fn Throw.would_arrive_fresher(self) -> Bool {
   claim result == was_on_target_earlier(self)
 
   @earlier_arcs.any(arc => Throw { ..copy self, arc }.would_arrive())
+}
+
+pub fn Throw.is_worn_out(self) -> Bool {
+  claim result == has_worn_out(self)
+
+  @would_arrive_fresher()
+    and not @would_arrive()
+    and not @later_arcs.any(arc => Throw { ..copy self, arc }.would_arrive())
 }
