@@ -3,7 +3,7 @@ import ../rules/job { Job }
 import ../rules/mason { Aim, max_angle, max_strength, min_angle, min_strength }
 import ../rules/playback { Playback }
 import ../rules/brick { Pass }
-import ../rules/solutions { played }
+import ../rules/solutions { plan_of, played }
 
 test "no two bricks share a place in the wall, and it's built from the bottom up" {
   for later in 1..20 {
@@ -20,6 +20,15 @@ test "a dropped brick falls, and so keeps its label, until it reaches the ground
   (spot, has_landed) = debris(drop, 215.0)
   expect not has_landed and -brick_height < spot.y < 0.0
   expect debris(drop, 216.0).1
+}
+
+test "every brick that Hob throws past Agnes on the transept lands on his side of the post" {
+  relay = played(:transept, plan_of([(60, 85), (68, 66), (70, 83)], 24))
+  for brick in relay.bricks {
+    :dropped(drop) = brick else panic("it was laid")
+    (spot, has_landed) = debris(drop, F64(relay.now + 100))
+    expect has_landed and spot.x + brick_width / 2.0 < 415.0
+  }
 }
 
 // A catcher with full hands drops every throw, and a fresh arm's goes the highest.

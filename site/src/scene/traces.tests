@@ -1,5 +1,6 @@
-import test_tabs { css, open_tab, wait }
-import ../player { open_quietly, set_aim, solve }
+import test_tabs { BrowserTab, css, open_tab, wait }
+import ../player { enter, open_quietly, place, set_aim, solve }
+import ../rules/solutions { plan_of }
 
 with test_tabs
 
@@ -40,4 +41,53 @@ test "the last brick reaches the ground, even when it's hurled past the top of t
   set_aim(tab, "Agnes", 58, 100)
   tab.click("Skip to the end")
   expect tab.texts(css(".total")) == ["Too fast ×20"] and tab.texts(css(".falling")) == []
+}
+
+// Winds to a tick when one brick is falling, and gives its place, where its label has to be too.
+fn falling_at(tab: BrowserTab, tick: Int, label: Str) -> (F64, F64) {
+  tab.type("Time in the load", "{tick}")
+  expect tab.texts(css(".falling")) == [label]
+  (x, y) = place(tab, ".falling")
+  expect tab.count(css(".brick.dropped[transform^='translate({x} {y})']")) == 1
+  (x, y)
+}
+
+test "a brick that goes by too fast bounces off the post behind the catcher" {
+  tab = open_tab("/")
+  enter(tab, :transept, plan_of([(60, 85), (68, 66), (70, 83)], 24))
+  tab.click("Skip to the end")
+  expect tab.texts(css(".trouble")) == ["Too fast ×20"]
+  expect tab.texts(css(".drops tbody td"))[..4] == ["No. 1", "2.0 s", "Hob to Agnes", "Too fast"]
+
+  // It meets the post at tick 112, at 8.5 cm a tick, and comes back at a quarter of that. Winding
+  // the load back shows the same fall.
+  for _ in 0..2 {
+    expect falling_at(tab, 98, "Too fast") == (286.5, -387.1)
+    expect falling_at(tab, 112, "Too fast") == (405.5, -395.7)
+    expect falling_at(tab, 132, "Too fast") == (363.0, -306.6)
+    expect falling_at(tab, 155, "Too fast").0 == 314.1
+    tab.type("Time in the load", "156")
+    expect tab.count(css(".falling")) == 0
+  }
+}
+
+test "a brick that goes over bounces off the bell, and keeps its label" {
+  tab = open_tab("/")
+  enter(tab, :belfry, plan_of([(67, 75), (70, 98), (64, 84), (69, 71)], 24))
+  tab.click("Skip to the end")
+  expect tab.texts(css(".drops tbody td"))[2] == "Maud to Agnes"
+  expect tab.texts(css(".drops b"))
+    == List.filled_by(20, i => Text(if i == 4 { "Hit the bell" } else { "Went over" }))
+
+  // The first is lost at tick 216, and meets the bell a tick later, at 6.7 cm a tick.
+  expect falling_at(tab, 217, "Went over") == (544.6, -759.5)
+  expect falling_at(tab, 237, "Went over") == (511.1, -657.6)
+}
+
+test "a brick that hits a beam bounces, though it's put down to tiring" {
+  tab = open_tab("/")
+  enter(tab, :transept, plan_of([(67, 76), (67, 66), (70, 83)], 24))
+  tab.click("Skip to the end")
+  expect falling_at(tab, 2090, "Thrower tired") == (406.9, -516.2)
+  expect falling_at(tab, 2110, "Thrower tired") == (382.8, -416.2)
 }
