@@ -3,6 +3,7 @@ import ../rules/job { Job }
 import ../rules/mason { Aim, max_angle, max_strength, min_angle, min_strength }
 import ../rules/playback { Playback }
 import ../rules/brick { Pass }
+import ../rules/throw { Throw }
 import ../rules/solutions { plan_of, played }
 
 test "no two bricks share a place in the wall, and it's built from the bottom up" {
@@ -31,7 +32,15 @@ test "every brick that Hob throws past Agnes on the transept lands on his side o
   }
 }
 
-// A catcher with full hands drops every throw, and a fresh arm's goes the highest.
+// A catcher with full hands drops every throw.
+fn unwanted(throw: Throw, thrower: Size) -> Drop {
+  var flight = Flight(throw)
+  while flight.outcome == :flying { flight.advance(:full) }
+  :dropped(cause) = flight.outcome else panic("full hands caught it")
+  Drop(Pass { brick: 19, thrower, flight }, cause)
+}
+
+// A fresh arm's throw goes the highest.
 test "any throw that ends a load has landed before the picture stops" {
   set_time_limit(120s)
   job = each(Job.all)
@@ -41,12 +50,65 @@ test "any throw that ends a load has landed before the picture stops" {
   for thrower in 0..scaffold.throwers() {
     for angle in min_angle..=max_angle {
       for strength in min_strength..=max_strength {
-        var flight = Flight(scaffold.throw(thrower, Aim { angle, strength }))
-        while flight.outcome == :flying { flight.advance(:full) }
-        :dropped(cause) = flight.outcome else panic("full hands caught it")
-        drop = Drop(Pass { brick: 19, thrower, flight }, cause)
-        expect debris(drop, F64(flight.tick() + runs_on)).1
+        drop = unwanted(scaffold.throw(thrower, Aim { angle, strength }), thrower)
+        expect debris(drop, F64(drop.pass.flight.tick() + runs_on)).1
       }
     }
   }
+}
+
+fn is_drawn_at(drop: Drop, tick: Int, x: F64, y: F64) -> Bool {
+  (spot, has_landed) = debris(drop, F64(tick))
+  not has_landed and (spot.x - x).abs() < 0.01 and (spot.y - y).abs() < 0.01
+}
+
+// Follows the throw from the mason's hands, whenever it was lost, and expects the picture to agree.
+// Returns whether the brick met something after it was lost.
+fn expect_true_fall(drop: Drop, runs_on: Int) -> Bool {
+  (flight, arc) = (drop.pass.flight, drop.pass.flight.throw.arc)
+  expect debris(drop, F64(flight.tick() + runs_on)).1
+
+  var age = 1
+  while not flight.throw.is_blocked(age) and arc.at(age + 1).y > 0 { age += 1 }
+  (tick, spot) = (flight.throw.tick + age, Spot.of(arc.at(age)))
+  expect is_drawn_at(drop, tick, spot.x, spot.y)
+  if not flight.throw.is_blocked(age) { return false }
+
+  // It comes back and down at a quarter of its speed, and nothing else turns it.
+  var x = spot.x, y = spot.y, sinking = cm(arc.climb(age)).abs() / 4.0
+  for later in 1..runs_on {
+    x -= cm(arc.across) / 4.0
+    y += sinking + cm(gravity) / 2.0
+    sinking += cm(gravity)
+    if y > -0.01 { break }
+    expect is_drawn_at(drop, tick + later, x, y)
+  }
+
+  age > flight.age
+}
+
+// Each aim is tried with its own tiredness, and at its own moment in the bell's swing.
+test "any dropped brick keeps to its arc until it meets something, bounces once, and lands in time" {
+  set_time_limit(120s)
+  job = each(Job.transept, Job.belfry, Job.spire)
+  scaffold = job.scaffold()
+  playback = Playback(scaffold, job.starting_plan())
+  runs_on = playback.end() - playback.outcome.now
+  var late_bounces = 0
+  for thrower in 0..scaffold.throwers() {
+    for angle in min_angle..=max_angle {
+      for strength in min_strength..=max_strength {
+        (earlier_throws, tick) = ((angle + 3 * strength) % 20, 7 * angle + 13 * strength)
+        throw = scaffold.throw(
+          thrower,
+          Aim { angle, strength },
+          earlier_throws: earlier_throws,
+          tick: tick,
+        )
+        if expect_true_fall(unwanted(throw, thrower), runs_on) { late_bounces += 1 }
+      }
+    }
+  }
+
+  expect late_bounces > 50
 }
