@@ -19,8 +19,6 @@ who can't keep up. The chart shows where the relay jammed, and the table replays
   2 cm and be caught, though the one before it hit. That's one catch in twelve over the two upright
   posts. Likewise a brick is "Too fast" if it was catchable only between two ticks. Looking between
   them would change which plans win, saved ones included.
-- **Should a timber stop a brick that's already lost?** Such a brick is drawn falling through it,
-  and keeps its label, such as "Too low". It could be drawn bouncing off.
 - **Should two tabs on one job share a plan?** Each keeps its own, and any change saves the whole of
   it. So one nudge in an old tab replaces the plan that another saved, though never its stars.
   Following the other tab would call off a load that's under way.
@@ -47,6 +45,8 @@ These are **proved**, for any scaffold and any plan. A load moves in ticks, fift
   have gone over, been too low or fallen short. Nor is it said to be too fast or to have hit a beam,
   unless their aim would be on target again by a twentieth throw. If they go on to deliver another,
   tiring isn't blamed for a brick in between that came within reach or hit something.
+- A dropped brick's bounce is put at the first tick since its throw that finds it touching a beam or
+  the bell, even if it was already lost. It has none only if it reaches the ground untouched.
 - The report behind the chart and the table has every drop up to its moment, once, and no others.
   It counts them rightly by link and cause, and its worst link is one that lost the most.
 - Recording a score keeps the better one. Neither that, nor saving a plan or the choice of job, ever
@@ -91,7 +91,9 @@ These are **only tested**:
   picture, and the advice that goes with it.
 - The history of holds and throws that the chart draws. Whole loads on the five jobs are compared
   with a second, plain version of the rules, in rules/model.tests.
-- That a load ends, and its last brick lands before the picture stops.
+- That a load ends, and its last brick lands before the picture stops, bounce or no bounce.
+- That a dropped brick and its label are drawn along its arc up to the bounce, and back and down
+  from there.
 - What earns each star, and that every job can be won with three.
 - Reading a save. A damaged value loses only the plan or the score that it's in, but if the save
   isn't JSON at all, the page starts afresh. Either way, the old text is set aside in the browser.
@@ -111,7 +113,9 @@ the sound is off.
 - Where two labels would be true, the one that's higher in the table is given. So a tired throw
   that sinks into the bell has hit the bell.
 - Only the dark timbers and the bell stop a brick. It flies in front of everything else.
-- A brick counts as dropped from the moment that it's lost, though it's still drawn falling.
+- A brick counts as dropped from the moment that it's lost, though it's still drawn falling. If it
+  then meets a timber or the bell, it's drawn bouncing off, with no new sound and no change to its
+  label or its time. After its one bounce, any brick falls in front of everything.
 - Nothing is random. Changing the plan calls off a load, but leaves its trails and its chart.
 - All five jobs are open from the start, and fifteen stars in any order finish the cathedral. Plans,
   best scores and the sound setting are kept in the browser.

@@ -1,6 +1,7 @@
 // Where each brick is drawn: on the pile, in the air, in the wall or on the ground.
 import ../rules/arc { Arc, gravity }
 import ../rules/brick { Drop }
+import ../rules/flight { Flight }
 import ./frame { Spot, cm }
 
 pub const brick_width = 34.0
@@ -29,24 +30,51 @@ pub fn along(arc: Arc, age: F64) -> Spot {
   Spot.of(arc.at(whole)).toward(Spot.of(arc.at(whole + 1)), age - age.floor())
 }
 
-// A dropped brick falls on past the scaffold, after a bounce if it hit something.
-fn fall_of(drop: Drop) -> Arc {
-  flight = drop.pass.flight
-  (across, up) = (flight.throw.arc.across, flight.throw.arc.climb(flight.age))
-  if flight.throw.is_blocked(flight.age) {
-    return Arc { from: flight.position(), across: -across / 4, up: -up.abs() / 4 }
+// The age at which a dropped brick bounces, whether that's what stopped it or it was already lost.
+fn bounce_age(flight: Flight) -> Int? {
+  spec throw = flight.throw
+
+  // It's the first age since the throw that finds it touching something, unless it lands first.
+  claim match result {
+    some(age) => age >= flight.age
+      and throw.is_blocked(age)
+      and every before in 1..age { not throw.is_blocked(before) }
+    none => any landed: Int {
+      throw.arc.at(landed).y <= 0
+        and landed >= flight.age
+        and every age in 1..=landed { not throw.is_blocked(age) }
+    }
   }
 
-  Arc { from: flight.position(), across, up }
+  var age: Int = flight.age
+  while not flight.throw.is_blocked(age) {
+    invariant age >= flight.age and every before in 1..age { not throw.is_blocked(before) }
+
+    if flight.throw.arc.at(age).y <= 0 { return none }
+    age += 1
+  }
+
+  age
+}
+
+// The arc that takes a dropped brick to the ground, and the age at which the brick starts on it.
+// It bounces at most once, and then falls in front of everything.
+fn fall_of(flight: Flight) -> (Arc, Int) {
+  arc = flight.throw.arc
+  age = bounce_age(flight) else return (arc, 0)
+  (Arc { from: arc.at(age), across: -arc.across / 4, up: -arc.climb(age).abs() / 4 }, age)
 }
 
 // Where a dropped brick is at a time, and whether it has landed. Landed bricks are scattered a
 // little, so that equal throws make a heap.
 pub fn debris(drop: Drop, time: F64) -> (Spot, Bool) {
-  fall = fall_of(drop)
+  throw = drop.pass.flight.throw
+  (fall, start) = fall_of(drop.pass.flight)
+  age = time - F64(throw.tick + start)
+  if age < 0.0 { return (along(throw.arc, time - F64(throw.tick)), false) }
+
   (up, height, pull) = (cm(fall.up), cm(fall.from.y), cm(gravity))
   landing_age = (up + max(up * up + 2.0 * pull * height, 0.0).sqrt()) / pull
-  age = time - F64(drop.pass.flight.tick())
   if age < landing_age { return (along(fall, age), false) }
 
   scatter = Spot { x: F64(drop.pass.brick * 17 % 41 - 20), y: F64(drop.pass.brick * 7 % 13 - 8) }

@@ -87,7 +87,7 @@ fn expect_true_fall(drop: Drop, runs_on: Int) -> Bool {
   age > flight.age
 }
 
-// Each aim is tried with its own tiredness, and at its own moment in the bell's swing.
+// Each aim is tried three times, with its own tiredness and at its own moment in the bell's swing.
 test "any dropped brick keeps to its arc until it meets something, bounces once, and lands in time" {
   set_time_limit(120s)
   job = each(Job.transept, Job.belfry, Job.spire)
@@ -98,14 +98,13 @@ test "any dropped brick keeps to its arc until it meets something, bounces once,
   for thrower in 0..scaffold.throwers() {
     for angle in min_angle..=max_angle {
       for strength in min_strength..=max_strength {
-        (earlier_throws, tick) = ((angle + 3 * strength) % 20, 7 * angle + 13 * strength)
-        throw = scaffold.throw(
-          thrower,
-          Aim { angle, strength },
-          earlier_throws: earlier_throws,
-          tick: tick,
-        )
-        if expect_true_fall(unwanted(throw, thrower), runs_on) { late_bounces += 1 }
+        for turn in 0..3 {
+          (throws, tick) =
+            ((angle + 3 * strength + 7 * turn) % 20, 7 * angle + 13 * strength + 37 * turn)
+          throw =
+            scaffold.throw(thrower, Aim { angle, strength }, earlier_throws: throws, tick: tick)
+          if expect_true_fall(unwanted(throw, thrower), runs_on) { late_bounces += 1 }
+        }
       }
     }
   }
