@@ -13,15 +13,15 @@ who can't keep up. The chart shows where the relay jammed, and the table replays
     stet test           # some of the tests need Chromium
     stet prove
 
-## Questions for the owner
+## Limits
 
-- **Should the rules look between ticks?** They don't, so a brick can clip a beam's corner by up to
-  2 cm and be caught, though the one before it hit. That's one catch in twelve over the two upright
-  posts. Likewise a brick is "Too fast" if it was catchable only between two ticks. Looking between
-  them would change which plans win, saved ones included.
-- **Should two tabs on one job share a plan?** Each keeps its own, and any change saves the whole of
-  it. So one nudge in an old tab replaces the plan that another saved, though never its stars.
-  Following the other tab would call off a load that's under way.
+- **The rules look only at ticks.** So a brick can clip a beam's corner by up to 2 cm and be caught,
+  though the one before it hit. That's one catch in twelve over the two upright posts. Likewise a
+  brick is "Too fast" if it was catchable only between two ticks, and a falling one can graze a
+  corner without a bounce. This stays, so that a plan that wins goes on winning.
+- **Two tabs on one job each keep their own plan,** and the last to change it is the one that's
+  saved. So one nudge in an old tab replaces the plan that another saved, though never its stars.
+- **Two tabs that save at the same moment may lose one change.**
 
 ## The rules
 
@@ -69,16 +69,15 @@ this one through a twentieth, however many bricks they really get.
 
 The proofs **stop** here:
 
-- They look only at ticks, so a brick can graze a corner between two of them. To a beam the brick
-  is a square, and to the bell it's a circle.
+- Like the rules, they look only at ticks. To a beam the brick is a square, and to the bell it's a
+  circle.
 - The last three labels take the catcher to be ahead of the thrower. A test checks that of the five
   jobs.
 - What has to happen in a tick is proved of one tick. That the page plays a load by those ticks and
   nothing else is only tested.
 - They say nothing of a sum that overflows, which would panic. The five jobs' numbers are far from
   that.
-- Stars are proved safe only once a save has been read. Two tabs that save within a few milliseconds
-  can lose one change.
+- Stars are proved safe only once a save has been read, and with one tab saving at a time.
 
 These are **checked as the page runs**: that angles, strengths and paces are in range, saved ones
 included, and that a load's plan has an aim for each thrower.

@@ -79,6 +79,15 @@ test "two tabs keep each other's stars, and neither disturbs the other's load" {
   }
 }
 
+test "two tabs on one job each keep their own plan, and the last to change it is saved" {
+  (one, other) = (open_tab("/"), open_tab("/"))
+  set_aim(one, "Hob", 40, 41)
+  set_aim(other, "Agnes", 50, 51)
+  expect one.value("Hob's angle") == "40" and one.value("Agnes's angle") == "60"
+  one.reload()
+  expect one.value("Hob's angle") == "70" and one.value("Agnes's angle") == "50"
+}
+
 test "a saved plan that's damaged or doesn't fit gives way to the starting one" {
   tab = open_blank_tab()
   aims = each(`[]`, `[{"angle":70,"strength":900},{"angle":70,"strength":70}]`, "?")
