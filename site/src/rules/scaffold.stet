@@ -83,7 +83,6 @@ proof fn caught_is_on_target(delivered: Flight, other: Throw, arc: Arc) {
 
   again = Throw { ..other, arc }
   prove catchable(again, delivered.age)
-  prove delivered.age >= 1
   prove every age in 1..=delivered.age { not strikes_a_beam(delivered.throw, age) }
   prove every age in 1..=delivered.age { not strikes_a_beam(again, age) }
   prove every age in 1..delivered.age { not again.is_lost(age) }
