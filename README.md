@@ -13,6 +13,30 @@ who can't keep up. The chart shows where the relay jammed, and the table replays
     stet test           # some of the tests need Chromium
     stet prove
 
+## The yard and challenges
+
+The yard is for jobs of your own. Drag the masons, the timbers and the bell, or type their places in
+whole centimeters. Loads play as on any job, with no stars and no mortar.
+
+- Hob is first and Hugh is last, with any of the other four between them, once each. A mason's
+  *step* from the one before is 200 to 400 right and 0 to 350 up. Masons keep their steps and aims
+  as others come, go or change places. A newcomer goes just before Hugh, at 280/220, aiming 60°/56.
+- There may be three timbers, 20 to 200 on a side, and one bell, which comes back every 1.6 to 3.0 s
+  in steps of 0.2. They go up to 2,000 right of Hob's feet and 2,000 up, and may overlap anything.
+- A thrower's card says "No aim lasts the load" if none is on target for all twenty throws.
+- Changing the layout calls off the load, and clears its trails, chart and table.
+- The yard keeps one *record*: a layout, and the plan that laid twenty on it. Laying twenty on
+  another layout, or faster on the same one, replaces it.
+- While the layout is the record's, "Copy a challenge" copies a link that carries the record. It
+  opens as a seventh tab, where the mortar sets at the tick when the maker's plan finishes. Those
+  stars don't count toward the fifteen.
+- The page keeps one challenge, with the player's plan and best, until a different one is opened. A
+  link that can't be read, breaks a limit or doesn't lay twenty is refused, and changes nothing.
+
+Three things must always hold. Any challenge that opens can be won with three stars. On every
+layout, the rules hold as on the five jobs, and every fall lands before the picture stops. Nothing
+done in the yard or by a link changes the five jobs' plans or stars.
+
 ## Limits
 
 - **The rules look only at ticks.** So a brick can clip a beam's corner by up to 2 cm and be caught,
