@@ -1,4 +1,5 @@
 // The masons who can be put on a scaffold.
+import json { Json }
 import ./arc { Point, centimeter, decimeter_per_second }
 import ./mason { Mason, Tiring, TurnTicks }
 
@@ -12,6 +13,8 @@ pub table Worker | title: Str | role: Str | reach: Size | top_speed: Size | turn
   maud   | "Maud"   | "carver"       | 34 | 30 | 18 | 4
   hugh   | "Hugh"   | "bricklayer"   | 42 | 29 | 22 | 1
 }
+
+pub Worker is Json
 
 // Where a worker stands on one job, in centimeters.
 pub data Post { worker: Worker, x: Int, y: Int }

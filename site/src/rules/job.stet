@@ -1,9 +1,8 @@
 // The five jobs on the cathedral. Places are in centimeters from the first mason's feet.
 import json { Json }
-import ./arc { Point, centimeter }
 import ./crew { Post, Worker }
-import ./mason { Aim }
-import ./obstacle { Beam, Bell, Obstacle, SwingTicks }
+import ./mason { Aim, starting_aim }
+import ./obstacle { Obstacle, beam, bell }
 import ./scaffold { Pace, Plan, Scaffold }
 
 // The third star is for laying every brick within `mortar_seconds`.
@@ -61,18 +60,9 @@ pub fn Job.scaffold(self) -> Scaffold {
 
 // Every throw starts too weak, except that the very first shows what a good one looks like.
 pub fn Job.starting_plan(self) -> Plan {
-  var aims = List.filled(@posts().size - 1, Aim { angle: 60, strength: 56 })
+  var aims = List.filled(@posts().size - 1, starting_aim)
   if self == :porch { aims[0] = Aim { angle: 70, strength: 74 } }
   Plan { aims, pace: @starting_pace }
 }
 
 pub fn Job.next(self) -> Job? { Job.all.get(Int(self) + 1) }
-
-fn bell(x: Int, y: Int, swing_ticks: SwingTicks = 50, head_start: Int = 0) -> Obstacle {
-  rest = Point.from_cm(x, y)
-  :bell(Bell { rest, radius: 32 * centimeter, sway: 80 * centimeter, swing_ticks, head_start })
-}
-
-fn beam(left: Int, bottom: Int, right: Int, top: Int) -> Obstacle {
-  :beam(Beam { low: Point.from_cm(left, bottom), high: Point.from_cm(right, top) })
-}

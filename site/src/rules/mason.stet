@@ -15,6 +15,8 @@ pub type Strength = Int where min_strength <= it <= max_strength
 pub data Aim { angle: Angle, strength: Strength }
 pub Aim is Json
 
+pub const starting_aim = Aim { angle: 60, strength: 56 }
+
 // The thousandths of a fresh arm's speed that each throw takes away.
 pub type Tiring = Int where 1 <= it <= 10
 pub type TurnTicks = Int where 1 <= it <= 100

@@ -13,6 +13,16 @@ pub data Bell { rest: Point, radius: Int, sway: Int, swing_ticks: SwingTicks, he
 
 pub type Obstacle = beam(Beam) | bell(Bell)
 
+// These two take centimeters.
+pub fn bell(x: Int, y: Int, swing_ticks: SwingTicks = 50, head_start: Int = 0) -> Obstacle {
+  rest = Point.from_cm(x, y)
+  :bell(Bell { rest, radius: 32 * centimeter, sway: 80 * centimeter, swing_ticks, head_start })
+}
+
+pub fn beam(left: Int, bottom: Int, right: Int, top: Int) -> Obstacle {
+  :beam(Beam { low: Point.from_cm(left, bottom), high: Point.from_cm(right, top) })
+}
+
 // Two parabolas, back to back, are close to a sine wave and keep the rules in whole numbers.
 pub fn Bell.center(self, tick: Int) -> Point {
   phase = (tick + @head_start).floor_mod(2 * @swing_ticks)

@@ -1,0 +1,75 @@
+// A scaffold of the player's own making, in whole centimeters. Its types hold every limit, so one
+// that's read from a save or a link is within them too.
+import json { Json }
+import ./arc { ticks_per_second }
+import ./crew { Post, Worker }
+import ./obstacle { Obstacle, beam, bell }
+import ./scaffold { Scaffold }
+
+pub const min_right = 200
+pub const max_right = 400
+pub const max_up = 350
+pub const max_offset = 2000
+pub const min_side = 20
+pub const max_side = 200
+pub const max_timbers = 3
+pub const min_period = 16
+pub const max_period = 30
+
+// How far a mason stands from the one before.
+pub type Right = Int where min_right <= it <= max_right
+pub type Up = Int where 0 <= it <= max_up
+pub data Step { right: Right, up: Up }
+pub data Stand { worker: Worker, step: Step }
+
+// A timber's lower left corner and the bell's middle are measured from Hob's feet.
+pub type Offset = Int where 0 <= it <= max_offset
+pub type Side = Int where min_side <= it <= max_side
+pub data Timber { x: Offset, y: Offset, width: Side, height: Side }
+
+// The tenths of a second that the bell takes to come back.
+pub type Period = Int where min_period <= it <= max_period and it % 2 == 0
+pub data HungBell { x: Offset, y: Offset, period: Period }
+
+// `stands` has everyone after Hob, who is always first and has no step.
+pub data Layout { stands: List<Stand>, timbers: List<Timber> = [], bell: HungBell? = none }
+  where is_a_crew(stands) and timbers.size <= max_timbers
+
+pub Layout is Json
+
+fn is_a_crew(stands: [Stand]) -> Bool {
+  stands.last()?.worker == :hugh
+    and stands.all(stand => stand.worker != :hob)
+    and Worker.all.all(worker => stands.count(stand => stand.worker == worker) <= 1)
+}
+
+// The porch's.
+pub fn Layout.starting() -> Layout {
+  Layout {
+    stands: [
+      Stand { worker: :agnes, step: Step { right: 280, up: 220 } },
+      Stand { worker: :hugh, step: Step { right: 270, up: 220 } },
+    ],
+  }
+}
+
+pub fn Layout.posts(self) -> List<Post> {
+  var posts: List<Post> = [Worker.hob.at(0, 0)]
+  for i, stand in @stands {
+    posts.push(stand.worker.at(posts[i].x + stand.step.right, posts[i].y + stand.step.up))
+  }
+
+  posts
+}
+
+pub fn Layout.scaffold(self) -> Scaffold {
+  var obstacles = @timbers.map(it => beam(it.x, it.y, it.x + it.width, it.y + it.height))
+  if @bell is some(hung) { obstacles.push(hung.obstacle()) }
+  Scaffold { masons: @posts().map(post => post.mason()), obstacles }
+}
+
+// Like the spire's, it starts a load in the middle of its sweep, on its way to the left.
+fn HungBell.obstacle(self) -> Obstacle {
+  swing_ticks = @period * ticks_per_second / 20
+  bell(@x, @y, swing_ticks: swing_ticks, head_start: swing_ticks)
+}
