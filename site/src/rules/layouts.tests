@@ -1,6 +1,7 @@
 // Layouts and their plans, for other tests to use.
 import ./crew { Worker }
 import ./layout { HungBell, Layout, Stand, Step, Timber }
+import ./mason { Aim }
 import ./relay { Relay }
 import ./scaffold { Plan }
 import ./solutions { plan_of }
@@ -78,6 +79,14 @@ pub fn Sketch.layout(self) -> Layout {
   })
 
   Layout { stands, timbers, bell }
+}
+
+// An aim whose top is a little above the next mason's hands, which often delivers.
+pub fn rough_aim(step: Step) -> Aim {
+  (run, rise) = (F64(step.right - 80), F64(step.up + 30))
+  angle = (2.0 * rise).atan2(run).to_degrees().round().to_int_clamped(50, 85)
+  strength = (19.6 * rise).sqrt() / F64(angle).to_radians().sin()
+  Aim { angle, strength: strength.round().to_int_clamped(30, 100) }
 }
 
 // This also checks that the load ends.

@@ -5,11 +5,13 @@ import ./arc { Point }
 import ./cause { Cause }
 import ./crew { Post }
 import ./job { Job }
+import ./layout { HungBell, Timber }
+import ./layouts { Sketch, layout_of, played_on, rough_aim }
 import ./mason { Aim }
 import ./obstacle { Obstacle }
 import ./relay { Relay }
 import ./scaffold { Pace, Plan }
-import ./solutions { played, solution }
+import ./solutions { plan_of, played, solution }
 
 // A mason had a brick from the tick `from`.
 data Spell { mason: Int, brick: Int, from: Int, let_go: Int, free_at: Int }
@@ -32,12 +34,14 @@ data Instant {
 
 const cm = 10_000
 
+// A brick that touches both has hit the bell, which is higher in the table.
 fn hit_at(obstacles: [Obstacle], x: Int, y: Int, tick: Int) -> Cause? {
+  var hit: Cause? = none
   for obstacle in obstacles {
     match obstacle {
       :beam(beam) => {
         (near_x, near_y) = (x.clamp(beam.low.x, beam.high.x), y.clamp(beam.low.y, beam.high.y))
-        if max((x - near_x).abs(), (y - near_y).abs()) <= 12 * cm { return :struck_beam }
+        if max((x - near_x).abs(), (y - near_y).abs()) <= 12 * cm { hit = :struck_beam }
       }
       :bell(bell) => {
         Point { x: bell_x, y: bell_y } = bell.center(tick)
@@ -46,7 +50,7 @@ fn hit_at(obstacles: [Obstacle], x: Int, y: Int, tick: Int) -> Cause? {
     }
   }
 
-  none
+  hit
 }
 
 fn is_within(x: Int, y: Int, limit: Int) -> Bool { x * x + y * y <= limit * limit }
@@ -124,18 +128,17 @@ fn fate(
   (tick, if thrown.all(m => m.y < -reach) { :low } else { :short })
 }
 
-fn spell(job: Job, plan: Plan, mason: Int, brick: Int, from: Int) -> Spell {
-  turn = job.posts()[mason].worker.turn_ticks
+fn spell(posts: [Post], plan: Plan, mason: Int, brick: Int, from: Int) -> Spell {
+  turn = posts[mason].worker.turn_ticks
   work = if mason < plan.aims.size { plan.aims[mason].strength - 25 } else { 25 }
   Spell { mason, brick, from, let_go: from + turn + work, free_at: from + 2 * turn + work }
 }
 
-fn modeled(job: Job, plan: Plan) -> History {
-  (posts, obstacles) = (job.posts(), job.scaffold().obstacles)
+fn modeled(posts: [Post], obstacles: [Obstacle], plan: Plan) -> History {
   beams = obstacles.filter(obstacle => obstacle is :beam(_))
   var history = History {}, due = 1
   for brick in 0..20 {
-    lifted = spell(job, plan, 0, brick, due)
+    lifted = spell(posts, plan, 0, brick, due)
     due = max(due + 5 * plan.pace, lifted.free_at)
     history.spells.push(lifted)
   }
@@ -152,7 +155,7 @@ fn modeled(job: Job, plan: Plan) -> History {
       (at, cause) = fate(thrown[1..], was_on_target, is_worn_out, to.worker.reach * cm, busy)
       history.endings.push(Ending { thrower, brick: held.brick, at, cause })
       if cause is not none { continue }
-      caught = spell(job, plan, thrower + 1, held.brick, at)
+      caught = spell(posts, plan, thrower + 1, held.brick, at)
       busy = caught
       history.spells.push(caught)
     }
@@ -181,8 +184,10 @@ fn recorded(relay: Relay) -> History {
 }
 
 // Expects the relay and the model to agree, and returns the causes that the load had.
-fn compare(job: Job, plan: Plan) -> List<Cause> {
-  (relay, model) = (played(job, plan), modeled(job, plan))
+fn compare(job: Job, plan: Plan) -> List<Cause> { compare_load(played(job, plan), job.posts()) }
+
+fn compare_load(relay: Relay, posts: [Post]) -> List<Cause> {
+  model = modeled(posts, relay.scaffold.obstacles, relay.plan)
   expect recorded(relay) == model
   for i, brick in relay.bricks {
     last = model.endings.last_where(ending => ending.brick == i) else panic("it was never thrown")
@@ -226,4 +231,28 @@ test "loads with every cause between them go as the plain version says" {
   }
 
   expect Cause.all.filter(cause => not seen.has(cause)) == []
+}
+
+test "any load on any layout goes as the plain version says" (
+  sketch: Sketch,
+  pace: Pace,
+  wild: (u8, Aim)?,
+) {
+  set_time_limit(120s)
+  layout = sketch.layout()
+  var aims = layout.stands.map(stand => rough_aim(stand.step))
+  if wild is some((mason, aim)) { aims[Int(mason) % aims.size] = aim }
+  _ = compare_load(played_on(layout, Plan { aims, pace }), layout.posts())
+}
+
+test "a brick that meets a timber and the bell in the same tick has hit the bell" {
+  // Both cover Hob's hands. He lets go of every brick just as the bell passes the middle.
+  layout = layout_of(
+    [(:hugh, 280, 220)],
+    timbers: [Timber { x: 0, y: 100, width: 100, height: 100 }],
+    bell: HungBell { x: 45, y: 135, period: 24 },
+  )
+
+  relay = played_on(layout, plan_of([(70, 74)], 24))
+  expect compare_load(relay, layout.posts()) == List.filled(20, Cause.struck_bell)
 }

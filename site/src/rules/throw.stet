@@ -67,13 +67,20 @@ pub fn Throw.is_slow(self, age: Int) -> Bool {
 
 pub fn Throw.is_catchable(self, age: Int) -> Bool { @is_in_reach(age) and @is_slow(age) }
 
+// In the yard, a timber and the bell may overlap. A brick that touches both has hit the bell.
 pub fn Throw.obstacle_at(self, age: Int) -> Obstacle? {
   claim match result {
     some(struck) => @obstacles.has(struck) and strikes(self, age, struck)
     none => every obstacle in @obstacles { not strikes(self, age, obstacle) }
   }
 
-  @obstacles.first_where(obstacle => obstacle.touches(@arc.at(age), @tick + age))
+  claim if result is some(:beam(_)) {
+    every obstacle in @obstacles { obstacle is :beam(_) or not strikes(self, age, obstacle) }
+  }
+
+  (brick, tick) = (@arc.at(age), @tick + age)
+  first = try @obstacles.first_where(obstacle => obstacle.touches(brick, tick))
+  @obstacles.first_where(obstacle => obstacle is :bell(_) and obstacle.touches(brick, tick)) else first
 }
 
 pub fn Throw.is_blocked(self, age: Int) -> Bool {
