@@ -1,9 +1,11 @@
 // A load as the player watches it. Its whole course is worked out at the start, so that it can be
 // paused, skipped and wound back.
+import ./fall { has_landed, landing_tick }
 import ./relay { Relay }
 import ./scaffold { Plan, Scaffold }
 
 // The picture runs on for this long after a load ends, while the last brick falls to the ground.
+// That's enough for the five jobs, but a fall in the yard can take longer.
 const settling_ticks = 105
 
 // `time` is in ticks, with a fraction for smooth drawing. `shown` is the load at that time, and
@@ -13,15 +15,28 @@ pub type Playback {
   pub readonly shown: Relay,
   pub readonly time: F64 = 0.0,
   pub readonly seen: Int = 0,
+  last_tick: Int,
 }
+  claim every method { @last_tick == old @last_tick }
 
 pub fn Playback.new(scaffold: Scaffold, plan: Plan) -> Playback {
+  // The picture doesn't stop until the load is over, and every dropped brick has landed.
+  claim result.end() >= result.outcome.now
+  claim every brick in result.outcome.bricks {
+    if brick is :dropped(drop) { has_landed(drop.pass.flight, result.end()) }
+  }
+
   var outcome = Relay(scaffold, plan)
   outcome.run_to()
-  Playback { outcome, shown: Relay(scaffold, plan) }
+  var last_tick = outcome.now + settling_ticks
+  for brick in outcome.bricks {
+    if brick is :dropped(drop) { last_tick = max(last_tick, landing_tick(drop.pass.flight)) }
+  }
+
+  Playback { outcome, shown: Relay(scaffold, plan), last_tick }
 }
 
-pub fn Playback.end(self) -> Int { @outcome.now + settling_ticks }
+pub fn Playback.end(self) -> Int { @last_tick }
 
 pub fn Playback.is_at_end(self) -> Bool { @time >= F64(@end()) }
 

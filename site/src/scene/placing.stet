@@ -1,7 +1,7 @@
 // Where each brick is drawn: on the pile, in the air, in the wall or on the ground.
 import ../rules/arc { Arc, gravity }
 import ../rules/brick { Drop }
-import ../rules/flight { Flight }
+import ../rules/fall { fall_of }
 import ./frame { Spot, cm }
 
 pub const brick_width = 34.0
@@ -28,41 +28,6 @@ pub fn wall_slot(index: Int) -> Spot {
 pub fn along(arc: Arc, age: F64) -> Spot {
   whole = age.floor().to_int_clamped()
   Spot.of(arc.at(whole)).toward(Spot.of(arc.at(whole + 1)), age - age.floor())
-}
-
-// The age at which a dropped brick bounces, whether that's what stopped it or it was already lost.
-fn bounce_age(flight: Flight) -> Int? {
-  spec throw = flight.throw
-
-  // It's the first age since the throw that finds it touching something, unless it lands first.
-  claim match result {
-    some(age) => age >= flight.age
-      and throw.is_blocked(age)
-      and every before in 1..age { not throw.is_blocked(before) }
-    none => any landed: Int {
-      throw.arc.at(landed).y <= 0
-        and landed >= flight.age
-        and every age in 1..=landed { not throw.is_blocked(age) }
-    }
-  }
-
-  var age: Int = flight.age
-  while not flight.throw.is_blocked(age) {
-    invariant age >= flight.age and every before in 1..age { not throw.is_blocked(before) }
-
-    if flight.throw.arc.at(age).y <= 0 { return none }
-    age += 1
-  }
-
-  age
-}
-
-// The arc that takes a dropped brick to the ground, and the age at which the brick starts on it.
-// It bounces at most once, and then falls in front of everything.
-fn fall_of(flight: Flight) -> (Arc, Int) {
-  arc = flight.throw.arc
-  age = bounce_age(flight) else return (arc, 0)
-  (Arc { from: arc.at(age), across: -arc.across / 4, up: -arc.climb(age).abs() / 4 }, age)
 }
 
 // Where a dropped brick is at a time, and whether it has landed. Landed bricks are scattered a

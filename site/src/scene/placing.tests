@@ -1,8 +1,12 @@
+import ../rules/fall { landing_tick }
 import ../rules/flight { Flight }
 import ../rules/job { Job }
+import ../rules/layout { Layout, Timber }
+import ../rules/layouts { Sketch, rough_aim, tallest, tallest_plan }
 import ../rules/mason { Aim, max_angle, max_strength, min_angle, min_strength }
 import ../rules/playback { Playback }
 import ../rules/brick { Pass }
+import ../rules/scaffold { Pace, Plan }
 import ../rules/throw { Throw }
 import ../rules/solutions { plan_of, played }
 
@@ -52,6 +56,7 @@ test "any throw that ends a load has landed before the picture stops" {
       for strength in min_strength..=max_strength {
         drop = unwanted(scaffold.throw(thrower, Aim { angle, strength }), thrower)
         expect debris(drop, F64(drop.pass.flight.tick() + runs_on)).1
+        expect landing_tick(drop.pass.flight) <= drop.pass.flight.tick() + 105
       }
     }
   }
@@ -110,4 +115,34 @@ test "any dropped brick keeps to its arc until it meets something, bounces once,
   }
 
   expect late_bounces > 50
+}
+
+// Returns how long the picture runs on after the load.
+fn expect_all_to_land(layout: Layout, plan: Plan) -> Int {
+  playback = Playback(layout.scaffold(), plan)
+  for brick in playback.outcome.bricks {
+    :dropped(drop) = brick else continue
+    _ = expect_true_fall(drop, playback.end() - drop.pass.flight.tick())
+  }
+
+  playback.end() - playback.outcome.now
+}
+
+test "the picture waits for a fall from the tallest scaffold, and longer if it bounces on the way" {
+  plan = tallest_plan(osberts_aim: (65, 100))
+  straight = expect_all_to_land(tallest(), plan)
+  timber = Timber { x: 1700, y: 700, width: 200, height: 200 }
+  expect 105 < straight < expect_all_to_land(Layout { ..tallest(), timbers: [timber] }, plan)
+}
+
+test "on any layout, every fall is drawn truly, and has landed when the picture stops" (
+  sketch: Sketch,
+  pace: Pace,
+  last_aim: Aim,
+) {
+  set_time_limit(120s)
+  layout = sketch.layout()
+  var aims = layout.stands.map(stand => rough_aim(stand.step))
+  aims[aims.size - 1] = last_aim
+  _ = expect_all_to_land(layout, Plan { aims, pace })
 }
