@@ -4,13 +4,13 @@ import ./rules/cause { Cause }
 import ./rules/crew { Worker }
 import ./rules/evidence { last_chance, missed_by_cm, slowest_in_reach, weakened_by }
 import ./rules/flight { Flight }
-import ./rules/job { Job }
 import ./rules/relay { Relay }
 import ./rules/report { Report }
 import ./rules/score { Score }
-import ./words { exact_seconds, least_speed, tenths }
+import ./rules/site { Site }
+import ./words { exact_seconds, least_speed, mortar_time, tenths }
 
-pub fn advice(job: Job, relay: Relay) -> Text {
+pub fn advice(site: Site, relay: Relay) -> Text {
   report = Report.of(relay, relay.now)
   if report.worst_link() is some(thrower) {
     trouble = report.troubles(thrower)[0]
@@ -19,11 +19,12 @@ pub fn advice(job: Job, relay: Relay) -> Text {
     return remedy(trouble.cause, bricks, masons[thrower].name, masons[thrower + 1].name)
   }
 
-  if Score.of(relay).stars(job) == 3 { return "Not a brick lost, and the mortar is still wet." }
+  if site.stars(Score.of(relay)) == 3 { return "Not a brick lost, and the mortar is still wet." }
   busiest = report.holds.max_by(hold => hold.free_at - hold.from) else panic("no brick was held")
   cycle = exact_seconds(busiest.free_at - busiest.from)
-  "The mortar set at {job.mortar_seconds} s, so allow less time between bricks. "
-    + "{relay.scaffold.masons[busiest.mason].name} is the slowest, at {cycle} a brick."
+  slowest = "{relay.scaffold.masons[busiest.mason].name} is the slowest, at {cycle} a brick."
+  mortar = mortar_time(site) else return "Not a brick lost. {slowest}"
+  "The mortar set at {mortar}, so allow less time between bricks. {slowest}"
 }
 
 fn remedy(cause: Cause, bricks: Str, thrower: Str, catcher: Str) -> Text {

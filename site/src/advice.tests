@@ -1,8 +1,9 @@
+import ./rules/job { Job }
 import ./rules/mason { Aim }
 import ./rules/scaffold { Pace, Plan }
 import ./rules/solutions { plan_of, played, solution }
 
-fn said(job: Job, plan: Plan) -> Text { advice(job, played(job, plan)) }
+fn said(job: Job, plan: Plan) -> Text { advice(:job(job), played(job, plan)) }
 
 test "the advice names the mason who is at fault" {
   expect said(:porch, plan_of([(84, 74), (70, 74)], 30))
@@ -36,7 +37,7 @@ test "any load ends, and there's something to say about it and each of its drops
   var aims = copy solution(job).aims
   for (mason, aim) in changes { aims[Int(mason) % aims.size] = aim }
   relay = played(job, Plan { aims, pace })
-  expect not advice(job, relay).is_empty()
+  expect not advice(:job(job), relay).is_empty()
   for drop in Report.of(relay, relay.now).drops {
     evidence = how_close(drop, job.posts()[drop.pass.catcher()].worker, relay.holds)
     expect not evidence.contains("-")

@@ -6,7 +6,7 @@ import ./panels/orders { Orders }
 import ./panels/outcome { Goals, Outcome, Stars }
 import ./panels/sound { BrowserSpeaker, Speaker }
 import ./panels/transport { TallyBar, Transport }
-import ./rules/job { Job }
+import ./saving
 import ./scene/stage { Stage }
 
 with Speaker = BrowserSpeaker {}
@@ -18,17 +18,18 @@ view Page() {
       <tabs.Tabs
         id="jobs"
         aria-label="Jobs"
-        items={Job.all}
-        selected={game.job}
+        items={game.sites}
+        selected={game.site}
         on.select={game.choose(value)}
       >
-        view label(job) {
-          {job.title} <Stars count={game.best_on(job)?.stars(job) else 0}/>
+        view label(site) {
+          {site.title()}
+          if site is not :yard(_) { <Stars count={saving.stars_on(site)}/> }
         }
       </tabs.Tabs>
     </header>
     <tabs.Panel id="jobs" class="job">
-      <p class="brief">{game.job.brief()}</p>
+      <p class="brief">{game.site.brief()}</p>
       <section class="site"><Stage/><Outcome/><Transport/><TallyBar/></section>
       <section class="orders"><Orders/><Goals/></section>
       <section class="report"><Chart/><Drops/></section>

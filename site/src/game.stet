@@ -1,32 +1,35 @@
 // What the page knows, and the ways in which the player can change it.
-import storage
 import ./rules/arc { ticks_per_second }
 import ./rules/forecast { Forecast }
 import ./rules/job { Job }
 import ./rules/mason { Aim }
 import ./rules/playback { Playback }
-import ./rules/progress { Progress, read_progress }
 import ./rules/relay { Relay }
 import ./rules/report { Report }
 import ./rules/scaffold { Pace, Plan }
 import ./rules/score { Score }
+import ./rules/site { Site }
+import ./saving
 
 pub type Mode = planning | playing | paused
 
-live progress = storage.slot("bricks-up-the-scaffold", Progress(), from_text: read_progress)
-
 // These two start from what was saved, but don't follow it, so another tab can't disturb a load.
-pub var job = @progress.value.job
-pub var plan = @progress.value.plan_for(@job)
+pub var site = saving.last_site()
+pub var plan = saving.plan_for(@site)
 pub var mode = Mode.planning
 pub var speed = 1
 
-// The latest load on this job.
+// The latest load on this site.
 pub var load: Playback? = none
 
-pub live scaffold = @job.scaffold()
-pub live posts = @job.posts()
-pub live is_untouched = @job == :porch and @plan == @job.starting_plan()
+// One for each tab. The one in hand is as this page has it, whatever another has saved since.
+pub live sites = (Job.all.map(job => Site.job(job)) + [saving.yard]).map(site => {
+  if site.name() == @site.name() { @site } else { site }
+})
+
+pub live scaffold = @site.scaffold()
+pub live posts = @site.posts()
+pub live is_untouched = @site == :job(:porch) and @plan == Job.porch.starting_plan()
 pub live forecasts = List.filled_by(@plan.aims.size, i => Forecast.of(@scaffold, i, @plan.aims[i]))
 
 // What the picture shows. While the player plans, that's a load that hasn't started.
@@ -44,15 +47,13 @@ pub live traces = @load.map(load => Report.of(load.shown, load.shown.now))
 // The latest load as far as it has been watched, even if it's been wound back since.
 pub live report = @load.map(load => Report.of(load.outcome, load.seen))
 
-pub fn best_on(job: Job) -> Score? { @progress.value.best_on(job) }
-
-pub fn choose(job: Job) {
-  if job == @job { return }
-  @job = job
-  @plan = @progress.value.plan_for(job)
+pub fn choose(site: Site) {
+  if site == @site { return }
+  @site = site
+  @plan = saving.plan_for(site)
   @mode = :planning
   @load = none
-  @progress.change(it => it.keep_job(job))
+  saving.keep_site(site)
 }
 
 pub fn set_aim(thrower: Int, aim: Aim) {
@@ -68,8 +69,7 @@ fn change_plan(plan: Plan) {
   if plan == @plan { return }
   @plan = plan
   @mode = :planning
-  played = @job
-  @progress.change(it => it.keep_plan(played, plan))
+  saving.keep_plan(@site, plan)
 }
 
 pub fn start() {
@@ -111,11 +111,9 @@ fn seek(time: F64) {
     was_all_seen = load.is_all_seen()
     load.seek(time)
     if load.is_at_end() { @mode = :paused }
-    if load.is_all_seen() and not was_all_seen { record(@job, Score.of(load.outcome)) }
+    if load.is_all_seen() and not was_all_seen { saving.keep_score(@site, Score.of(load.outcome)) }
   }
 }
-
-fn record(job: Job, score: Score) { @progress.change(it => it.record(job, score)) }
 
 task play {
   run while @mode == :playing

@@ -45,3 +45,23 @@ pub fn enter(tab: BrowserTab, job: Job, plan: Plan) {
 
 // Opens a job and enters its three-star plan.
 pub fn solve(tab: BrowserTab, job: Job) { enter(tab, job, solution(job)) }
+
+pub fn go_to_yard(tab: BrowserTab) { tab.click("Yard") }
+
+// Enters a plan for the masons who are there.
+pub fn give_orders(tab: BrowserTab, plan: Plan) {
+  for i, aim in plan.aims { set_aim(tab, crew(tab)[i], aim.angle, aim.strength) }
+  tab.type("Pace", "{plan.pace}")
+}
+
+// The masons' names, from the first to the last.
+pub fn crew(tab: BrowserTab) -> List<Text> { tab.texts(css(".rows b")).reversed() }
+
+// Each thrower's angle and strength, and then the pace.
+pub fn orders(tab: BrowserTab) -> Text { tab.texts(css(".dial b")).join(" ") }
+
+// Plays a whole load, and gives its result.
+pub fn play(tab: BrowserTab) -> Text {
+  tab.click("Skip to the end")
+  tab.texts(css(".outcome h2"))[0]
+}

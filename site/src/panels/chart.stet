@@ -4,14 +4,18 @@ import ../game
 import ../rules/arc { ticks_per_second }
 import ../rules/brick { Hold, Pass }
 import ../rules/report { Report }
+import ../words { mortar_time }
 
 const row_height = 40
 const bar_height = 12
 const ticks_between_marks = 10 * ticks_per_second
 
+// With no mortar to go by, an empty chart is this long.
+const usual_ticks = 40 * ticks_per_second
+
 live rows = game.posts.size
-live mortar_tick = game.job.mortar_seconds * ticks_per_second
-live span = max(game.load?.outcome.now else 0, @mortar_tick) + ticks_per_second
+live mortar_tick = game.site.mortar_tick()
+live span = max(game.load?.outcome.now else 0, @mortar_tick else usual_ticks) + ticks_per_second
 
 // The first mason is at the bottom, as on the scaffold.
 fn row_middle(mason: Int) -> Int { (@rows - mason) * row_height - row_height / 2 }
@@ -85,7 +89,7 @@ view Plot(report: Report) {
     for tick in 0..@span by ticks_between_marks {
       <path class="gridline" d="M{tick} 0v{@rows * row_height}"/>
     }
-    <path class="mortar" d="M{@mortar_tick} 0v{@rows * row_height}"/>
+    if @mortar_tick is some(tick) { <path class="mortar" d="M{tick} 0v{@rows * row_height}"/> }
     for i, pass in report.passes key i { <Climb pass={pass}/> }
     for i, hold in report.holds key i { <Bar hold={hold}/> }
     for drop in report.drops key drop.pass.brick {
@@ -144,6 +148,6 @@ view Legend() {
     <li><i class="holding"></i>"Holding a brick"</li>
     <li><i class="turning"></i>"Turning back"</li>
     <li><i class="dot"></i>"Dropped"</li>
-    <li><i class="rule"></i>"Mortar sets, at {game.job.mortar_seconds} s"</li>
+    if mortar_time(game.site) is some(time) { <li><i class="rule"></i>"Mortar sets, at {time}"</li> }
   </ul>
 }

@@ -4,6 +4,7 @@ import ../advice { advice }
 import ../game
 import ../rules/job { Job }
 import ../rules/score { Score, bricks_for_a_star }
+import ../saving
 import ../words
 
 pub view Stars(count: Int) {
@@ -18,31 +19,39 @@ pub view Outcome() {
       score = Score.of(game.relay)
       <div class="outcome">
         <h2>
-          "{score.laid} of 20 laid in {words.seconds(score.ticks)}"
-          <Stars count={score.stars(game.job)}/>
+          "{score.laid} of 20 laid in {words.load_time(game.site, score.ticks)}"
+          if game.site.stars(score) is some(stars) { <Stars count={stars}/> }
         </h2>
-        <p>{advice(game.job, game.relay)}</p>
-        if Job.all.all(job => game.best_on(job)?.stars(job) == 3) {
-          <p><b>"Fifteen stars. The cathedral is finished, and nobody misses the crane."</b></p>
-        } else if score.stars(game.job) >= 2 and game.job.next() is some(next) {
-          <button on.click={game.choose(next)}>
-            "On to the {next.name}"<Icon name={icons.arrow_right}/>
-          </button>
-        }
+        <p>{advice(game.site, game.relay)}</p>
+        if game.site is :job(job) { <Onward job={job} score={score}/> }
       </div>
     }
   </div>
 }
 
+view Onward(job: Job, score: Score) {
+  if Job.all.all(each_job => saving.stars_on(:job(each_job)) == 3) {
+    <p><b>"Fifteen stars. The cathedral is finished, and nobody misses the crane."</b></p>
+  } else if score.stars(job) >= 2 and job.next() is some(next) {
+    <button on.click={game.choose(:job(next))}>
+      "On to the {next.name}"<Icon name={icons.arrow_right}/>
+    </button>
+  }
+}
+
 pub view Goals() {
+  mortar = words.mortar_time(game.site) else return
+
   <div class="goals">
     <ul>
       <li><Stars count={1}/>"Lay {bricks_for_a_star} bricks"</li>
       <li><Stars count={2}/>"Lay all 20"</li>
-      <li><Stars count={3}/>"Lay all 20 in {game.job.mortar_seconds} s, before the mortar sets"</li>
+      <li><Stars count={3}/>"Lay all 20 in {mortar}, before the mortar sets"</li>
     </ul>
-    if game.best_on(game.job) is some(best) and best.laid > 0 {
-      <p class="best">"Your best is {best.laid} laid in {words.seconds(best.ticks)}."</p>
+    if saving.best_on(game.site) is some(best) and best.laid > 0 {
+      <p class="best">
+        "Your best is {best.laid} laid in {words.load_time(game.site, best.ticks)}."
+      </p>
     }
   </div>
 }

@@ -53,6 +53,11 @@ pub fn Layout.starting() -> Layout {
   }
 }
 
+// Who throws to the mason at `stands[index]`.
+pub fn Layout.thrower(self, index: Int) -> Worker {
+  if index == 0 { :hob } else { @stands[index - 1].worker }
+}
+
 pub fn Layout.posts(self) -> List<Post> {
   var posts: List<Post> = [Worker.hob.at(0, 0)]
   for i, stand in @stands {

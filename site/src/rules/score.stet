@@ -17,10 +17,12 @@ pub fn Score.of(relay: Relay) -> Score {
   Score { laid: relay.tally().laid, ticks: relay.now }
 }
 
-pub fn Score.stars(self, job: Job) -> Int {
+pub fn Score.stars(self, job: Job) -> Int { @stars_by(job.mortar_seconds * ticks_per_second) }
+
+pub fn Score.stars_by(self, mortar_tick: Int) -> Int {
   if @laid < bricks_for_a_star { return 0 }
   if @laid < load_size { return 1 }
-  if @ticks <= job.mortar_seconds * ticks_per_second { 3 } else { 2 }
+  if @ticks <= mortar_tick { 3 } else { 2 }
 }
 
 // More bricks beat fewer, and time only breaks a tie.

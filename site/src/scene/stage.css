@@ -26,6 +26,7 @@
 .job-transept { --zenith: #74b4d8; --haze: #c6e5e6; --horizon: #f7efcf }
 .job-belfry { --zenith: #a3b9e6; --haze: #f6e3d3; --horizon: #ffdca6 }
 .job-spire { --zenith: #a99bd6; --haze: #f1c3c6; --horizon: #ffc9a3 }
+.job-yard { --zenith: #86c3dc; --haze: #d3ece6; --horizon: #f6efd2 }
 
 @media (width < 56rem) {
   .stage { height: auto; max-height: 70dvh; aspect-ratio: 5 / 4 }

@@ -16,12 +16,12 @@ live summit = Spot.of(game.scaffold.masons[game.scaffold.throwers()].feet)
 pub view Stage() {
   <svg
     id="stage"
-    class="stage job-{game.job.name}"
+    class="stage job-{game.site.name()}"
     viewBox={@frame.view_box()}
     preserveAspectRatio="xMidYMax meet"
     style.--laptop-pixel="{@frame.pixel()}px"
     role="img"
-    aria-label="The scaffold at the {game.job.name}"
+    aria-label="The scaffold at the {game.site.name()}"
   >
     <Sky frame={@frame}/>
     <Town/>
@@ -43,7 +43,7 @@ pub view Stage() {
     if game.traces is some(traces) and game.mode != :planning { <DropLabels traces={traces}/> }
     if game.mode != :playing {
       for thrower in 0..game.plan.aims.size {
-        <Handle key={game.job} thrower={thrower} frame={@frame}/>
+        <Handle key={game.site.name()} thrower={thrower} frame={@frame}/>
       }
     }
   </svg>

@@ -1,0 +1,33 @@
+import test_tabs { css, open_tab }
+import ./player { choose, crew, give_orders, go_to_yard, orders, play }
+import ./rules/solutions { solution }
+
+with test_tabs
+
+test "the yard begins as the porch, and has no stars and no mortar" {
+  tab = open_tab("/")
+  expect tab.count(css(".goals")) == 1 and tab.count(css(".mortar")) == 1
+  expect tab.has_text(css(".legend"), "Mortar")
+  go_to_yard(tab)
+  expect crew(tab) == ["Hob", "Agnes", "Hugh"] and orders(tab) == "70° 74% 60° 56% 2.4 s"
+  give_orders(tab, solution(:porch))
+  expect play(tab) == "20 of 20 laid in 38.88 s"
+  expect tab.texts(css(".outcome p"))
+    == ["Not a brick lost. Agnes is the slowest, at 1.74 s a brick."]
+  expect tab.count(css(".goals")) == 0 and tab.count(css(".mortar")) == 0
+  expect not tab.has_text(css(".legend"), "Mortar") and tab.count(css(".earned")) == 0
+  choose(tab, :porch)
+  expect orders(tab) == "70° 74% 60° 56% 2.4 s"
+}
+
+test "a reload comes back to the yard and its plan, or to a job that was chosen since" {
+  tab = open_tab("/")
+  go_to_yard(tab)
+  give_orders(tab, solution(:porch))
+  tab.reload()
+  expect tab.texts(css("[aria-selected=true]")) == ["Yard"]
+  expect orders(tab) == "68° 73% 67° 72% 1.8 s"
+  choose(tab, :porch)
+  tab.reload()
+  expect tab.has_text(css("[aria-selected=true]"), "Porch")
+}
