@@ -1,5 +1,6 @@
 import widgets/tabs
 import ./game
+import ./panels/builder { Builder }
 import ./panels/chart { Chart }
 import ./panels/drops { Drops }
 import ./panels/orders { Orders }
@@ -31,7 +32,11 @@ view Page() {
     <tabs.Panel id="jobs" class="job">
       <p class="brief">{game.site.brief()}</p>
       <section class="site"><Stage/><Outcome/><Transport/><TallyBar/></section>
-      <section class="orders"><Orders/><Goals/></section>
+      <section class="orders">
+        if game.site is :yard(layout) { <Builder layout={layout}/> }
+        <Orders/>
+        <Goals/>
+      </section>
       <section class="report"><Chart/><Drops/></section>
     </tabs.Panel>
   </main>

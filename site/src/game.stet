@@ -2,10 +2,12 @@
 import ./rules/arc { ticks_per_second }
 import ./rules/forecast { Forecast }
 import ./rules/job { Job }
+import ./rules/layout { Layout }
 import ./rules/mason { Aim }
 import ./rules/playback { Playback }
 import ./rules/relay { Relay }
 import ./rules/report { Report }
+import ./rules/roster { Roster }
 import ./rules/scaffold { Pace, Plan }
 import ./rules/score { Score }
 import ./rules/site { Site }
@@ -70,6 +72,17 @@ fn change_plan(plan: Plan) {
   @plan = plan
   @mode = :planning
   saving.keep_plan(@site, plan)
+}
+
+// The trails, the chart and the table are all about the old layout, so they go with it.
+pub fn change_layout(layout: Layout) {
+  :yard(before) = @site else return
+  if layout == before { return }
+  @plan = Roster.of(before, @plan).plan_for(layout)
+  @site = :yard(layout)
+  @mode = :planning
+  @load = none
+  saving.keep_plan(@site, @plan)
 }
 
 pub fn start() {

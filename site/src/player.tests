@@ -1,6 +1,7 @@
 // What the page tests do and read, in a player's terms.
 import test_tabs { BrowserTab, css, open_tab }
 import ./rules/job { Job }
+import ./rules/layout { Layout }
 import ./rules/scaffold { Plan }
 import ./rules/solutions { solution }
 
@@ -64,4 +65,48 @@ pub fn orders(tab: BrowserTab) -> Text { tab.texts(css(".dial b")).join(" ") }
 pub fn play(tab: BrowserTab) -> Text {
   tab.click("Skip to the end")
   tab.texts(css(".outcome h2"))[0]
+}
+
+pub fn set_length(tab: BrowserTab, name: Str, length: Int) {
+  tab.type(name, "{length}")
+  tab.press("enter")
+}
+
+pub fn set_step(tab: BrowserTab, name: Str, right: Int, up: Int) {
+  set_length(tab, "{name}'s step right", right)
+  set_length(tab, "{name}'s step up", up)
+}
+
+// Each mason's name and step, after Hob.
+pub fn steps(tab: BrowserTab) -> Text {
+  crew(tab)[1..]
+    .map(name => "{name} {tab.value("{name}'s step right")}/{tab.value("{name}'s step up")}")
+    .join(", ")
+}
+
+// Goes to a yard that has no timber or bell, and builds a layout there by keyboard.
+pub fn build(tab: BrowserTab, layout: Layout) {
+  go_to_yard(tab)
+  for name in crew(tab) {
+    if name != "Hob" and name != "Hugh" { tab.click("Remove {name}") }
+  }
+
+  for stand in layout.stands {
+    if stand.worker != :hugh { tab.click("Add {stand.worker.title}") }
+    set_step(tab, stand.worker.title, stand.step.right, stand.step.up)
+  }
+
+  for i, timber in layout.timbers {
+    tab.click("Add a timber")
+    set_length(tab, "Timber {i + 1} right", timber.x)
+    set_length(tab, "Timber {i + 1} up", timber.y)
+    set_length(tab, "Timber {i + 1} width", timber.width)
+    set_length(tab, "Timber {i + 1} height", timber.height)
+  }
+
+  bell = layout.bell else return
+  tab.click("Add the bell")
+  set_length(tab, "Bell right", bell.x)
+  set_length(tab, "Bell up", bell.y)
+  tab.type("Bell comes back every", "{bell.period / 10}.{bell.period % 10} s")
 }

@@ -148,6 +148,8 @@ view Legend() {
     <li><i class="holding"></i>"Holding a brick"</li>
     <li><i class="turning"></i>"Turning back"</li>
     <li><i class="dot"></i>"Dropped"</li>
-    if mortar_time(game.site) is some(time) { <li><i class="rule"></i>"Mortar sets, at {time}"</li> }
+    if mortar_time(game.site) is some(time) {
+      <li><i class="rule"></i>"Mortar sets, at {time}"</li>
+    }
   </ul>
 }

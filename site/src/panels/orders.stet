@@ -6,6 +6,7 @@ import ../rules/forecast { Forecast }
 import ../rules/mason { Aim, max_angle, max_strength, min_angle, min_strength }
 import ../rules/scaffold { max_pace, min_pace }
 import ../words { exact_seconds, least_speed, tenths }
+import ./builder { StepFields }
 
 pub view Orders() {
   <ol class="crew">
@@ -14,6 +15,13 @@ pub view Orders() {
         <h2>{post.worker.title}<small>{post.worker.role}</small></h2>
         if game.forecasts.get(i) is some(forecast) { <Verdict forecast={forecast}/> }
         <p class="traits">{traits(post.worker, i)}</p>
+        if game.site is :yard(layout) and i > 0 and layout.stands.get(i - 1) is some(stand) {
+          <StepFields
+            name={stand.worker.title}
+            step={stand.step}
+            on.change={game.change_layout(layout.with_step(i - 1, value))}
+          />
+        }
         if game.plan.aims.get(i) is some(aim) {
           <AimDials name={post.worker.title} aim={aim} on.change={game.set_aim(i, value)}/>
         }

@@ -40,7 +40,9 @@ pub fn fall_of(flight: Flight) -> (Arc, Int) {
 // Whether a dropped brick has begun its last arc by a tick, and has come down through the ground.
 pub spec fn has_landed(flight: Flight, tick: Int) -> Bool {
   (fall, start) = fall_of(flight)
-  any age in 0..=tick - flight.throw.tick - start { fall.from.y + fall.up * age < gravity * age * age / 2 }
+  any age in 0..=tick - flight.throw.tick - start {
+    fall.from.y + fall.up * age < gravity * age * age / 2
+  }
 }
 
 pub fn landing_tick(flight: Flight) -> Int {

@@ -78,3 +78,50 @@ fn HungBell.obstacle(self) -> Obstacle {
   swing_ticks = @period * ticks_per_second / 20
   bell(@x, @y, swing_ticks: swing_ticks, head_start: swing_ticks)
 }
+
+pub fn Layout.has(self, worker: Worker) -> Bool {
+  worker == :hob or @stands.any(stand => stand.worker == worker)
+}
+
+// Those who stand between Hob and Hugh.
+pub fn Layout.middle(self) -> List<Stand> { @stands[..@stands.size - 1] }
+
+pub fn Layout.with_middle(self, middle: [Stand]) -> Layout {
+  Layout { ..self, stands: middle + [@stands[@stands.size - 1]] }
+}
+
+pub fn Layout.with_newcomer(self, worker: Worker) -> Layout {
+  @with_middle(@middle() + [Stand { worker, step: Step { right: 280, up: 220 } }])
+}
+
+pub fn Layout.without(self, worker: Worker) -> Layout {
+  @with_middle(@middle().filter(stand => stand.worker != worker))
+}
+
+pub fn Layout.with_step(self, index: Int, step: Step) -> Layout {
+  var stands = copy @stands
+  stands[index].step = step
+  Layout { ..self, stands }
+}
+
+// New timbers go side by side, each in the first place that no other has.
+pub fn Layout.with_new_timber(self) -> Layout {
+  places =
+    List.filled_by(max_timbers, i => Timber { x: 60 + 150 * i, y: 560, width: 120, height: 25 })
+  timber = places.first_where(place => not @timbers.has(place)) else panic("there's no room")
+  Layout { ..self, timbers: @timbers + [timber] }
+}
+
+pub fn Layout.with_timber(self, index: Int, timber: Timber) -> Layout {
+  var timbers = copy @timbers
+  timbers[index] = timber
+  Layout { ..self, timbers }
+}
+
+pub fn Layout.without_timber(self, index: Int) -> Layout {
+  Layout { ..self, timbers: @timbers[..index] + @timbers[index + 1..] }
+}
+
+pub fn Layout.with_bell(self, bell: HungBell?) -> Layout { Layout { ..self, bell } }
+
+pub const new_bell = HungBell { x: 200, y: 470, period: 24 }

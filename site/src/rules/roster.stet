@@ -13,7 +13,8 @@ pub Roster is Json
 pub fn Roster.starting() -> Roster { Roster.of(Layout.starting(), Job.porch.starting_plan()) }
 
 pub fn Roster.of(layout: Layout, plan: Plan) -> Roster {
-  orders = List.filled_by(layout.stands.size, i => Order { worker: layout.thrower(i), aim: plan.aims[i] })
+  orders =
+    List.filled_by(layout.stands.size, i => Order { worker: layout.thrower(i), aim: plan.aims[i] })
   Roster { orders, pace: plan.pace }
 }
 

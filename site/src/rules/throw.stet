@@ -80,7 +80,8 @@ pub fn Throw.obstacle_at(self, age: Int) -> Obstacle? {
 
   (brick, tick) = (@arc.at(age), @tick + age)
   first = try @obstacles.first_where(obstacle => obstacle.touches(brick, tick))
-  @obstacles.first_where(obstacle => obstacle is :bell(_) and obstacle.touches(brick, tick)) else first
+  @obstacles.first_where(obstacle => obstacle is :bell(_) and obstacle.touches(brick, tick))
+    else first
 }
 
 pub fn Throw.is_blocked(self, age: Int) -> Bool {
