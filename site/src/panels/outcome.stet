@@ -5,6 +5,7 @@ import ../game
 import ../rules/job { Job }
 import ../rules/score { Score, bricks_for_a_star }
 import ../saving
+import ../scene/frame { has_empty_corner }
 import ../words
 
 pub view Stars(count: Int) {
@@ -17,7 +18,7 @@ pub view Outcome() {
   <div role="status">
     if game.relay.is_over() {
       score = Score.of(game.relay)
-      <div class="outcome">
+      <div class="outcome" class.on-the-sky={has_empty_corner(game.scaffold)}>
         <h2>
           "{score.laid} of 20 laid in {words.load_time(game.site, score.ticks)}"
           if game.site.stars(score) is some(stars) { <Stars count={stars}/> }

@@ -47,9 +47,9 @@ pub view Ground() {
   <rect class="grass" x="-4000" y="0" width="10000" height="13"/>
 }
 
-// The finished nave stands behind the scaffold, and grows with the job. It's drawn 100 units high.
-pub view Nave(summit: Spot) {
-  <g class="nave" transform="translate(70 0) scale({(200.0 - summit.y) / 150.0})">
+// The finished nave stands behind the scaffold, and grows with the picture. It's drawn 100 units high.
+pub view Nave(frame: Frame) {
+  <g class="nave" transform="translate(70 0) scale({(-70.0 - frame.top) / 150.0})">
     <path class="far-tower" d="M196 0V-118h3v-5l11-46l11 46v5h3V0z"/>
     <path class="glass" d="M203-104v-9q2-7 4 0v9zM213-104v-9q2-7 4 0v9z"/>
     <path class="roof" d="M30-78l12-24H700v24z"/>
@@ -77,7 +77,7 @@ view Lancet(x: F64, y: F64, size: F64) {
   </g>
 }
 
-// The tower that's being built, which the bricklayer stands on.
+// The tower that's being built, which the bricklayer stands on. A low one has only what fits.
 pub view Tower(summit: Spot) {
   live height = 0.0 - summit.y
 
@@ -89,17 +89,21 @@ pub view Tower(summit: Spot) {
   <g class="tower" transform="translate({summit.x + 75.0} 0)">
     <rect class="face" x="-125" y={summit.y} width="250" height={@height}/>
     <rect fill="url(#ashlar)" x="-125" y={summit.y} width="250" height={@height}/>
-    <path
-      class="buttress"
-      d="M-125 0h-26v{summit.y * 0.5}l26-44zM125 0h26v{summit.y * 0.5}l-26-44z"
-    />
+    if @height >= 130.0 {
+      <path
+        class="buttress"
+        d="M-125 0h-26v{summit.y * 0.5}l26-44zM125 0h26v{summit.y * 0.5}l-26-44z"
+      />
+      <g transform="scale({min((@height - 36.0) / 214.0, 1.0)})">
+        <path class="buttress" d="M-68 0v-110q0-70 68-104q68 34 68 104V0z"/>
+        <path class="door" d="M-46 0v-106q0-52 46-80q46 28 46 80V0zM0 0v-186"/>
+      </g>
+    }
     <rect class="buttress" x="-137" y={summit.y} width="274" height="20"/>
-    <path class="buttress" d="M-68 0v-110q0-70 68-104q68 34 68 104V0z"/>
-    <path class="door" d="M-46 0v-106q0-52 46-80q46 28 46 80V0zM0 0v-186"/>
     for floor in 1..=((@height - 420.0) / 220.0).to_int_clamped(0, 9) {
       <path class="slit" d="M-24 {-40 - floor * 220}v-95q0-32 24-48q24 16 24 48v95z"/>
     }
-    <RoseWindow y={summit.y + 118.0}/>
+    if @height >= 420.0 { <RoseWindow y={summit.y + 118.0}/> }
   </g>
 }
 

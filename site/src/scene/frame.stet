@@ -1,5 +1,6 @@
 // Where things go in the picture. It's drawn in centimeters, with y pointing down as in any SVG.
 import ../rules/arc { Point, centimeter }
+import ../rules/obstacle { Obstacle }
 import ../rules/scaffold { Scaffold }
 
 pub data Spot { x: F64 = 0.0, y: F64 = 0.0 }
@@ -20,10 +21,54 @@ pub data Frame { left: F64, top: F64, width: F64, height: F64 }
 
 const ground_depth = 45.0
 
+// From a mason's feet to just above their head.
+pub const headroom = 170.0
+
+// A low, wide layout gets more sky, so that the frame's height always gives the picture's scale.
+const widest_shape = 1.4
+
 pub fn Frame.around(scaffold: Scaffold) -> Frame {
   summit = Spot.of(scaffold.masons[scaffold.throwers()].feet)
-  (left, top) = (-270.0, summit.y - 270.0)
-  Frame { left, top, width: summit.x + 230.0 - left, height: ground_depth - top }
+  left = -270.0
+  var right = max(summit.x + 230.0, summit.x * 1.16), top = summit.y - 270.0
+  for (from, to) in scaffold.obstacles.map(corners) {
+    right = max(right, to.x + 100.0)
+    top = min(top, from.y - 100.0)
+  }
+
+  top = min(top, ground_depth - (right - left) / widest_shape)
+
+  // The drops are counted under each catcher, so the ground is deeper under one who stands low.
+  bottom = max(ground_depth, Spot.of(scaffold.masons[1].feet).y + (ground_depth - top) / 7.5)
+  Frame {
+    left,
+    top: top.round(),
+    width: (right - left).round(),
+    height: bottom.round() - top.round(),
+  }
+}
+
+// The top left and bottom right of a timber, or of the bell's whole sweep.
+fn corners(obstacle: Obstacle) -> (Spot, Spot) {
+  match obstacle {
+    :beam(beam) => (
+      Spot.of(Point { x: beam.low.x, y: beam.high.y }),
+      Spot.of(Point { x: beam.high.x, y: beam.low.y }),
+    )
+    :bell(bell) => {
+      half = Spot { x: cm(bell.sway + bell.radius), y: cm(bell.radius) }
+      (Spot.of(bell.rest) - half, Spot.of(bell.rest) + half)
+    }
+  }
+}
+
+// Whether the top left of the picture is only sky, so that a card can lie on it.
+pub fn has_empty_corner(scaffold: Scaffold) -> Bool {
+  frame = Frame.around(scaffold)
+  heads = scaffold.masons.map(mason => Spot.of(mason.feet) - Spot { y: headroom })
+  (heads + scaffold.obstacles.map(obstacle => corners(obstacle).0)).all(spot => {
+    spot.x > frame.left + 0.45 * frame.width or spot.y > frame.top + 0.4 * frame.height
+  })
 }
 
 pub fn Frame.view_box(self) -> Text { "{@left} {@top} {@width} {@height}" }

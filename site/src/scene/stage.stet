@@ -25,7 +25,7 @@ pub view Stage() {
   >
     <Sky frame={@frame}/>
     <Town/>
-    <Nave summit={@summit}/>
+    <Nave frame={@frame}/>
     <BrokenCrane/>
     <Tower summit={@summit}/>
     for i in 1..game.scaffold.throwers() { <Staging feet={Spot.of(game.scaffold.masons[i].feet)}/> }
@@ -40,7 +40,9 @@ pub view Stage() {
     <Masons/>
     if game.mode != :playing { <Arcs/> }
     <LooseBricks/>
-    if game.traces is some(traces) and game.mode != :planning { <DropLabels traces={traces}/> }
+    if game.traces is some(traces) and game.mode != :planning {
+      <DropLabels traces={traces} frame={@frame}/>
+    }
     if game.mode != :playing {
       for thrower in 0..game.plan.aims.size {
         <Handle key={game.site.name()} thrower={thrower} frame={@frame}/>

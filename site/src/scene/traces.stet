@@ -2,7 +2,7 @@
 import ../game
 import ../rules/flight { Flight }
 import ../rules/report { Report }
-import ./frame { Spot, cm }
+import ./frame { Frame, Spot, cm, headroom }
 import ./placing { debris }
 
 // A tiring arm shows as a fan of trails, each lower than the last.
@@ -25,11 +25,14 @@ fn trail(flight: Flight) -> Text {
 }
 
 // A brick carries its label as it falls, and the labels add up under the mason who didn't get it.
-pub view DropLabels(traces: Report) {
+pub view DropLabels(traces: Report, frame: Frame) {
   for thrower in 0..game.scaffold.throwers() {
-    <g transform="translate({Spot.of(game.scaffold.masons[thrower + 1].feet).pair()})">
+    feet = Spot.of(game.scaffold.masons[thrower + 1].feet)
+    is_overhead = thrower % 2 == 1 and is_crowded(thrower + 1, frame)
+    <g transform="translate({(if is_overhead { feet - Spot { y: headroom } } else { feet }).pair()})">
       for line, trouble in traces.troubles(thrower) key line {
-        <text class="tag total fault-{trouble.cause.fault.name}" y="{2.0 + 1.2 * F64(line)}em">
+        down = if is_overhead { -0.6 - 1.2 * F64(line) } else { 2.0 + 1.2 * F64(line) }
+        <text class="tag total fault-{trouble.cause.fault.name}" y="{down}em">
           "{trouble.cause.label} ×{trouble.count}"
         </text>
       }
@@ -47,4 +50,12 @@ pub view DropLabels(traces: Report) {
       </text>
     }
   }
+}
+
+// Whether a catcher is so nearly level with a neighbor that their labels would run together.
+fn is_crowded(catcher: Int, frame: Frame) -> Bool {
+  masons = game.scaffold.masons
+  [catcher - 1, catcher + 1].filter_map(i => masons.get(i)).any(neighbor => {
+    cm(neighbor.feet.y - masons[catcher].feet.y).abs() < 25.0 * frame.pixel()
+  })
 }
