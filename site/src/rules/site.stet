@@ -25,7 +25,7 @@ pub fn Site.title(self) -> Str {
 pub fn Site.brief(self) -> Str {
   match self {
     :job(job) => job.brief()
-    :yard(_) => "Build a job of your own. Lay all twenty on it, and you can send it to a friend."
+    :yard(_) => "Build a job of your own: drag the masons about, and add what you like. Lay all twenty on it, and you can send it to a friend."
   }
 }
 

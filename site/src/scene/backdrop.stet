@@ -47,7 +47,8 @@ pub view Ground() {
   <rect class="grass" x="-4000" y="0" width="10000" height="13"/>
 }
 
-// The finished nave stands behind the scaffold, and grows with the picture. It's drawn 100 units high.
+// The finished nave stands behind the scaffold, and grows with the picture. It's drawn 100 units
+// high.
 pub view Nave(frame: Frame) {
   <g class="nave" transform="translate(70 0) scale({(-70.0 - frame.top) / 150.0})">
     <path class="far-tower" d="M196 0V-118h3v-5l11-46l11 46v5h3V0z"/>

@@ -48,6 +48,18 @@ pub fn Frame.around(scaffold: Scaffold) -> Frame {
   }
 }
 
+// The least that this frame has to grow, up and to the right, to keep a scaffold in view.
+pub fn Frame.stretched_over(self, scaffold: Scaffold) -> Frame {
+  summit = Spot.of(scaffold.masons[scaffold.throwers()].feet)
+  var right = max(@left + @width, summit.x + 100.0), top = min(@top, summit.y - headroom)
+  for (from, to) in scaffold.obstacles.map(corners) {
+    right = max(right, to.x)
+    top = min(top, from.y)
+  }
+
+  Frame { ..self, top, width: right - @left, height: @top + @height - top }
+}
+
 // The top left and bottom right of a timber, or of the bell's whole sweep.
 fn corners(obstacle: Obstacle) -> (Spot, Spot) {
   match obstacle {
@@ -85,10 +97,15 @@ pub fn Frame.keep_in(self, spot: Spot) -> Spot {
   }
 }
 
+// The centimeters to a pixel, in a picture of the given size.
+pub fn Frame.scale_in(self, width: F64, height: F64) -> F64 {
+  max(@width / width, @height / height)
+}
+
 // The spot under a place in a picture of the given size, all in pixels. The frame is as large as
 // fits there, centered from side to side, and at the bottom.
 pub fn Frame.spot_under(self, place: Spot, width: F64, height: F64) -> Spot {
-  scale = max(@width / width, @height / height)
+  scale = @scale_in(width, height)
   Spot {
     x: @left + @width / 2.0 + (place.x - width / 2.0) * scale,
     y: @top + @height + (place.y - height) * scale,

@@ -3,14 +3,15 @@ import ../game
 import ./backdrop { Ground, Nave, Sky, Tower, Town }
 import ./bricks { LooseBricks, Pile, Wall }
 import ./figure { Figure }
-import ./frame { Frame, Spot }
+import ./frame { Spot }
+import ./grips { Bodies, Grips }
 import ./guides { Arcs, Rings }
 import ./handle { Handle }
 import ./pose { pose_of }
 import ./timber { BrokenCrane, Hazard, Staging }
 import ./traces { DropLabels, Trails }
 
-live frame = Frame.around(game.scaffold)
+live frame = grips.frame
 live summit = Spot.of(game.scaffold.masons[game.scaffold.throwers()].feet)
 
 pub view Stage() {
@@ -44,9 +45,11 @@ pub view Stage() {
       <DropLabels traces={traces} frame={@frame}/>
     }
     if game.mode != :playing {
+      if game.site is :yard(layout) { <Bodies layout={layout}/> }
       for thrower in 0..game.plan.aims.size {
         <Handle key={game.site.name()} thrower={thrower} frame={@frame}/>
       }
+      if game.site is :yard(layout) { <Grips layout={layout}/> }
     }
   </svg>
 }
