@@ -106,3 +106,16 @@ test "the last brick from the tallest scaffold has landed when the picture stops
   expect tab.texts(css(".drops tbody tr:last-child td"))[..4]
     == ["No. 20", "68.7 s", "Osbert to Hugh", "Too low"]
 }
+
+test "only the card of a thrower who has no lasting aim says so" {
+  tab = open_yard()
+  expect tab.count(css(".doomed")) == 0
+  set_step(tab, "Hugh", 400, 0)
+  expect tab.count(css(".doomed")) == 1
+  expect tab.has_text(css(".crew .worker-agnes"), "No aim lasts the load")
+  tab.click("Remove Agnes")
+  set_step(tab, "Hugh", 317, 200)
+  expect tab.count(css(".doomed")) == 0
+  set_step(tab, "Hugh", 318, 200)
+  expect tab.has_text(css(".crew .worker-hob"), "No aim lasts the load")
+}

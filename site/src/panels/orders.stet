@@ -5,6 +5,7 @@ import ../rules/crew { Worker }
 import ../rules/forecast { Forecast }
 import ../rules/mason { Aim, max_angle, max_strength, min_angle, min_strength }
 import ../rules/scaffold { max_pace, min_pace }
+import ../rules/stamina { has_a_lasting_aim }
 import ../words { exact_seconds, least_speed, tenths }
 import ./builder { StepFields }
 
@@ -14,6 +15,7 @@ pub view Orders() {
       <li class="worker-{post.worker.name}">
         <h2>{post.worker.title}<small>{post.worker.role}</small></h2>
         if game.forecasts.get(i) is some(forecast) { <Verdict forecast={forecast}/> }
+        if game.site is :yard(_) { <Stamina thrower={i}/> }
         <p class="traits">{traits(post.worker, i)}</p>
         if game.site is :yard(layout) and i > 0 and layout.stands.get(i - 1) is some(stand) {
           <StepFields
@@ -62,6 +64,20 @@ view Verdict(forecast: Forecast) {
     } else {
       <span class="badge success">"Good while fresh"</span>
     }
+  }
+}
+
+// Only the yard needs this, since anywhere else there's a plan that lays twenty.
+view Stamina(thrower: Int) {
+  live is_doomed = game.scaffold.masons.get(thrower + 1) is some(catcher)
+    and not has_a_lasting_aim(
+      game.scaffold.masons[thrower],
+      catcher.grasp(),
+      game.scaffold.obstacles,
+    )
+
+  if @is_doomed {
+    <p class="doomed"><Icon name={icons.triangle_alert}/>"No aim lasts the load"</p>
   }
 }
 

@@ -143,7 +143,7 @@ fn Throw.hits_a_beam(self, age: Int) -> Bool {
   @obstacles.any(obstacle => obstacle is :beam(_) and obstacle.touches(@arc.at(age), @tick + age))
 }
 
-fn Throw.would_arrive(self) -> Bool {
+pub fn Throw.would_arrive(self) -> Bool {
   claim result == is_on_target(self)
 
   var age = 1
