@@ -5,6 +5,7 @@ import ./panels/chart { Chart }
 import ./panels/drops { Drops }
 import ./panels/orders { Orders }
 import ./panels/outcome { Goals, Outcome, Stars }
+import ./panels/record { RecordCard }
 import ./panels/sound { BrowserSpeaker, Speaker }
 import ./panels/transport { TallyBar, Transport }
 import ./saving
@@ -35,7 +36,7 @@ view Page() {
       <section class="orders">
         if game.site is :yard(layout) { <Builder layout={layout}/> }
         <Orders/>
-        <Goals/>
+        if game.site is :yard(layout) { <RecordCard layout={layout}/> } else { <Goals/> }
       </section>
       <section class="report"><Chart/><Drops/></section>
     </tabs.Panel>

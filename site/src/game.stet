@@ -85,6 +85,12 @@ pub fn change_layout(layout: Layout) {
   saving.keep_plan(@site, @plan)
 }
 
+pub fn go_back_to_record() {
+  record = saving.record else return
+  change_layout(record.design.layout)
+  change_plan(record.design.plan)
+}
+
 pub fn start() {
   @load = Playback(@scaffold, @plan)
   @mode = :playing
@@ -124,7 +130,9 @@ fn seek(time: F64) {
     was_all_seen = load.is_all_seen()
     load.seek(time)
     if load.is_at_end() { @mode = :paused }
-    if load.is_all_seen() and not was_all_seen { saving.keep_score(@site, Score.of(load.outcome)) }
+    if load.is_all_seen() and not was_all_seen {
+      saving.keep_score(@site, copy load.outcome.plan, Score.of(load.outcome))
+    }
   }
 }
 

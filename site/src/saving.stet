@@ -4,6 +4,7 @@ import json { Json }
 import storage
 import ./rules/layout { Layout }
 import ./rules/progress { Progress, read_progress }
+import ./rules/record { Design, Record }
 import ./rules/roster { Roster }
 import ./rules/scaffold { Plan }
 import ./rules/score { Score }
@@ -16,8 +17,10 @@ live progress = storage.slot("bricks-up-the-scaffold", Progress(), from_text: re
 live last_tab = storage.slot("bricks-up-the-scaffold-tab", Tab.jobs)
 live layout = storage.slot("bricks-up-the-scaffold-layout", Layout.starting())
 live roster = storage.slot("bricks-up-the-scaffold-roster", Roster.starting())
+live design = storage.slot<Design?>("bricks-up-the-scaffold-record", none)
 
 pub live yard = Site.yard(@layout.value)
+pub live record = Record.of(@design.value)
 
 pub fn last_site() -> Site {
   match @last_tab.value {
@@ -63,6 +66,12 @@ pub fn best_on(site: Site) -> Score? {
 
 pub fn stars_on(site: Site) -> Int { site.stars(best_on(site) else return 0) else 0 }
 
-pub fn keep_score(site: Site, score: Score) {
-  if site is :job(job) { @progress.change(it => it.record(job, score)) }
+pub fn keep_score(site: Site, plan: Plan, score: Score) {
+  match site {
+    :job(job) => @progress.change(it => it.record(job, score))
+    :yard(layout) => {
+      made = Record.of(Design { layout, plan }) else return
+      @design.change(it => if made.replaces(Record.of(it)) { it = made.design })
+    }
+  }
 }

@@ -13,7 +13,7 @@ test "the yard begins as the porch, and has no stars and no mortar" {
   give_orders(tab, solution(:porch))
   expect play(tab) == "20 of 20 laid in 38.88 s"
   expect tab.texts(css(".outcome p"))
-    == ["Not a brick lost. Agnes is the slowest, at 1.74 s a brick."]
+    == ["Not a brick lost. Agnes is the slowest, at 1.74 s a brick.", "That's your record."]
   expect tab.count(css(".goals")) == 0 and tab.count(css(".mortar")) == 0
   expect not tab.has_text(css(".legend"), "Mortar") and tab.count(css(".earned")) == 0
   choose(tab, :porch)

@@ -3,6 +3,7 @@ import icons { Icon }
 import ../advice { advice }
 import ../game
 import ../rules/job { Job }
+import ../rules/record { Design }
 import ../rules/score { Score, bricks_for_a_star }
 import ../saving
 import ../scene/frame { has_empty_corner }
@@ -24,7 +25,12 @@ pub view Outcome() {
           if game.site.stars(score) is some(stars) { <Stars count={stars}/> }
         </h2>
         <p>{advice(game.site, game.relay)}</p>
-        if game.site is :job(job) { <Onward job={job} score={score}/> }
+        match game.site {
+          :job(job) => <Onward job={job} score={score}/>
+          :yard(layout) => if saving.record?.design == Design { layout, plan: game.plan } {
+            <p><b>"That's your record."</b></p>
+          }
+        }
       </div>
     }
   </div>

@@ -79,6 +79,15 @@ fn HungBell.obstacle(self) -> Obstacle {
   bell(@x, @y, swing_ticks: swing_ticks, head_start: swing_ticks)
 }
 
+// The order in which the timbers were put up makes no difference.
+pub fn Layout.is_same_as(self, other: Layout) -> Bool {
+  @stands == other.stands and @bell == other.bell and @sorted_timbers() == other.sorted_timbers()
+}
+
+fn Layout.sorted_timbers(self) -> List<Timber> {
+  @timbers.sorted_by(timber => (timber.x, timber.y, timber.width, timber.height))
+}
+
 pub fn Layout.has(self, worker: Worker) -> Bool {
   worker == :hob or @stands.any(stand => stand.worker == worker)
 }

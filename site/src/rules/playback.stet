@@ -1,7 +1,7 @@
 // A load as the player watches it. Its whole course is worked out at the start, so that it can be
 // paused, skipped and wound back.
 import ./fall { has_landed, landing_tick }
-import ./relay { Relay }
+import ./relay { Relay, played_out }
 import ./scaffold { Plan, Scaffold }
 
 // The picture runs on for this long after a load ends, while the last brick falls to the ground.
@@ -26,8 +26,7 @@ pub fn Playback.new(scaffold: Scaffold, plan: Plan) -> Playback {
     if brick is :dropped(drop) { has_landed(drop.pass.flight, result.end()) }
   }
 
-  var outcome = Relay(scaffold, plan)
-  outcome.run_to()
+  outcome = played_out(scaffold, plan)
   var last_tick = outcome.now + settling_ticks
   for brick in outcome.bricks {
     if brick is :dropped(drop) { last_tick = max(last_tick, landing_tick(drop.pass.flight)) }

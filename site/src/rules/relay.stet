@@ -121,6 +121,12 @@ pub fn Relay.run_to(edit self, tick: Int = Int.max_value()) {
   while @now < tick and not @is_over() { @step() }
 }
 
+pub fn played_out(scaffold: Scaffold, plan: Plan) -> Relay {
+  var relay = Relay(scaffold, plan)
+  relay.run_to()
+  relay
+}
+
 fn Relay.move(edit self, index: Size) {
   require index < load_size
   claim @now == old @now and identical(@scaffold, old @scaffold) and identical(@plan, old @plan)

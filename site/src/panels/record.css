@@ -1,0 +1,14 @@
+.record {
+  display: grid;
+  gap: .375rem;
+  padding: .4rem .75rem .6rem;
+  border: 1px solid var(--border);
+  border-radius: var(--radius);
+  background: var(--card);
+}
+
+h2, p { margin: 0 }
+h2 { font-size: 1.1rem }
+p { font-size: .8rem }
+.buttons { display: flex; flex-wrap: wrap; gap: .375rem }
+button { flex: 1; gap: .3rem; padding-inline: .375rem; white-space: nowrap }
