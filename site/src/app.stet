@@ -1,5 +1,6 @@
 import widgets/tabs
 import ./game
+import ./links { RefusedLink }
 import ./panels/builder { Builder }
 import ./panels/chart { Chart }
 import ./panels/drops { Drops }
@@ -30,6 +31,7 @@ view Page() {
         }
       </tabs.Tabs>
     </header>
+    <RefusedLink/>
     <tabs.Panel id="jobs" class="job">
       <p class="brief">{game.site.brief()}</p>
       <section class="site"><Stage/><Outcome/><Transport/><TallyBar/></section>

@@ -25,9 +25,16 @@ pub var speed = 1
 pub var load: Playback? = none
 
 // One for each tab. The one in hand is as this page has it, whatever another has saved since.
-pub live sites = (Job.all.map(job => Site.job(job)) + [saving.yard]).map(site => {
-  if site.name() == @site.name() { @site } else { site }
-})
+pub live sites = {
+  var all = Job.all.map(job => Site.job(job)) + [saving.yard]
+  if saving.challenge is some(challenge) { all.push(challenge) }
+  match all.find_where(site => site.name() == @site.name()) {
+    some(index) => all[index] = @site
+    none => all.push(@site)
+  }
+
+  all
+}
 
 pub live scaffold = @site.scaffold()
 pub live posts = @site.posts()

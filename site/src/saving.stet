@@ -2,6 +2,7 @@
 // loses no other, and nothing but a job ever writes to the jobs' plans and stars.
 import json { Json }
 import storage
+import ./rules/challenge { Challenge, read_challenge }
 import ./rules/layout { Layout }
 import ./rules/progress { Progress, read_progress }
 import ./rules/record { Design, Record }
@@ -10,7 +11,7 @@ import ./rules/scaffold { Plan }
 import ./rules/score { Score }
 import ./rules/site { Site }
 
-type Tab = jobs | yard
+type Tab = jobs | yard | challenge
 Tab is Json
 
 live progress = storage.slot("bricks-up-the-scaffold", Progress(), from_text: read_progress)
@@ -19,13 +20,22 @@ live layout = storage.slot("bricks-up-the-scaffold-layout", Layout.starting())
 live roster = storage.slot("bricks-up-the-scaffold-roster", Roster.starting())
 live design = storage.slot<Design?>("bricks-up-the-scaffold-record", none)
 
+live attempt =
+  storage.slot("bricks-up-the-scaffold-challenge", Challenge(), from_text: read_challenge)
+
 pub live yard = Site.yard(@layout.value)
 pub live record = Record.of(@design.value)
 
+// The design is taken out first, so that its load isn't played again at each change of aim.
+live challenge_design = @attempt.value.design
+pub live challenge = Record.of(@challenge_design).map(record => Site.challenge(record))
+
 pub fn last_site() -> Site {
+  last_job = Site.job(@progress.value.job)
   match @last_tab.value {
-    :jobs => :job(@progress.value.job)
+    :jobs => last_job
     :yard => @yard
+    :challenge => @challenge else last_job
   }
 }
 
@@ -36,13 +46,17 @@ pub fn keep_site(site: Site) {
       @last_tab.set(:jobs)
     }
     :yard(_) => @last_tab.set(:yard)
+    :challenge(_) => @last_tab.set(:challenge)
   }
 }
+
+pub fn keep_challenge(record: Record) { @attempt.change(it => it.open(record.design)) }
 
 pub fn plan_for(site: Site) -> Plan {
   match site {
     :job(job) => @progress.value.plan_for(job)
     :yard(layout) => @roster.value.plan_for(layout)
+    :challenge(record) => @attempt.value.plan_for(record.design)
   }
 }
 
@@ -54,6 +68,7 @@ pub fn keep_plan(site: Site, plan: Plan) {
       @layout.set(layout)
       @roster.set(Roster.of(layout, plan))
     }
+    :challenge(record) => @attempt.change(it => it.keep_plan(record.design, plan))
   }
 }
 
@@ -61,6 +76,7 @@ pub fn best_on(site: Site) -> Score? {
   match site {
     :job(job) => @progress.value.best_on(job)
     :yard(_) => none
+    :challenge(record) => @attempt.value.best_on(record.design)
   }
 }
 
@@ -73,5 +89,6 @@ pub fn keep_score(site: Site, plan: Plan, score: Score) {
       made = Record.of(Design { layout, plan }) else return
       @design.change(it => if made.replaces(Record.of(it)) { it = made.design })
     }
+    :challenge(record) => @attempt.change(it => it.record(record.design, score))
   }
 }

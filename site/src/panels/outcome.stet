@@ -30,6 +30,7 @@ pub view Outcome() {
           :yard(layout) => if saving.record?.design == Design { layout, plan: game.plan } {
             <p><b>"That's your record."</b></p>
           }
+          :challenge(_) => {}
         }
       </div>
     }

@@ -21,11 +21,13 @@ test "the first twenty set a record once they've been seen, and earn the porch n
   tab.click("Start the load")
   wait(1s)
   expect record(tab) == "No record yet" and tab.is_disabled("Back to my record")
+  expect tab.is_disabled("Copy a challenge") and tab.has_text(css("#copy-note"), "needs a record")
   expect play(tab) == "20 of 20 laid in 38.88 s" and record(tab) == "Your record is 38.88 s"
-  expect tab.count(css(".earned")) == 0
+  expect tab.count(css(".earned")) == 0 and not tab.is_disabled("Copy a challenge")
   tab.click("Add Maud")
   expect record(tab) == "Your record is 38.88 s, on another layout"
-  expect tab.count(css(".climb")) == 0
+  expect tab.count(css(".climb")) == 0 and tab.is_disabled("Copy a challenge")
+  expect tab.has_text(css("#copy-note"), "needs your record's layout")
 }
 
 test "nineteen on another layout leave the record as it was" {
@@ -36,8 +38,9 @@ test "nineteen on another layout leave the record as it was" {
   set_step(tab, "Hugh", 318, 200)
   expect play(tab).starts_with("19 of 20 ") and drops(tab) == ["No. 20 Thrower tired"]
   expect record(tab) == "Your record is 40.86 s, on another layout"
+  expect tab.is_disabled("Copy a challenge")
   set_step(tab, "Hugh", 317, 200)
-  expect record(tab) == "Your record is 40.86 s"
+  expect record(tab) == "Your record is 40.86 s" and not tab.is_disabled("Copy a challenge")
 }
 
 test "a tie or a slower load doesn't replace the record, which can be gone back to" {

@@ -3,15 +3,17 @@ import ./arc { ticks_per_second }
 import ./crew { Post }
 import ./job { Job }
 import ./layout { Layout }
+import ./record { Record }
 import ./scaffold { Scaffold }
 import ./score { Score }
 
-pub type Site = job(Job) | yard(Layout)
+pub type Site = job(Job) | yard(Layout) | challenge(Record)
 
 pub fn Site.name(self) -> Literal {
   match self {
     :job(job) => job.name
     :yard(_) => "yard"
+    :challenge(_) => "challenge"
   }
 }
 
@@ -19,6 +21,7 @@ pub fn Site.title(self) -> Str {
   match self {
     :job(job) => job.title
     :yard(_) => "Yard"
+    :challenge(_) => "Challenge"
   }
 }
 
@@ -26,6 +29,7 @@ pub fn Site.brief(self) -> Str {
   match self {
     :job(job) => job.brief()
     :yard(_) => "Build a job of your own: drag the masons about, and add what you like. Lay all twenty on it, and you can send it to a friend."
+    :challenge(_) => "Someone built this in their yard, and laid all twenty. The mortar sets at the very moment that they finished."
   }
 }
 
@@ -33,6 +37,7 @@ pub fn Site.posts(self) -> List<Post> {
   match self {
     :job(job) => job.posts()
     :yard(layout) => layout.posts()
+    :challenge(record) => record.design.layout.posts()
   }
 }
 
@@ -40,6 +45,7 @@ pub fn Site.scaffold(self) -> Scaffold {
   match self {
     :job(job) => job.scaffold()
     :yard(layout) => layout.scaffold()
+    :challenge(record) => record.design.layout.scaffold()
   }
 }
 
@@ -48,6 +54,7 @@ pub fn Site.mortar_tick(self) -> Int? {
   match self {
     :job(job) => job.mortar_seconds * ticks_per_second
     :yard(_) => none
+    :challenge(record) => record.ticks
   }
 }
 

@@ -27,6 +27,7 @@
 .job-belfry { --zenith: #a3b9e6; --haze: #f6e3d3; --horizon: #ffdca6 }
 .job-spire { --zenith: #a99bd6; --haze: #f1c3c6; --horizon: #ffc9a3 }
 .job-yard { --zenith: #86c3dc; --haze: #d3ece6; --horizon: #f6efd2 }
+.job-challenge { --zenith: #8fa8dc; --haze: #e6d5e4; --horizon: #ffe2b4 }
 
 @media (width < 56rem) {
   .stage { height: auto; max-height: 70dvh; aspect-ratio: 5 / 4 }
