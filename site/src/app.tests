@@ -1,5 +1,5 @@
 import test_tabs { css, open_tab }
-import ./player { choose, counts, open_quietly }
+import ./player { choose, counts, go_to_yard, open_quietly }
 
 with test_tabs
 
@@ -36,6 +36,17 @@ test "the bricks total twenty whatever the player presses" {
   tab = open_quietly()
   tab.set_frame_rate(4)
   for _ in 0..15 {
+    tab.run_random_steps(8)
+    expect counts(tab).sum() == 20 and tab.count(css(".brick")) == 20
+  }
+}
+
+test "the bricks total twenty whatever the player presses in the yard" {
+  set_time_limit(120s)
+  tab = open_quietly()
+  tab.set_frame_rate(4)
+  for _ in 0..15 {
+    go_to_yard(tab)
     tab.run_random_steps(8)
     expect counts(tab).sum() == 20 and tab.count(css(".brick")) == 20
   }

@@ -1,7 +1,9 @@
 // What the page makes of a save that's partly damaged.
 import test_tabs { BrowserTab, css, open_blank_tab }
-import ./player { choose }
+import ./player { choose, go_to_yard, orders, steps }
+import ./rules/layouts { belled, belled_plan }
 import ./rules/saves { Part, junk, whole_save }
+import ./rules/solutions { solution }
 
 with test_tabs
 
@@ -48,4 +50,63 @@ test "a save that couldn't all be read is set aside before it's written over" {
   tab = open_with(save)
   choose(tab, :nave)
   expect tab.stored(:local, key) == save
+}
+
+// The belled layout is the yard's and the record's, and the porch's is a challenge that's been won.
+fn new_saves() -> List<(Text, Text)> {
+  porch = Design { layout: Layout.starting(), plan: solution(:porch) }
+  var won = Challenge()
+  won.open(porch)
+  won.record(porch, porch.score())
+  [
+    ("layout", json.encode(belled())),
+    ("roster", json.encode(Roster.of(belled(), belled_plan()))),
+    ("record", json.encode(Design { layout: belled(), plan: belled_plan() })),
+    ("challenge", json.encode(won)),
+    ("tab", json.encode(Tab.challenge)),
+  ]
+}
+
+test "damage to the yard's layout, plan or record, or to the challenge, loses only that one" {
+  set_time_limit(120s)
+  (lost, good, bad) = each(
+    ("layout", `"right":260`, `"right":401`),
+    ("layout", `{`, ""),
+    ("roster", `"angle":74`, `"angle":"steep"`),
+    ("roster", `{`, ""),
+    ("record", `"osbert"`, `"maud"`),
+    ("record", `"pace":26`, `"pace":24`),
+    ("challenge", `"pace":18`, `"pace":15`),
+    ("challenge", `{`, ""),
+    ("tab", `"challenge"`, `"crypt"`),
+  )
+
+  tab = open_blank_tab()
+  for (name, text) in new_saves() {
+    expect name != lost or text.contains(good)
+    tab.store(
+      :local,
+      "bricks-up-the-scaffold-{name}",
+      if name == lost { text.replace(good, bad) } else { text },
+    )
+  }
+
+  tab.store(:local, "bricks-up-the-scaffold", whole_save)
+  tab.visit("/")
+  expect tab.has_text(
+    css("[aria-selected=true]"),
+    if lost is "challenge" | "tab" { "Belfry" } else { "Challenge" },
+  )
+  expect tab.count(css("[role=tab]:nth-of-type(7) .earned"))
+    == if lost == "challenge" { 0 } else { 3 }
+  go_to_yard(tab)
+  expect tab.has_text(css(".record"), if lost == "record" { "No record yet" } else { "56.38 s" })
+  expect steps(tab).starts_with(if lost == "layout" { "Agnes 280/220," } else { "Maud 260/200," })
+  expect orders(tab) == match lost {
+    "layout" => "68° 71% 60° 56% 2.6 s"
+    "roster" => "70° 74% 60° 56% 60° 56% 2.4 s"
+    else => "68° 71% 74° 77% 68° 69% 2.6 s"
+  }
+
+  expect tab.stored(:local, "bricks-up-the-scaffold") == whole_save
 }
