@@ -13,7 +13,7 @@ h1 { margin: 0; color: var(--primary-text); font-size: 1.75rem }
 
 .job {
   display: grid;
-  grid-template: "site brief" auto "site orders" 1fr "report orders" auto / minmax(0, 1fr) 21rem;
+  grid-template: "site brief" auto "site orders" auto "report orders" 1fr / minmax(0, 1fr) 21rem;
   align-items: start;
   gap: .625rem 1.25rem;
   padding: 0;
@@ -40,5 +40,5 @@ h1 { margin: 0; color: var(--primary-text); font-size: 1.75rem }
 
 @media (width < 36rem) {
   header :global([role=tablist]) { justify-content: space-between; gap: 0; width: 100% }
-  header :global([role=tab]) { flex: 1; flex-direction: column; gap: 0; height: auto; line-height: 1.2 }
+  header :global([role=tab]) { flex: auto; flex-direction: column; justify-content: start; gap: 0; height: auto; padding-inline: 0; font-size: .8rem; line-height: 1.2 }
 }

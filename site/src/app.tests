@@ -1,5 +1,8 @@
 import test_tabs { css, open_tab }
-import ./player { choose, counts, go_to_yard, open_quietly }
+import ./links { address_of }
+import ./player { build, choose, counts, go_to_yard, open_quietly }
+import ./rules/layouts { spire_by_hand }
+import ./rules/solutions { solution }
 
 with test_tabs
 
@@ -29,6 +32,19 @@ test "the largest job fits a phone, with every tab in view" {
   tab.click("Skip to the end")
   expect not tab.overflows_horizontally(css("html"))
   expect not tab.overflows_horizontally(css("[role=tablist]"))
+}
+
+test "a full yard and a challenge fit a phone, with all seven tabs in reach" {
+  tab = open_tab(address_of(spire_by_hand(), solution(:spire)))
+  tab.resize(390, 800)
+  expect not tab.overflows_horizontally(css("html"))
+  build(tab, spire_by_hand())
+  tab.click("Add a timber")
+  tab.click("Skip to the end")
+  expect not tab.overflows_horizontally(css("html"))
+  expect not tab.overflows_horizontally(css("[role=tablist]"))
+  boxes = tab.bounding_boxes(css("[role=tab]"))
+  expect boxes.size == 7 and boxes.all(box => box.width >= 40.0 and box.x + box.width <= 390.0)
 }
 
 test "the bricks total twenty whatever the player presses" {

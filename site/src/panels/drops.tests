@@ -1,5 +1,7 @@
 import test_tabs { BrowserTab, css, open_tab, wait }
-import ../player { open_quietly, set_aim, solve }
+import ../player { build, give_orders, open_quietly, set_aim, solve }
+import ../rules/layouts { layout_of }
+import ../rules/solutions { plan_of }
 
 with test_tabs
 
@@ -64,4 +66,21 @@ test "a jam is listed with how late the catcher was, and can be watched again" {
   expect tab.texts(css(".falling")) == ["Still turning"] and tab.count(css(".drops b")) == 10
   tab.type("Pace", "30")
   expect tab.is_disabled("Watch brick 2")
+}
+
+test "on a phone, even the wordiest drop takes three lines at most" {
+  tab = open_tab("/")
+  build(tab, layout_of([(:agnes, 280, 220), (:osbert, 280, 220), (:hugh, 280, 220)]))
+  give_orders(tab, plan_of([(68, 73), (70, 72), (70, 74)], 40))
+  tab.resize(each(390, 768), 800)
+  tab.click("Skip to the end")
+  expect tab.texts(css(".drops tbody tr:last-child td"))[2..5] == [
+    "Agnes to Osbert",
+    "Thrower tired",
+    "It was 7.6% weaker. It went by at 2.6 m/s, and Osbert takes 2.4.",
+  ]
+
+  // A line is 17.3 pixels, and a card has 14 more around its lines.
+  expect tab.bounding_boxes(css(".drops tbody tr")).all(card => card.height < 3.5 * 17.3 + 14.0)
+  expect not tab.overflows_horizontally(css(".drops tbody tr"))
 }

@@ -8,7 +8,7 @@
 }
 
 h2, p { margin: 0 }
-h2 { font-size: 1.1rem }
+h2 { font-size: 1.1rem; text-wrap: wrap }
 p, label { font-size: .8rem }
 .buttons { display: flex; flex-wrap: wrap; gap: .375rem }
 button { flex: 1; gap: .3rem; padding-inline: .375rem; white-space: nowrap }
