@@ -38,9 +38,18 @@ pub data Layout { stands: List<Stand>, timbers: List<Timber> = [], bell: HungBel
 pub Layout is Json
 
 fn is_a_crew(stands: [Stand]) -> Bool {
+  claim result
+    == (stands.last()?.worker == :hugh and every later, stand in stands {
+      stand.worker != :hob and every earlier in 0..later { stands[earlier].worker != stand.worker }
+    })
+
+  for i, stand in stands {
+    if stand.worker == :hob or stands[..i].any(other => other.worker == stand.worker) {
+      return false
+    }
+  }
+
   stands.last()?.worker == :hugh
-    and stands.all(stand => stand.worker != :hob)
-    and Worker.all.all(worker => stands.count(stand => stand.worker == worker) <= 1)
 }
 
 // The porch's.
@@ -59,6 +68,14 @@ pub fn Layout.thrower(self, index: Int) -> Worker {
 }
 
 pub fn Layout.posts(self) -> List<Post> {
+  // Each mason is their step from the one before, so a change of step carries the later ones along.
+  claim result.size == @stands.size + 1 and result[0] == Post { worker: :hob, x: 0, y: 0 }
+  claim every i, stand in @stands {
+    result[i + 1].worker == stand.worker
+      and result[i + 1].x == result[i].x + stand.step.right
+      and result[i + 1].y == result[i].y + stand.step.up
+  }
+
   var posts: List<Post> = [Worker.hob.at(0, 0)]
   for i, stand in @stands {
     posts.push(stand.worker.at(posts[i].x + stand.step.right, posts[i].y + stand.step.up))
@@ -68,6 +85,14 @@ pub fn Layout.posts(self) -> List<Post> {
 }
 
 pub fn Layout.scaffold(self) -> Scaffold {
+  claim result.throwers() == @stands.size
+
+  // "Fell short" and "Went over" mean what they say only for a catcher who's ahead of the thrower.
+  claim every i in 1..result.masons.size {
+    result.masons[i - 1].release_point().x
+      < result.masons[i].grasp().center.x - result.masons[i].reach
+  }
+
   var obstacles = @timbers.map(it => beam(it.x, it.y, it.x + it.width, it.y + it.height))
   if @bell is some(hung) { obstacles.push(hung.obstacle()) }
   Scaffold { masons: @posts().map(post => post.mason()), obstacles }

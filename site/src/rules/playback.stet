@@ -20,6 +20,8 @@ pub type Playback {
   claim every method { @last_tick == old @last_tick }
 
 pub fn Playback.new(scaffold: Scaffold, plan: Plan) -> Playback {
+  claim identical(result.outcome, played_out(scaffold, plan))
+
   // The picture doesn't stop until the load is over, and every dropped brick has landed.
   claim result.end() >= result.outcome.now
   claim every brick in result.outcome.bricks {

@@ -4,6 +4,7 @@ import ./crew { Post }
 import ./job { Job }
 import ./layout { Layout }
 import ./record { Record }
+import ./relay { played_out }
 import ./scaffold { Scaffold }
 import ./score { Score }
 
@@ -59,3 +60,15 @@ pub fn Site.mortar_tick(self) -> Int? {
 }
 
 pub fn Site.stars(self, score: Score) -> Int? { score.stars_by(try @mortar_tick()) }
+
+// Whatever a challenge is, its maker's plan fits it and earns three stars, and no slower load does.
+pub proof fn a_challenge_can_be_won(record: Record, other: Score) {
+  spec site = Site.challenge(record)
+  claim record.design.plan.fits(site.scaffold())
+  claim if record.design.score() returns _ {
+    site.stars(Score.of(played_out(site.scaffold(), record.design.plan))) == 3
+  }
+
+  claim (site.stars(other) == 3)
+    == (other.laid == 20 and other.ticks <= record.design.score().ticks)
+}
