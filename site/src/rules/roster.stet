@@ -46,11 +46,4 @@ pub proof fn masons_keep_their_aims(
   claim carried.pace == plan.pace and carried.aims.size == after.stands.size
   claim if before.thrower(from) == after.thrower(to) { carried.aims[to] == plan.aims[from] }
   claim if not before.has(after.thrower(to)) { carried.aims[to] == Aim { angle: 60, strength: 56 } }
-
-  // Nobody stands twice, so the first order for a mason is their own.
-  roster = Roster.of(before, plan)
-  prove every i in 0..from { before.thrower(i) != before.thrower(from) }
-  prove every i in 0..from { roster.orders[i].worker != before.thrower(from) }
-  prove roster.orders[from] == Order { worker: before.thrower(from), aim: plan.aims[from] }
-  prove roster.aim_of(before.thrower(from)) == plan.aims[from]
 }

@@ -113,7 +113,6 @@ proof fn caught_at(throw: Throw, age: Int) {
   each_part_is_within(arc.across, climb, grasp.top_speed)
   prove arc.up * arc.up - climb * climb
     == 2 * gravity * (above_hands(throw, age) + grasp.center.y - arc.from.y)
-  prove arc.across < 0 or arc.across * (arc.up + grasp.top_speed) >= gravity * arc.across * age
 }
 
 proof fn each_part_is_within(across: Int, up: Int, limit: Size) {
