@@ -1,4 +1,5 @@
 import ./rules/job { Job }
+import ./rules/layouts { Sketch, played_on, rough_aim }
 import ./rules/mason { Aim }
 import ./rules/scaffold { Pace, Plan }
 import ./rules/solutions { plan_of, played, solution }
@@ -43,5 +44,22 @@ test "any load ends, and there's something to say about it and each of its drops
     expect not evidence.contains("-")
       and not evidence.contains(" 0 cm")
       and not evidence.contains(" 0.00 s")
+  }
+}
+
+test "there's something to say about any load on any layout, and each of its drops" (
+  sketch: Sketch,
+  pace: Pace,
+  changes: List<(u8, Aim)>,
+) {
+  set_time_limit(120s)
+  layout = sketch.layout()
+  var aims = layout.stands.map(stand => rough_aim(stand.step))
+  for (mason, aim) in changes { aims[Int(mason) % aims.size] = aim }
+  relay = played_on(layout, Plan { aims, pace })
+  expect not advice(:yard(layout), relay).is_empty()
+  for drop in Report.of(relay, relay.now).drops {
+    evidence = how_close(drop, layout.stands[drop.pass.thrower].worker, relay.holds)
+    expect ["-", " 0 cm", " 0.00 s"].all(nonsense => not evidence.contains(nonsense))
   }
 }

@@ -131,3 +131,15 @@ test "a tab that's still on the last challenge earns nothing on the new one" {
   expect challenge_stars(fresh) == 0 and orders(fresh) == "60° 56% 60° 56% 60° 56% 2.4 s"
   expect fresh.is_visible("Lay all 20 in 56.40 s, before the mortar sets")
 }
+
+test "the yard and a challenge still work when nothing can be saved" {
+  tab = open_blank_tab()
+  tab.set_storage_full(true)
+  tab.visit(address_of(belled(), belled_plan()))
+  give_orders(tab, belled_plan())
+  _ = play(tab)
+  go_to_yard(tab)
+  give_orders(tab, solution(:porch))
+  _ = play(tab)
+  expect challenge_stars(tab) == 3 and not tab.is_disabled("Copy a challenge")
+}

@@ -16,6 +16,9 @@ test "the yard begins as the porch, and has no stars and no mortar" {
     == ["Not a brick lost. Agnes is the slowest, at 1.74 s a brick.", "That's your record."]
   expect tab.count(css(".goals")) == 0 and tab.count(css(".mortar")) == 0
   expect not tab.has_text(css(".legend"), "Mortar") and tab.count(css(".earned")) == 0
+  tab.click("Add Maud")
+  tab.click("Back to my record")
+  expect tab.stored(:local, "bricks-up-the-scaffold") is none
   choose(tab, :porch)
   expect orders(tab) == "70° 74% 60° 56% 2.4 s"
 }
