@@ -1,8 +1,8 @@
 # Bricks Up the Scaffold
 
 The treadwheel crane has broken, so the masons have to toss bricks up the cathedral by hand. This
-is a puzzle in five jobs, on one web page of HTML and SVG. It's written in Stet, whose pages are
-experimental, and has been tried only in Chromium.
+is a puzzle in five jobs and a yard, on one web page of HTML and SVG. It's written in Stet, whose
+pages are experimental, and has been tried only in Chromium.
 
 Drag the knob at the top of each arc into the next mason's ring, or set the angle and strength with
 the sliders. The band on an arc is where the brick is slow enough to catch. Set the pace, and start
@@ -45,6 +45,9 @@ done in the yard or by a link changes the five jobs' plans or stars.
   corner without a bounce. This stays, so that a plan that wins goes on winning.
 - **Two tabs on one job each keep their own plan,** and the last to change it is the one that's
   saved. So one nudge in an old tab replaces the plan that another saved, though never its stars.
+  The same goes for the yard's layout, though not its record.
+- **A tab that's on a challenge stays on it** when another tab opens a different one. It can still
+  be played there, but nothing more of it is saved.
 - **Two tabs that save at the same moment may lose one change.**
 
 ## The rules
@@ -71,10 +74,23 @@ These are **proved**, for any scaffold and any plan. A load moves in ticks, fift
   tiring isn't blamed for a brick in between that came within reach or hit something.
 - A dropped brick's bounce is put at the first tick since its throw that finds it touching a beam or
   the bell, even if it was already lost. It has none only if it reaches the ground untouched.
+- A load's playback doesn't end until every dropped brick has come down to the ground.
 - The report behind the chart and the table has every drop up to its moment, once, and no others.
   It counts them rightly by link and cause, and its worst link is one that lost the most.
 - Recording a score keeps the better one. Neither that, nor saving a plan or the choice of job, ever
   loses a star. Saving a plan leaves the other jobs' plans as they were.
+
+These are **proved** of the yard and of challenges:
+
+- Each mason stands at their step from the one before. However the layout changes, a mason who stays
+  keeps their aim, and a newcomer aims 60°/56.
+- The search behind "No aim lasts the load" finds an aim just when there's one that's on target for
+  all twenty throws.
+- A layout and a plan make a record, or a challenge, just when that plan lays twenty there, and its
+  time is that load's. A record isn't replaced by a load on its own layout that's no faster.
+- On any challenge, the maker's plan earns three stars, and no slower load does.
+- Opening the challenge that's already kept changes nothing, and another starts with no plan and no
+  best. A score counts only on the challenge where it was made, and never costs a star there.
 
 A throw is *on target* if a free catcher would get it, leaving the bell aside. An aim is *worn out*
 at a throw if one of that mason's earlier throws in the load was on target, and none would be from
@@ -95,16 +111,17 @@ The proofs **stop** here:
 
 - Like the rules, they look only at ticks. To a beam the brick is a square, and to the bell it's a
   circle.
-- The last three labels take the catcher to be ahead of the thrower. A test checks that of the five
-  jobs.
+- The last three labels take the catcher to be ahead of the thrower. That's proved of every layout,
+  and a test checks it of the five jobs.
 - What has to happen in a tick is proved of one tick. That the page plays a load by those ticks and
   nothing else is only tested.
-- They say nothing of a sum that overflows, which would panic. The five jobs' numbers are far from
-  that.
+- They say nothing of a sum that overflows, which would panic. The five jobs' numbers, and the
+  yard's, are far from that.
 - Stars are proved safe only once a save has been read, and with one tab saving at a time.
 
 These are **checked as the page runs**: that angles, strengths and paces are in range, saved ones
-included, and that a load's plan has an aim for each thrower.
+included, that a load's plan has an aim for each thrower, and that a layout keeps to the yard's
+limits, whether it was built, saved or sent.
 
 These are **only tested**:
 
@@ -112,14 +129,18 @@ These are **only tested**:
   set, where a mason's hands are, how long a wind-up and the laying take, and the bell's path.
 - The words and the color for each cause, which are read back from the table, the chart and the
   picture, and the advice that goes with it.
-- The history of holds and throws that the chart draws. Whole loads on the five jobs are compared
-  with a second, plain version of the rules, in rules/model.tests.
-- That a load ends, and its last brick lands before the picture stops, bounce or no bounce.
+- The history of holds and throws that the chart draws. Whole loads, on the five jobs and on
+  generated layouts, are compared with a second, plain version of the rules, in rules/model.tests.
+- That a load ends, and that its last brick is drawn as landed when the picture stops.
 - That a dropped brick and its label are drawn along its arc up to the bounce, and back and down
   from there.
 - What earns each star, and that every job can be won with three.
 - Reading a save. A damaged value loses only the plan or the score that it's in, but if the save
   isn't JSON at all, the page starts afresh. Either way, the old text is set aside in the browser.
+  The yard's layout, its plan, its record and the challenge are each saved apart from the rest.
+- That nothing done in the yard or by a link changes the five jobs' plans or stars.
+- Writing and reading a link, dragging, and that masons keep their steps as others come and go.
+- That the picture shows the whole layout, and that the page fits a phone.
 - The forecast, how close each drop came, winding a load back, saving, and the rest of what the
   page draws and says, such as the wall rising.
 
@@ -143,13 +164,30 @@ the sound is off.
 - All five jobs are open from the start, and fifteen stars in any order finish the cathedral. Plans,
   best scores and the sound setting are kept in the browser.
 
+In the yard:
+
+- A brick that meets a timber and the bell in the same tick has hit the bell.
+- "No aim lasts the load" goes by *on target*, so it counts timbers, and not the bell or the pace.
+- A mason who's removed and added again is a newcomer. The order of the timbers makes no difference
+  to whether a layout is the record's.
+- A number that's typed past a limit stops at the limit, as a drag does.
+- The picture holds still under a drag until the layout outgrows it, and is fitted again afterward.
+- A load's result is in hundredths, as on a challenge. The clock and the table keep their tenths.
+- A record is set once its load has been watched or skipped to the end, as stars are.
+- A link holds a layout and a plan, and no time. The plan is out of sight but isn't secret, since
+  the page has to play it. Two links are the same challenge if both layout and plan are the same.
+- A link is taken out of the address once it's been read, and a reload comes back to the last tab.
+
 ## The code
 
 It's all in site/src. rules/ has the simulation, in whole numbers, with its claims: start at
-relay.stet, laws.stet and cause.stet. game.stet has the page's state, scene/ draws the picture, and
-panels/ has the controls, the chart and the table.
+relay.stet, laws.stet and cause.stet, or for the yard at layout.stet and record.stet. game.stet has
+the page's state, saving.stet keeps it between visits, and links.stet opens a challenge. scene/
+draws the picture, and panels/ has the controls, the chart and the table.
 
-The page uses Stet's look, icons, tabs and data table. It leaves out dialogs and toasts, since a
-load's result has to stay in view while the player aims. It leaves out tooltips, since the masons'
-traits should show on a phone too, and shortcuts, since every control is an ordinary button or
-slider. Stet has no part for charts.
+The page uses Stet's look, icons, tabs and data table, and its sortable list and dragging in the
+yard. It leaves out dialogs and toasts, since a load's result has to stay in view while the player
+aims, and a link's refusal has to go when a good link is opened. It leaves out tooltips, since the
+masons' traits should show on a phone too, and shortcuts, since every control is an ordinary button,
+slider or field. It leaves out zoomable, since the picture always shows the whole layout. Stet has
+no part for charts.
