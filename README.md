@@ -28,14 +28,28 @@ whole centimeters. Loads play as on any job, with no stars and no mortar.
 - The yard keeps one *record*: a layout, and the plan that laid twenty on it. Laying twenty on
   another layout, or faster on the same one, replaces it.
 - While the layout is the record's, "Copy a challenge" copies a link that carries the record. It
-  opens as a seventh tab, where the mortar sets at the tick when the maker's plan finishes. Those
-  stars don't count toward the fifteen.
+  opens as a seventh tab, whose stars don't count toward the fifteen.
+- The link also carries "Mortar sets at", in whole seconds from 30 to 120. If that's empty, the
+  mortar sets at the tick when the maker's plan finishes. A load that ends on the mortar's tick is
+  in time. The field keeps its number through reloads and changes of layout, plan or record, and
+  changing it calls off no load.
+- **The time can't be earlier than the record,** since nothing would show that the challenge can be
+  won. The field keeps such a number, but no link can be copied, and the card says what would do.
 - The page keeps one challenge, with the player's plan and best, until a different one is opened. A
-  link that can't be read, breaks a limit or doesn't lay twenty is refused, and changes nothing.
+  link that differs only in its time keeps both. The time last opened holds, in every tab that's on
+  that challenge, and the best's stars are counted by it, up or down.
+- A link that can't be read, breaks a limit or doesn't lay twenty by its own mortar's time is
+  refused, and changes nothing.
+- Where the controls are beside the picture, it stays in view while any mason is aimed. The chart
+  and the table come after the controls' end.
 
-Three things must always hold. Any challenge that opens can be won with three stars. On every
-layout, the rules hold as on the five jobs, and every fall lands before the picture stops. Nothing
-done in the yard or by a link changes the five jobs' plans or stars.
+These must always hold:
+
+- Any challenge that opens can be won with three stars.
+- Everyone who opens the same link gets the same mortar time, after a reload too.
+- Links and saves from before times could be chosen open with the times, plans and stars they had.
+- On every layout, the rules hold as on the five jobs, and every fall lands before the picture stops.
+- Nothing done in the yard or by a link changes the five jobs' plans or stars.
 
 ## Limits
 
