@@ -5,6 +5,7 @@ import router
 import ./game
 import ./rules/link { Refusal, link_data, read_link }
 import ./rules/record { Record }
+import ./rules/terms { Terms }
 import ./saving
 
 const marker = "challenge="
@@ -35,7 +36,7 @@ fn open(data: Str) {
 
   @refusal = none
   saving.keep_challenge(record)
-  game.choose(:challenge(record))
+  game.choose(:challenge(Terms(record)))
 }
 
 pub view RefusedLink() {

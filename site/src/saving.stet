@@ -10,6 +10,7 @@ import ./rules/roster { Roster }
 import ./rules/scaffold { Plan }
 import ./rules/score { Score }
 import ./rules/site { Site }
+import ./rules/terms { Terms }
 
 type Tab = jobs | yard | challenge
 Tab is Json
@@ -28,7 +29,7 @@ pub live record = Record.of(@design.value)
 
 // The design is taken out first, so that its load isn't played again at each change of aim.
 live challenge_design = @attempt.value.design
-pub live challenge = Record.of(@challenge_design).map(record => Site.challenge(record))
+pub live challenge = Record.of(@challenge_design).map(record => Site.challenge(Terms(record)))
 
 pub fn last_site() -> Site {
   last_job = Site.job(@progress.value.job)
@@ -56,7 +57,7 @@ pub fn plan_for(site: Site) -> Plan {
   match site {
     :job(job) => @progress.value.plan_for(job)
     :yard(layout) => @roster.value.plan_for(layout)
-    :challenge(record) => @attempt.value.plan_for(record.design)
+    :challenge(terms) => @attempt.value.plan_for(terms.record.design)
   }
 }
 
@@ -68,7 +69,7 @@ pub fn keep_plan(site: Site, plan: Plan) {
       @layout.set(layout)
       @roster.set(Roster.of(layout, plan))
     }
-    :challenge(record) => @attempt.change(it => it.keep_plan(record.design, plan))
+    :challenge(terms) => @attempt.change(it => it.keep_plan(terms.record.design, plan))
   }
 }
 
@@ -76,7 +77,7 @@ pub fn best_on(site: Site) -> Score? {
   match site {
     :job(job) => @progress.value.best_on(job)
     :yard(_) => none
-    :challenge(record) => @attempt.value.best_on(record.design)
+    :challenge(terms) => @attempt.value.best_on(terms.record.design)
   }
 }
 
@@ -89,6 +90,6 @@ pub fn keep_score(site: Site, plan: Plan, score: Score) {
       made = Record.of(Design { layout, plan }) else return
       @design.change(it => if made.replaces(Record.of(it)) { it = made.design })
     }
-    :challenge(record) => @attempt.change(it => it.record(record.design, score))
+    :challenge(terms) => @attempt.change(it => it.record(terms.record.design, score))
   }
 }

@@ -3,12 +3,12 @@ import ./arc { ticks_per_second }
 import ./crew { Post }
 import ./job { Job }
 import ./layout { Layout }
-import ./record { Record }
 import ./relay { played_out }
 import ./scaffold { Scaffold }
 import ./score { Score }
+import ./terms { Terms }
 
-pub type Site = job(Job) | yard(Layout) | challenge(Record)
+pub type Site = job(Job) | yard(Layout) | challenge(Terms)
 
 pub fn Site.name(self) -> Literal {
   match self {
@@ -30,6 +30,7 @@ pub fn Site.brief(self) -> Str {
   match self {
     :job(job) => job.brief()
     :yard(_) => "Build a job of your own: drag the masons about, and add what you like. Lay all twenty on it, and you can send it to a friend."
+    :challenge(terms) if terms.mortar_seconds is not none => "Someone built this in their yard, and laid all twenty. They chose when the mortar sets, and finished in time."
     :challenge(_) => "Someone built this in their yard, and laid all twenty. The mortar sets at the very moment that they finished."
   }
 }
@@ -38,7 +39,7 @@ pub fn Site.posts(self) -> List<Post> {
   match self {
     :job(job) => job.posts()
     :yard(layout) => layout.posts()
-    :challenge(record) => record.design.layout.posts()
+    :challenge(terms) => terms.record.design.layout.posts()
   }
 }
 
@@ -46,7 +47,7 @@ pub fn Site.scaffold(self) -> Scaffold {
   match self {
     :job(job) => job.scaffold()
     :yard(layout) => layout.scaffold()
-    :challenge(record) => record.design.layout.scaffold()
+    :challenge(terms) => terms.record.design.layout.scaffold()
   }
 }
 
@@ -55,20 +56,24 @@ pub fn Site.mortar_tick(self) -> Int? {
   match self {
     :job(job) => job.mortar_seconds * ticks_per_second
     :yard(_) => none
-    :challenge(record) => record.ticks
+    :challenge(terms) => terms.mortar_tick()
   }
 }
 
 pub fn Site.stars(self, score: Score) -> Int? { score.stars_by(try @mortar_tick()) }
 
-// Whatever a challenge is, its maker's plan fits it and earns three stars, and no slower load does.
-pub proof fn a_challenge_can_be_won(record: Record, other: Score) {
-  spec site = Site.challenge(record)
+// Whatever a challenge is, its maker's plan fits it and earns three stars.
+pub proof fn a_challenge_can_be_won(terms: Terms, other: Score) {
+  spec site = Site.challenge(terms)
+  spec record = terms.record
   claim record.design.plan.fits(site.scaffold())
   claim if record.design.score() returns _ {
     site.stars(Score.of(played_out(site.scaffold(), record.design.plan))) == 3
   }
 
-  claim (site.stars(other) == 3)
-    == (other.laid == 20 and other.ticks <= record.design.score().ticks)
+  // So does any twenty that's laid by the chosen time, or by the maker's if none was chosen.
+  claim (site.stars(other) == 3) == (other.laid == 20 and match terms.mortar_seconds {
+    some(seconds) => other.ticks <= seconds * 50
+    none => other.ticks <= record.design.score().ticks
+  })
 }
