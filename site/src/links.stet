@@ -4,7 +4,6 @@ import icons { Icon }
 import router
 import ./game
 import ./rules/link { Refusal, link_data, read_link }
-import ./rules/record { Record }
 import ./rules/terms { Terms }
 import ./saving
 
@@ -14,9 +13,7 @@ var refusal: Refusal? = none
 
 fn own_address() -> Text { router.url.cut('#').0 }
 
-pub fn link_to(record: Record) -> Text {
-  "{window.origin}{own_address()}#{marker}{link_data(record)}"
-}
+pub fn link_to(terms: Terms) -> Text { "{window.origin}{own_address()}#{marker}{link_data(terms)}" }
 
 // The link is taken out of the address, or a reload would open it again over a later challenge.
 task open_links {
@@ -29,14 +26,14 @@ task open_links {
 }
 
 fn open(data: Str) {
-  record = read_link(data) catch why {
+  terms = read_link(data) catch why {
     @refusal = why
     return
   }
 
   @refusal = none
-  saving.keep_challenge(record)
-  game.choose(:challenge(Terms(record)))
+  saving.keep_challenge(terms)
+  game.choose(:challenge(terms))
 }
 
 pub view RefusedLink() {

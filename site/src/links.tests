@@ -1,11 +1,14 @@
+import codec
+import json
 import test_tabs { BrowserTab, css, open_blank_tab, open_tab }
 import ./player { build, choose, crew, give_orders, go_to_yard, orders, play, set_aim, steps }
 import ./rules/layout { Layout }
 import ./rules/layouts { belled, belled_plan }
 import ./rules/link { forged }
-import ./rules/record { Design }
+import ./rules/record { Design, Record }
 import ./rules/scaffold { Plan }
-import ./rules/solutions { solution }
+import ./rules/solutions { plan_of, solution }
+import ./rules/terms { MortarSeconds }
 
 with test_tabs
 
@@ -15,9 +18,14 @@ const jobs_key = "bricks-up-the-scaffold"
 const old_save = `{"job":"porch","plans":{"porch":{"aims":[{"angle":68,"strength":73},`
   + `{"angle":67,"strength":72}],"pace":18}},"bests":{"porch":{"laid":20,"ticks":1944}}}`
 
-pub fn address_of(layout: Layout, plan: Plan) -> Text {
+pub fn address_of(layout: Layout, plan: Plan, mortar_seconds: MortarSeconds? = none) -> Text {
   record = Record.of(Design { layout, plan }) else panic("it didn't lay twenty")
-  "/#challenge={link_data(record)}"
+  terms = Terms.of(record, mortar_seconds) else panic("it's too early")
+  "/#challenge={link_data(terms)}"
+}
+
+pub fn porch_at(mortar_seconds: MortarSeconds?) -> Text {
+  address_of(Layout.starting(), solution(:porch), mortar_seconds: mortar_seconds)
 }
 
 fn open_as_friend(address: Str) -> BrowserTab {
@@ -28,6 +36,18 @@ fn open_as_friend(address: Str) -> BrowserTab {
 }
 
 fn challenge_stars(tab: BrowserTab) -> Int { tab.count(css("[role=tab]:nth-of-type(7) .earned")) }
+
+// The goals and the chart both say so.
+fn sets_at(tab: BrowserTab, time: Str) -> Bool {
+  tab.is_visible("Lay all 20 in {time}, before the mortar sets")
+    and tab.is_visible("Mortar sets, at {time}")
+}
+
+// Plays a plan, and gives its result with just the stars that it earned.
+fn result_of(tab: BrowserTab, plan: Plan) -> Text {
+  give_orders(tab, plan)
+  play(tab).replace("★", "") + "★".repeat(tab.count(css(".outcome .earned")))
+}
 
 fn win_belled() -> BrowserTab {
   tab = open_as_friend(address_of(belled(), belled_plan()))
@@ -142,4 +162,101 @@ test "the yard and a challenge still work when nothing can be saved" {
   give_orders(tab, solution(:porch))
   _ = play(tab)
   expect challenge_stars(tab) == 3 and not tab.is_disabled("Copy a challenge")
+}
+
+test "with no time chosen, the friend has to match the maker's" {
+  tab = open_tab(porch_at(none))
+  expect sets_at(tab, "38.88 s") and tab.has_text(css(".brief"), "the very moment")
+  expect result_of(tab, plan_of([(69, 71), (69, 71)], 18)) == "20 of 20 laid in 39.00 s ★★"
+}
+
+test "the stars, goals, chart and advice go by a chosen time, and its very tick is in time" {
+  tab = open_tab(porch_at(39))
+  expect sets_at(tab, "39.00 s") and tab.attribute(css(".mortar"), "d") == "M1950 0v120"
+  expect tab.has_text(css(".brief"), "They chose when the mortar sets")
+  expect result_of(tab, plan_of([(68, 77), (69, 75)], 18)) == "20 of 20 laid in 39.02 s ★★"
+  expect tab.has_text(css(".outcome"), "The mortar set at 39.00 s,")
+  expect result_of(tab, plan_of([(68, 77), (68, 75)], 18)) == "20 of 20 laid in 39.00 s ★★★"
+}
+
+// The friend has the maker's aims at a slower pace, on a link with 40 s.
+fn get_stuck() -> BrowserTab {
+  tab = open_as_friend(porch_at(40))
+  expect result_of(tab, Plan { ..solution(:porch), pace: 21 }) == "20 of 20 laid in 44.58 s ★★"
+  tab
+}
+
+test "another time keeps the plan and the best, whose stars are counted again, up or down" {
+  tab = get_stuck()
+  for (address, time, stars) in [
+    (porch_at(45), "45.00 s", 3), (porch_at(40), "40.00 s", 2), (porch_at(120), "120.00 s", 3),
+    (porch_at(none), "38.88 s", 2),
+  ] {
+    tab.visit(address)
+    for _ in 0..2 {
+      expect sets_at(tab, time) and challenge_stars(tab) == stars
+      expect orders(tab) == "68° 73% 67° 72% 2.1 s"
+      expect tab.is_visible("Your best is 20 laid in 44.58 s.")
+      tab.reload()
+    }
+  }
+
+  expect tab.stored(:local, jobs_key) == old_save
+}
+
+test "another challenge starts afresh, with its own time" {
+  tab = get_stuck()
+  tab.visit(address_of(belled(), belled_plan(), mortar_seconds: 60))
+  expect challenge_stars(tab) == 0 and orders(tab) == "60° 56% 60° 56% 60° 56% 2.4 s"
+  expect sets_at(tab, "60.00 s")
+  expect result_of(tab, belled_plan(osberts_strength: 70)) == "20 of 20 laid in 56.40 s ★★★"
+}
+
+test "a link with a bad time is refused, and the kept time stays" {
+  tab = open_tab(porch_at(120))
+  design = json.encode(Design { layout: Layout.starting(), plan: solution(:porch) })
+  for (time, reason) in [
+    ("121", "breaks one of the yard's limits"),
+    ("45.5", "breaks one of the yard's limits"),
+    ("38", "mortar sets before its own plan can finish"),
+  ] {
+    text = design.replace(`"plan":`, `"mortar_seconds":` + time + `,"plan":`)
+    tab.visit("/#challenge={codec.base64_url(text)}")
+    expect tab.has_text(css("[role=alert]"), reason) and sets_at(tab, "120.00 s")
+    tab.reload()
+    expect sets_at(tab, "120.00 s") and tab.attribute(css(".mortar"), "d") == "M6000 0v120"
+  }
+}
+
+// As the version before chosen times wrote them, for the belled layout and a best of 56.40 s.
+const old_link = "/#challenge="
+  + "eyJsYXlvdXQiOnsic3RhbmRzIjpbeyJ3b3JrZXIiOiJtYXVkIiwic3RlcCI6eyJyaWdodCI6MjYwLCJ1cCI6MjAwfX0s"
+  + "eyJ3b3JrZXIiOiJvc2JlcnQiLCJzdGVwIjp7InJpZ2h0IjoyNDAsInVwIjoyNjB9fSx7IndvcmtlciI6Imh1Z2giLCJz"
+  + "dGVwIjp7InJpZ2h0IjozMDAsInVwIjoxODB9fV0sInRpbWJlcnMiOltdLCJiZWxsIjp7IngiOjM0MCwieSI6NTYwLCJw"
+  + "ZXJpb2QiOjI2fX0sInBsYW4iOnsiYWltcyI6W3siYW5nbGUiOjY4LCJzdHJlbmd0aCI6NzF9LHsiYW5nbGUiOjc0LCJz"
+  + "dHJlbmd0aCI6Nzd9LHsiYW5nbGUiOjY4LCJzdHJlbmd0aCI6Njl9XSwicGFjZSI6MjZ9fQ"
+
+const old_challenge = `{"design":{"layout":{"stands":[`
+  + `{"worker":"maud","step":{"right":260,"up":200}},`
+  + `{"worker":"osbert","step":{"right":240,"up":260}},`
+  + `{"worker":"hugh","step":{"right":300,"up":180}}],`
+  + `"timbers":[],"bell":{"x":340,"y":560,"period":26}},`
+  + `"plan":{"aims":[{"angle":68,"strength":71},{"angle":74,"strength":77},`
+  + `{"angle":68,"strength":69}],"pace":26}},`
+  + `"plan":{"aims":[{"angle":68,"strength":71},{"angle":74,"strength":77},`
+  + `{"angle":68,"strength":70}],"pace":26},"best":{"laid":20,"ticks":2820}}`
+
+test "a save and a link from before chosen times open as they did" {
+  tab = open_blank_tab()
+  tab.store(:local, "bricks-up-the-scaffold-challenge", old_challenge)
+  tab.store(:local, "bricks-up-the-scaffold-tab", `"challenge"`)
+  for address in ["/", old_link[..]] {
+    tab.visit(address)
+    expect sets_at(tab, "56.38 s") and challenge_stars(tab) == 2 and tab.count(css(".alert")) == 0
+    expect orders(tab) == "68° 71% 74° 77% 68° 70% 2.6 s"
+  }
+
+  tab.visit(address_of(belled(), belled_plan(), mortar_seconds: 60))
+  expect sets_at(tab, "60.00 s") and challenge_stars(tab) == 3
+  expect address_of(belled(), belled_plan()) == old_link
 }

@@ -29,7 +29,8 @@ pub live record = Record.of(@design.value)
 
 // The design is taken out first, so that its load isn't played again at each change of aim.
 live challenge_design = @attempt.value.design
-pub live challenge = Record.of(@challenge_design).map(record => Site.challenge(Terms(record)))
+live challenge_record = Record.of(@challenge_design)
+pub live challenge = @challenge_record.map(record => Site.challenge(@attempt.value.terms(record)))
 
 pub fn last_site() -> Site {
   last_job = Site.job(@progress.value.job)
@@ -51,7 +52,9 @@ pub fn keep_site(site: Site) {
   }
 }
 
-pub fn keep_challenge(record: Record) { @attempt.change(it => it.open(record.design)) }
+pub fn keep_challenge(terms: Terms) {
+  @attempt.change(it => it.open(terms.record.design, terms.mortar_seconds))
+}
 
 pub fn plan_for(site: Site) -> Plan {
   match site {

@@ -56,7 +56,7 @@ test "a save that couldn't all be read is set aside before it's written over" {
 fn new_saves() -> List<(Text, Text)> {
   porch = Design { layout: Layout.starting(), plan: solution(:porch) }
   var won = Challenge()
-  won.open(porch)
+  won.open(porch, none)
   won.record(porch, porch.score())
   [
     ("layout", json.encode(belled())),

@@ -4,6 +4,7 @@ import ../game
 import ../links { link_to }
 import ../rules/layout { Layout }
 import ../rules/record { Record }
+import ../rules/terms { Terms }
 import ../saving
 import ../words { exact_seconds }
 
@@ -18,7 +19,7 @@ pub view RecordCard(layout: Layout) {
     restart if running
 
     record = saving.record else return
-    link = link_to(record)
+    link = link_to(Terms(record))
     @copying = Copying { record, link, has_worked: await Clipboard.write(link) }
   }
 

@@ -1,37 +1,64 @@
 // The one challenge that the page keeps, with the player's own plan and best on it.
 import json { Json }
 import ./mason { starting_aim }
-import ./record { Design }
+import ./record { Design, Record }
 import ./scaffold { Plan }
 import ./score { Score }
+import ./terms { MortarSeconds, Terms }
 
 const starting_pace = 24
 
 // Another tab may have opened a different one, so each call says which challenge it's about.
-pub type Challenge { pub readonly design: Design? = none, plan: Plan? = none, best: Score? = none }
+pub type Challenge {
+  pub readonly design: Design? = none,
+  mortar_seconds: MortarSeconds? = none,
+  plan: Plan? = none,
+  best: Score? = none,
+}
+
 pub Challenge is Json
 
 pub fn Challenge.new() -> Challenge { Challenge {} }
 
-// A damaged plan or best takes nothing else with it.
+// A damaged time, plan or best takes nothing else with it.
 pub fn read_challenge(text: Str) -> Challenge? {
   save = try json.parse_object(text)
   Challenge {
     design: json.try_decode<Design>(save.at("design").json()),
+    mortar_seconds: json.try_decode<MortarSeconds>(save.at("mortar_seconds").json()),
     plan: json.try_decode<Plan>(save.at("plan").json()),
     best: json.try_decode<Score>(save.at("best").json()),
   }
 }
 
-pub fn Challenge.open(edit self, design: Design) {
-  claim @design == design
+// The same design with another time is the same challenge.
+pub fn Challenge.open(edit self, design: Design, mortar_seconds: MortarSeconds?) {
+  claim @design == design and @mortar_seconds == mortar_seconds
   claim if old @design == design {
-    identical(self, old self)
+    identical(self, Challenge { ..old self, mortar_seconds })
   } else {
     @plan is none and @best is none
   }
 
   if @design != design { self = Challenge { design } }
+  @mortar_seconds = mortar_seconds
+}
+
+// `record` is the design's. Only damage can have made the time too early, and then it's lost.
+pub fn Challenge.terms(self, record: Record) -> Terms {
+  Terms.of(record, @mortar_seconds) else Terms(record)
+}
+
+// Whatever a browser kept before, it's left with the link's own terms.
+pub proof fn everyone_gets_the_same_time(before: Challenge, terms: Terms) {
+  spec kept = opened(before, terms)
+  claim Record.of(kept.design) is some(record) and kept.terms(record) == terms
+}
+
+spec fn opened(before: Challenge, terms: Terms) -> Challenge {
+  var kept = before
+  kept.open(terms.record.design, terms.mortar_seconds)
+  kept
 }
 
 pub fn Challenge.plan_for(self, design: Design) -> Plan {

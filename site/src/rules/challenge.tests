@@ -12,7 +12,7 @@ fn design(strength: Int) -> Design {
 
 fn played() -> Challenge {
   var challenge = Challenge()
-  challenge.open(design(69))
+  challenge.open(design(69), 60)
   challenge.keep_plan(design(69), own_plan)
   challenge.record(design(69), own_best)
   challenge
@@ -20,9 +20,9 @@ fn played() -> Challenge {
 
 test "the same challenge keeps the plan and the best, and another starts afresh" {
   var challenge = played()
-  challenge.open(design(69))
+  challenge.open(design(69), 60)
   expect challenge == played()
-  challenge.open(design(70))
+  challenge.open(design(70), 60)
   expect challenge.plan_for(design(70)) == start and challenge.best_on(design(70)) is none
 }
 
@@ -35,4 +35,14 @@ test "damage to the player's plan or best loses only that" {
   expect read_challenge(text.replace(`"laid":13`, `"laid":` + bad))
     == Challenge { ..played(), best: none }
   expect Challenge { ..played(), plan: plan_of([(31, 32)], 37) }.plan_for(design(69)) == start
+}
+
+test "a time that's damaged, or too early to be met, gives way to the record's" {
+  bad = each(junk + ["121", "56"])
+  text = json.encode(played()).replace(`"mortar_seconds":60`, `"mortar_seconds":` + bad)
+  damaged = read_challenge(text) else panic("it wasn't read")
+  record = Record.of(damaged.design) else panic("it didn't lay twenty")
+  expect played().terms(record).mortar_tick() == 3000
+    and damaged.terms(record).mortar_tick() == 2819
+  expect damaged.plan == own_plan and damaged.best == own_best
 }

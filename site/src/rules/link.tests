@@ -1,4 +1,5 @@
 import ./layouts { Sketch, belled, belled_plan, played_on, rough_aim }
+import ./saves { junk }
 import ./scaffold { Pace, Plan }
 import ./score { Score }
 
@@ -13,13 +14,26 @@ pub fn forged(from: Str, to: Str) -> Text {
   codec.base64_url(text.replace(from, to))
 }
 
-test "a link carries its record, and a time that's written into it is ignored" {
-  expect read_link(link_data(belled_record())) == belled_record()
-  expect read_link(forged(`"plan":`, `"ticks":7,"plan":`)).ticks == 2819
+fn with_time(time: Str) -> Text { forged(`"plan":`, `"mortar_seconds":` + time + `,"plan":`) }
+
+test "a link carries its record and any chosen time, but no word on how long the record took" {
+  terms = Terms.of(belled_record(), each(none, 57, 120)) else panic("it's too early")
+  expect read_link(link_data(terms)) == terms
+  expect read_link(forged(`"plan":`, `"ticks":7,"plan":`)).mortar_tick() == 2819
+}
+
+test "a link whose time isn't a whole number from 30 to 120 is refused" {
+  time = each(junk + ["0", "29", "121", "60.5", `"60"`, `""`, "false"])
+  expect read_link(with_time(time)) fails Refusal.off_limits
+}
+
+test "a link whose mortar sets before its own plan finishes is refused" {
+  expect read_link(with_time("57")).mortar_tick() == 2850
+  expect read_link(with_time(each("30", "56"))) fails Refusal.too_early
 }
 
 test "a link that's cut short anywhere is refused" {
-  data = link_data(belled_record())
+  data = each(link_data(Terms(belled_record())), with_time("60"))
   for size in 0..data.size { expect read_link(data[..size]) fails Refusal.unreadable }
 }
 
@@ -49,7 +63,7 @@ test "a link for any layout opens just when its plan lays twenty" (sketch: Sketc
   data = codec.base64_url(json.encode(Design { layout, plan }))
   score = Score.of(played_on(layout, plan))
   if score.laid == 20 {
-    expect read_link(data).ticks == score.ticks
+    expect read_link(data).mortar_tick() == score.ticks
   } else {
     expect read_link(data) fails Refusal.unproven
   }

@@ -72,8 +72,9 @@ pub proof fn a_challenge_can_be_won(terms: Terms, other: Score) {
   }
 
   // So does any twenty that's laid by the chosen time, or by the maker's if none was chosen.
-  claim (site.stars(other) == 3) == (other.laid == 20 and match terms.mortar_seconds {
-    some(seconds) => other.ticks <= seconds * 50
-    none => other.ticks <= record.design.score().ticks
-  })
+  claim (site.stars(other) == 3)
+    == (other.laid == 20 and match terms.mortar_seconds {
+      some(seconds) => other.ticks <= seconds * 50
+      none => other.ticks <= record.design.score().ticks
+    })
 }
