@@ -58,11 +58,21 @@ pub live report = @load.map(load => Report.of(load.outcome, load.seen))
 
 pub fn choose(site: Site) {
   if site == @site { return }
+  if not site.is_same_challenge(@site) {
+    @plan = saving.plan_for(site)
+    @mode = :planning
+    @load = none
+  }
+
   @site = site
-  @plan = saving.plan_for(site)
-  @mode = :planning
-  @load = none
   saving.keep_site(site)
+}
+
+// The time last opened holds, even if that was in another tab. It makes no difference to a load.
+task follow_the_mortar {
+  restart on saving.challenge
+
+  if saving.challenge is some(kept) and kept.is_same_challenge(@site) { @site = kept }
 }
 
 pub fn set_aim(thrower: Int, aim: Aim) {

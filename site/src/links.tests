@@ -204,6 +204,24 @@ test "another time keeps the plan and the best, whose stars are counted again, u
   expect tab.stored(:local, jobs_key) == old_save
 }
 
+test "every tab on a challenge goes by the time last opened, and keeps its load" {
+  first = get_stuck()
+  second = open_tab(porch_at(45), browser: "friend")
+  expect sets_at(first, "45.00 s") and challenge_stars(first) == 3
+  expect first.count(css(".outcome .earned")) == 3
+
+  // What the first tab saves doesn't bring back the time that it opened.
+  expect result_of(first, Plan { ..solution(:porch), pace: 20 }) == "20 of 20 laid in 42.68 s ★★★"
+  second.reload()
+  expect sets_at(second, "45.00 s") and second.is_visible("Your best is 20 laid in 42.68 s.")
+
+  first.visit(porch_at(40))
+  expect first.count(css(".outcome .earned")) == 2
+  expect sets_at(second, "40.00 s") and challenge_stars(second) == 2
+  second.visit(address_of(belled(), belled_plan(), mortar_seconds: 60))
+  expect sets_at(first, "40.00 s") and crew(first) == ["Hob", "Agnes", "Hugh"]
+}
+
 test "another challenge starts afresh, with its own time" {
   tab = get_stuck()
   tab.visit(address_of(belled(), belled_plan(), mortar_seconds: 60))

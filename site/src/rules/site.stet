@@ -51,6 +51,11 @@ pub fn Site.scaffold(self) -> Scaffold {
   }
 }
 
+// Their mortar may set at different times.
+pub fn Site.is_same_challenge(self, other: Site) -> Bool {
+  self is :challenge(one) and other is :challenge(two) and one.record.design == two.record.design
+}
+
 // The yard has no mortar, and so no stars.
 pub fn Site.mortar_tick(self) -> Int? {
   match self {
