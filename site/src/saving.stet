@@ -10,7 +10,7 @@ import ./rules/roster { Roster }
 import ./rules/scaffold { Plan }
 import ./rules/score { Score }
 import ./rules/site { Site }
-import ./rules/terms { Terms }
+import ./rules/terms { MortarSeconds, Terms }
 
 type Tab = jobs | yard | challenge
 Tab is Json
@@ -20,12 +20,16 @@ live last_tab = storage.slot("bricks-up-the-scaffold-tab", Tab.jobs)
 live layout = storage.slot("bricks-up-the-scaffold-layout", Layout.starting())
 live roster = storage.slot("bricks-up-the-scaffold-roster", Roster.starting())
 live design = storage.slot<Design?>("bricks-up-the-scaffold-record", none)
+live mortar = storage.slot<MortarSeconds?>("bricks-up-the-scaffold-mortar", none)
 
 live attempt =
   storage.slot("bricks-up-the-scaffold-challenge", Challenge(), from_text: read_challenge)
 
 pub live yard = Site.yard(@layout.value)
 pub live record = Record.of(@design.value)
+
+// This is for the challenges that the player sends. One that they've opened has its own.
+pub live mortar_seconds = @mortar.value
 
 // The design is taken out first, so that its load isn't played again at each change of aim.
 live challenge_design = @attempt.value.design
@@ -51,6 +55,8 @@ pub fn keep_site(site: Site) {
     :challenge(_) => @last_tab.set(:challenge)
   }
 }
+
+pub fn keep_mortar_seconds(seconds: MortarSeconds?) { @mortar.set(seconds) }
 
 pub fn keep_challenge(terms: Terms) {
   @attempt.change(it => it.open(terms.record.design, terms.mortar_seconds))

@@ -10,5 +10,7 @@
 h2, p { margin: 0 }
 h2 { font-size: 1.1rem; text-wrap: wrap }
 p, label { font-size: .8rem }
-.buttons { display: flex; flex-wrap: wrap; gap: .375rem }
+.sending { display: flex; flex-wrap: wrap; gap: .375rem .5rem }
+.sending label { display: flex; align-items: center; gap: .25rem; font-weight: normal; white-space: nowrap }
+.sending input { width: 3.5rem; min-width: 0; padding-inline: .375rem .125rem }
 button { flex: 1; gap: .3rem; padding-inline: .375rem; white-space: nowrap }

@@ -3,24 +3,30 @@ import icons { Icon }
 import ../game
 import ../links { link_to }
 import ../rules/layout { Layout }
-import ../rules/record { Record }
-import ../rules/terms { Terms }
+import ../rules/terms { Terms, earliest_seconds, max_mortar_seconds, min_mortar_seconds }
 import ../saving
 import ../words { exact_seconds }
 
 // The latest try at copying a link.
-data Copying { record: Record, link: Text, has_worked: Bool }
+data Copying { terms: Terms, link: Text, has_worked: Bool }
 
 pub view RecordCard(layout: Layout) {
   var copying: Copying? = none
   live is_records_layout = saving.record?.design.layout.is_same_as(layout) == true
 
+  // What a link would carry, if there's one to be had.
+  live terms = match saving.record {
+    some(record) if @is_records_layout => Terms.of(record, saving.mortar_seconds)
+    else => none
+  }
+
   action copy_link() {
     restart if running
 
-    record = saving.record else return
-    link = link_to(Terms(record))
-    @copying = Copying { record, link, has_worked: await Clipboard.write(link) }
+    // A time that's too early doesn't disable the button, since a better one may be half typed.
+    sent = @terms else return Window.focus("mortar-seconds")
+    link = link_to(sent)
+    @copying = Copying { terms: sent, link, has_worked: await Clipboard.write(link) }
   }
 
   <div class="record">
@@ -31,10 +37,11 @@ pub view RecordCard(layout: Layout) {
         none => "No record yet"
       }
     </h2>
-    <div class="buttons">
-      <button disabled={saving.record is none} on.click={game.go_back_to_record()}>
-        <Icon name={icons.undo_2}/>"Back to my record"
-      </button>
+    <button disabled={saving.record is none} on.click={game.go_back_to_record()}>
+      <Icon name={icons.undo_2}/>"Back to my record"
+    </button>
+    <div class="sending">
+      <MortarField is_too_early={@is_records_layout and @terms is none}/>
       <button disabled={not @is_records_layout} aria-describedby="copy-note" on.click={copy_link()}>
         <Icon name={icons.link}/>"Copy a challenge"
       </button>
@@ -46,7 +53,11 @@ pub view RecordCard(layout: Layout) {
         <p class="muted">
           "A challenge needs your record's layout. Go back to that, or lay all twenty on this one."
         </p>
-      } else if @copying is some(tried) and tried.record == saving.record {
+      } else if @terms is none and saving.record is some(record) {
+        <p class="danger">
+          "No link can be copied if the mortar sets before your own load ends. Choose {earliest_seconds(record)} s or more, or leave it empty."
+        </p>
+      } else if @copying is some(tried) and tried.terms == @terms {
         if tried.has_worked {
           <p>"Copied. Send the link to a friend."</p>
         } else {
@@ -55,9 +66,37 @@ pub view RecordCard(layout: Layout) {
             <input readonly value={tried.link}/>
           </label>
         }
+      } else if saving.mortar_seconds is some(seconds) {
+        <p class="muted">
+          "Whoever opens the link has to lay all twenty in {seconds} s for three stars."
+        </p>
       } else {
         <p class="muted">"Whoever opens the link has to match your time for three stars."</p>
       }
     </div>
   </div>
+}
+
+view MortarField(is_too_early: Bool) {
+  fn choose(typed: Int?) {
+    seconds = typed else return saving.keep_mortar_seconds(none)
+    saving.keep_mortar_seconds(seconds.clamp(min_mortar_seconds, max_mortar_seconds))
+  }
+
+  <label>
+    "Mortar sets at"
+    <input
+      id="mortar-seconds"
+      type="number"
+      inputmode="numeric"
+      aria-label="Mortar sets at"
+      aria-describedby="copy-note"
+      aria-invalid={is_too_early}
+      min={min_mortar_seconds}
+      max={max_mortar_seconds}
+      value={saving.mortar_seconds.map(seconds => Int(seconds))}
+      on.change={choose(value)}
+    />
+    <span class="muted">"s"</span>
+  </label>
 }

@@ -1,4 +1,5 @@
 import test_tabs { BrowserTab, css, open_tab, wait }
+import ../links { address_of, porch_at }
 import ../player {
   build, give_orders, go_to_yard, open_quietly, orders, play, set_aim, set_step, steps,
 }
@@ -96,4 +97,123 @@ test "two tabs in the yard keep their own layouts and loads, and share the faste
   expect play(one) == "20 of 20 laid in 42.68 s" and record(one) == "Your record is 38.88 s"
   one.reload()
   expect steps(one).contains("Wat") and orders(one) == "68° 73% 67° 72% 60° 56% 1.8 s"
+}
+
+const field = "Mortar sets at"
+
+fn set_mortar(tab: BrowserTab, typed: Str) {
+  tab.type(field, typed)
+  tab.press("enter")
+}
+
+fn open_with_record() -> BrowserTab {
+  tab = open_quietly()
+  go_to_yard(tab)
+  give_orders(tab, solution(:porch))
+  expect play(tab) == "20 of 20 laid in 38.88 s"
+  tab
+}
+
+fn copies(tab: BrowserTab, address: Str) -> Bool {
+  tab.click("Copy a challenge")
+  tab.copied()?.ends_with(address) == true
+}
+
+test "the link carries the field's time, or none while it's empty" {
+  tab = open_with_record()
+  expect tab.value(field) == "" and tab.has_text(css("#copy-note"), "match your time")
+  expect copies(tab, porch_at(none)) and tab.has_text(css("#copy-note"), "Copied.")
+  set_mortar(tab, "39")
+  expect tab.texts(css("#copy-note"))
+    == ["Whoever opens the link has to lay all twenty in 39 s for three stars."]
+  expect copies(tab, porch_at(39))
+
+  // Going straight to the button is as good as Enter.
+  tab.type(field, "45")
+  expect copies(tab, porch_at(45))
+  tab.type(field, "")
+  expect copies(tab, porch_at(none))
+  tab.reload()
+  expect tab.value(field) == ""
+}
+
+test "a time that's typed past a limit stops there, and the finished load stays" {
+  tab = open_with_record()
+  for (typed, shown) in [
+    ("45.5", ""), ("29", "30"), ("-7", "30"), ("500", "120"), ("121", "120"), ("45.5", "120"),
+  ] {
+    tab.type(field, typed)
+    tab.press("tab")
+    expect tab.value(field) == shown
+  }
+
+  expect tab.texts(css(".outcome h2")) == ["20 of 20 laid in 38.88 s"]
+    and copies(tab, porch_at(120))
+}
+
+test "the time calls off no load, and gives the yard no mortar" {
+  tab = open_with_record()
+  tab.click("Start the load")
+  set_mortar(tab, "30")
+  expect tab.is_visible("Pause") and play(tab) == "20 of 20 laid in 38.88 s"
+  expect tab.count(css(".mortar")) == 0 and tab.has_text(css(".outcome"), "Not a brick lost.")
+}
+
+test "the time outlasts a change of layout, plan and record, and a reload" {
+  tab = open_with_record()
+  set_mortar(tab, "60")
+  build(tab, belled())
+  give_orders(tab, belled_plan())
+  expect play(tab) == "20 of 20 laid in 56.38 s"
+  tab.reload()
+  expect tab.value(field) == "60"
+  expect copies(tab, address_of(belled(), belled_plan(), mortar_seconds: 60))
+}
+
+test "a time that's earlier than the record stays in the field, and makes no link" {
+  tab = open_with_record()
+  set_mortar(tab, "38")
+  tab.click("Copy a challenge")
+  expect tab.copied() is none and tab.has_text(css("#copy-note"), "39 s or more")
+  expect tab.is_focused(field) and tab.attribute(field, "aria-invalid") == "true"
+  set_mortar(tab, "40")
+  expect copies(tab, porch_at(40))
+
+  build(tab, belled())
+  give_orders(tab, belled_plan())
+  _ = play(tab)
+  tab.set_clipboard("untouched")
+  tab.click("Copy a challenge")
+  expect tab.value(field) == "40"
+  expect tab.copied() == "untouched" and tab.has_text(css("#copy-note"), "57 s or more")
+}
+
+test "a challenge's time and the field leave each other alone" {
+  tab = open_tab(porch_at(40))
+  go_to_yard(tab)
+  expect tab.value(field) == ""
+  set_mortar(tab, "90")
+  tab.click(css("[role=tab]:nth-of-type(7)"))
+  expect tab.is_visible("Mortar sets, at 40.00 s")
+  tab.visit(porch_at(45))
+  go_to_yard(tab)
+  expect tab.value(field) == "90"
+}
+
+test "a damaged time leaves the field empty, and the record as it was" {
+  tab = open_with_record()
+  tab.store(:local, "bricks-up-the-scaffold-mortar", each("121", `{`))
+  tab.reload()
+  expect tab.value(field) == "" and record(tab) == "Your record is 38.88 s"
+}
+
+test "one press of the mouse takes the new time and copies its link" {
+  tab = open_with_record()
+  tab.resize(1366, 768)
+  set_mortar(tab, "38")
+  tab.type(field, "45")
+  tab.point_at(css(".sending button"), 20.0, 10.0)
+  tab.pointer_down()
+  tab.pointer_up()
+  expect tab.copied()?.ends_with(porch_at(45)) == true
 }
