@@ -8,7 +8,6 @@ import ../words { mortar_time }
 
 const row_height = 40
 const bar_height = 12
-const ticks_between_marks = 10 * ticks_per_second
 
 // With no mortar to go by, an empty chart is this long.
 const usual_ticks = 40 * ticks_per_second
@@ -16,6 +15,14 @@ const usual_ticks = 40 * ticks_per_second
 live rows = game.posts.size
 live mortar_tick = game.site.mortar_tick()
 live span = max(game.load?.outcome.now else 0, @mortar_tick else usual_ticks) + ticks_per_second
+
+// A late mortar makes a long chart, whose labels would run together on a phone.
+live ticks_between_marks = ticks_per_second
+  * match (@mortar_tick else usual_ticks) / ticks_per_second {
+    0..=70 => 10
+    71..=99 => 20
+    else => 30
+  }
 
 // The first mason is at the bottom, as on the scaffold.
 fn row_middle(mason: Int) -> Int { (@rows - mason) * row_height - row_height / 2 }
@@ -86,7 +93,7 @@ view Plot(report: Report) {
     role="img"
     aria-label="Each mason's work over time"
   >
-    for tick in 0..@span by ticks_between_marks {
+    for tick in 0..@span by @ticks_between_marks {
       <path class="gridline" d="M{tick} 0v{@rows * row_height}"/>
     }
     if @mortar_tick is some(tick) { <path class="mortar" d="M{tick} 0v{@rows * row_height}"/> }
@@ -137,7 +144,7 @@ view Bar(hold: Hold) {
 
 view Axis() {
   <div class="axis" aria-hidden="true">
-    for tick in 0..@span by ticks_between_marks {
+    for tick in 0..@span by @ticks_between_marks {
       <span style.left="{percent(tick)}%">"{tick / ticks_per_second} s"</span>
     }
   </div>

@@ -1,4 +1,5 @@
 import test_tabs { css, open_tab, wait }
+import ../links { porch_at }
 import ../player { enter, open_quietly, set_aim, solve }
 import ../rules/solutions { plan_of }
 
@@ -71,6 +72,18 @@ test "the plot widens to hold a load that outlasts the mortar" {
   tab.type("Pace", "40")
   tab.click("Skip to the end")
   expect tab.texts(css(".axis span")).last() == "80 s"
+}
+
+test "however late the mortar sets, the axis can be read on a phone" {
+  tab = open_tab("/")
+  tab.resize(360, 740)
+  for seconds in [70, 71, 99, 100, 120] {
+    tab.visit(porch_at(seconds))
+    labels = tab.bounding_boxes(css(".axis span"))
+    for i in 1..labels.size { expect not labels[i - 1].overlaps(labels[i]) }
+  }
+
+  expect tab.texts(css(".axis span")) == ["0 s", "30 s", "60 s", "90 s", "120 s"]
 }
 
 test "after a change, the chart says that it's about the earlier plan" {
