@@ -19,8 +19,9 @@ h1 { margin: 0; color: var(--primary-text); font-size: 1.75rem }
   padding: 0;
 }
 
+.shaft { grid-area: site; align-self: stretch }
+
 .site {
-  grid-area: site;
   position: relative;
   overflow: hidden;
   border: 1px solid var(--border);
@@ -31,6 +32,17 @@ h1 { margin: 0; color: var(--primary-text); font-size: 1.75rem }
 .report { grid-area: report; display: grid; grid-template-columns: minmax(0, 1fr); gap: .625rem }
 .orders { grid-area: orders; display: grid; gap: .625rem }
 .brief { grid-area: brief; margin: 0; font-size: 1.05rem; font-family: var(--font-heading); line-height: 1.3 }
+
+/* The picture rides down its shaft beside the controls. The chart is below, so it's never covered.
+   The padding holds the picture until the last thrower's sliders have left the window. */
+@media screen and (width >= 56rem) and (height >= 34rem) {
+  .long {
+    grid-template: "site brief" auto "site orders" 1fr "report ." auto / minmax(0, 1fr) 21rem;
+
+    .site { position: sticky; top: .5rem }
+    .orders { padding-bottom: 21rem }
+  }
+}
 
 @media (width < 56rem) {
   main { padding-inline: .625rem }

@@ -15,6 +15,10 @@ import ./scene/stage { Stage }
 with Speaker = BrowserSpeaker {}
 
 view Page() {
+  // With more in it than at first, the yard's sliders may be out of reach without scrolling.
+  live is_long =
+    game.site is :yard(_) and (game.posts.size > 3 or not game.scaffold.obstacles.is_empty())
+
   <main>
     <header>
       <h1>"Bricks Up the Scaffold"</h1>
@@ -32,9 +36,11 @@ view Page() {
       </tabs.Tabs>
     </header>
     <RefusedLink/>
-    <tabs.Panel id="jobs" class="job">
+    <tabs.Panel id="jobs" class="job" class.long={@is_long}>
       <p class="brief">{game.site.brief()}</p>
-      <section class="site"><Stage/><Outcome/><Transport/><TallyBar/></section>
+      <div class="shaft">
+        <section class="site"><Stage/><Outcome/><Transport/><TallyBar/></section>
+      </div>
       <section class="orders">
         if game.site is :yard(layout) { <Builder layout={layout}/> }
         <Orders/>

@@ -1,6 +1,6 @@
-import test_tabs { css, open_tab }
+import test_tabs { BrowserTab, css, open_tab }
 import ./links { address_of }
-import ./player { build, choose, counts, go_to_yard, open_quietly }
+import ./player { build, choose, counts, crew, go_to_yard, open_quietly, set_length }
 import ./rules/layouts { spire_by_hand }
 import ./rules/solutions { solution }
 
@@ -45,6 +45,56 @@ test "a full yard and a challenge fit a phone, with all seven tabs in reach" {
   expect not tab.overflows_horizontally(css("[role=tablist]"))
   boxes = tab.bounding_boxes(css("[role=tab]"))
   expect boxes.size == 7 and boxes.all(box => box.width >= 40.0 and box.x + box.width <= 390.0)
+}
+
+fn open_full_yard_on_a_laptop() -> BrowserTab {
+  tab = open_quietly()
+  tab.resize(1366, 768)
+  build(tab, spire_by_hand())
+  tab.click("Add a timber")
+  tab
+}
+
+// Scrolls the page until the target is this far from the top of the window, or as near as it goes.
+fn scroll_to(tab: BrowserTab, target: Str, y: F64) {
+  tab.scroll_by(css("html"), 0.0, tab.bounding_box(target).y - y)
+}
+
+fn is_in_window(tab: BrowserTab, target: Str) -> Bool {
+  boxes = tab.bounding_boxes(target)
+  not boxes.is_empty() and boxes.all(box => box.y >= 0.0 and box.y + box.height <= 768.0)
+}
+
+test "on a laptop, a full yard's picture is in view wherever a mason's sliders are" {
+  set_time_limit(120s)
+  tab = open_full_yard_on_a_laptop()
+  if each(false, true) {
+    // With a timber in the sky, the load's result takes up room under the picture.
+    set_length(tab, "Timber 3 right", 0)
+    set_length(tab, "Timber 3 up", 1300)
+    tab.click("Skip to the end")
+  }
+
+  for name in crew(tab)[..5] {
+    for y in [740.0, 2.0] {
+      scroll_to(tab, "{name}'s strength", y)
+      expect is_in_window(tab, "{name}'s strength")
+      for part in [".site", ".arc", ".ring"] { expect is_in_window(tab, css(part)) }
+    }
+  }
+}
+
+test "on a laptop, a full yard's picture covers neither the chart nor the table" {
+  tab = open_full_yard_on_a_laptop()
+  tab.click("Skip to the end")
+  for part in ["figure", ".drops thead", ".drops tbody tr:last-child"] {
+    scroll_to(tab, css(part), 2.0)
+    expect is_in_window(tab, css(part))
+    expect not tab.bounding_box(css(".site")).overlaps(tab.bounding_box(css(".report")))
+  }
+
+  tab.click("Watch brick 20")
+  expect tab.bounding_box(css("#stage")).y.round() == 0.0
 }
 
 test "the bricks total twenty whatever the player presses" {
