@@ -40,15 +40,16 @@ whole centimeters. Loads play as on any job, with no stars and no mortar.
   that challenge, and the best's stars are counted by it, up or down.
 - A link that can't be read, breaks a limit or doesn't lay twenty by its own mortar's time is
   refused, and changes nothing.
-- Where the controls are beside the picture, it stays in view while any mason is aimed. The chart
-  and the table come after the controls' end.
+- On a laptop, the picture stays in view while any mason is aimed. With four masons or more, a
+  timber or the bell, it follows the controls down the page, and the chart and the table come after.
 
 These must always hold:
 
 - Any challenge that opens can be won with three stars.
 - Everyone who opens the same link gets the same mortar time, after a reload too.
 - Links and saves from before times could be chosen open with the times, plans and stars they had.
-- On every layout, the rules hold as on the five jobs, and every fall lands before the picture stops.
+- On every layout, the rules hold as on the five jobs, and every fall lands before the picture
+  stops.
 - Nothing done in the yard or by a link changes the five jobs' plans or stars.
 
 ## Limits
@@ -102,9 +103,13 @@ These are **proved** of the yard and of challenges:
   all twenty throws.
 - A layout and a plan make a record, or a challenge, just when that plan lays twenty there, and its
   time is that load's. A record isn't replaced by a load on its own layout that's no faster.
-- On any challenge, the maker's plan earns three stars, and no slower load does.
-- Opening the challenge that's already kept changes nothing, and another starts with no plan and no
-  best. A score counts only on the challenge where it was made, and never costs a star there.
+- A time from 30 to 120 s can be given to a record just when it's no earlier than the record's own.
+- On any challenge, the maker's plan earns three stars. Another load does just when it lays twenty
+  by the chosen time, or by the maker's if none was chosen.
+- Opening the challenge that's already kept changes only its time, and another starts with no plan
+  and no best. Either way, what's kept has the time that was opened, whatever was there before.
+- A score counts only on the challenge where it was made, and never costs a star there, whichever
+  time it's counted by.
 
 A throw is *on target* if a free catcher would get it, leaving the bell aside. An aim is *worn out*
 at a throw if one of that mason's earlier throws in the load was on target, and none would be from
@@ -133,9 +138,9 @@ The proofs **stop** here:
   yard's, are far from that.
 - Stars are proved safe only once a save has been read, and with one tab saving at a time.
 
-These are **checked as the page runs**: that angles, strengths and paces are in range, saved ones
-included, that a load's plan has an aim for each thrower, and that a layout keeps to the yard's
-limits, whether it was built, saved or sent.
+These are **checked as the page runs**: that angles, strengths, paces and chosen times are in range,
+saved ones included, that a load's plan has an aim for each thrower, and that a layout keeps to the
+yard's limits, whether it was built, saved or sent.
 
 These are **only tested**:
 
@@ -151,10 +156,13 @@ These are **only tested**:
 - What earns each star, and that every job can be won with three.
 - Reading a save. A damaged value loses only the plan or the score that it's in, but if the save
   isn't JSON at all, the page starts afresh. Either way, the old text is set aside in the browser.
-  The yard's layout, its plan, its record and the challenge are each saved apart from the rest.
+  The yard's layout, plan, record and chosen time, and the challenge, are each saved apart.
 - That nothing done in the yard or by a link changes the five jobs' plans or stars.
 - Writing and reading a link, dragging, and that masons keep their steps as others come and go.
-- That the picture shows the whole layout, and that the page fits a phone.
+- That a chosen time gets from the field to the link, and from there to the goals, the chart, the
+  advice, other tabs and the next visit. That older links and saves open as they did.
+- That the picture shows the whole layout and stays in view at 1366×768, and that the page fits a
+  phone.
 - The forecast, how close each drop came, winding a load back, saving, and the rest of what the
   page draws and says, such as the wall rising.
 
@@ -188,8 +196,13 @@ In the yard:
 - The picture holds still under a drag until the layout outgrows it, and is fitted again afterward.
 - A load's result is in hundredths, as on a challenge. The clock and the table keep their tenths.
 - A record is set once its load has been watched or skipped to the end, as stars are.
-- A link holds a layout and a plan, and no time. The plan is out of sight but isn't secret, since
-  the page has to play it. Two links are the same challenge if both layout and plan are the same.
+- A link holds a layout, a plan and any chosen time. The plan is out of sight but isn't secret,
+  since the page has to play it. Two links are the same challenge if both layout and plan are the
+  same. So a link with no time puts the kept challenge back to its maker's, and a link that's copied
+  after a new record is a different challenge.
+- Opening the challenge in hand with another time leaves its load on show, and counts its stars
+  again.
+- If a kept challenge's time is damaged, it goes by its maker's until the link is opened again.
 - A link is taken out of the address once it's been read, and a reload comes back to the last tab.
 
 ## The code
