@@ -67,7 +67,11 @@ These must always hold:
 
 ## The rules
 
-These are **proved**, for any scaffold and any plan. A load moves in ticks, fifty to a second.
+A load moves in ticks, fifty to a second. A throw is *on target* if a free catcher would get it,
+leaving the bell aside. An aim is *worn out* once it has been on target in this load, and won't be
+again, even if the mason gets to throw all twenty.
+
+These are **proved**, for any scaffold and any plan:
 
 - Bricks waiting, held, airborne, laid and dropped always total twenty, and a brick that's laid or
   dropped stays that way.
@@ -82,16 +86,16 @@ These are **proved**, for any scaffold and any plan. A load moves in ticks, fift
 - A brick that hasn't hit anything isn't given up while it could still come within reach.
 - Each throw is a fresh arm's throw with that mason's aim, less a share for each brick that they've
   thrown before. So it's weaker than their last, both across and up.
-- Every drop has a cause that's true of its flight, as in the table below. A mason's first throw is
-  never put down to tiredness, and once they've delivered a brick, no later one of theirs is said to
-  have gone over, been too low or fallen short. Nor is it said to be too fast or to have hit a beam,
-  unless their aim would be on target again by a twentieth throw. If they go on to deliver another,
-  tiring isn't blamed for a brick in between that came within reach or hit something.
-- A dropped brick's bounce is put at the first tick since its throw that finds it touching a beam or
-  the bell, even if it was already lost. It has none only if it reaches the ground untouched.
+- Every drop has a label that's true of its flight, as in the table below.
+- A mason's first throw is never put down to tiredness. Nor is a brick that came within reach or hit
+  something, if they go on to deliver a later one.
+- Once a mason has delivered a brick, no later one of theirs is labeled "Went over", "Too low" or
+  "Fell short". Once their aim is worn out, none is labeled "Too fast" or "Hit a beam" either.
+- A dropped brick bounces at the first tick that finds it touching a beam or the bell, even if it
+  was already lost. It has no bounce only if it reaches the ground untouched.
 - A load's playback doesn't end until every dropped brick has come down to the ground.
-- The report behind the chart and the table has every drop up to its moment, once, and no others.
-  It counts them rightly by link and cause, and its worst link is one that lost the most.
+- The list behind the chart and the table has every drop so far, once, and no others. It counts
+  them rightly by thrower and cause, and the "worst link" is a pair of masons who lost the most.
 - Recording a score keeps the better one. Neither that, nor saving a plan or the choice of job, ever
   loses a star. Saving a plan leaves the other jobs' plans as they were.
 
@@ -101,19 +105,20 @@ These are **proved** of the yard and of challenges:
   keeps their aim, and a newcomer aims 60°/56.
 - The search behind "No aim lasts the load" finds an aim just when there's one that's on target for
   all twenty throws.
-- A layout and a plan make a record, or a challenge, just when that plan lays twenty there, and its
-  time is that load's. A record isn't replaced by a load on its own layout that's no faster.
-- A time from 30 to 120 s can be given to a record just when it's no earlier than the record's own.
+- A layout and a plan can be a record just when that plan lays twenty there, and the record's time
+  is that load's. Every challenge is made from such a record.
+- A record isn't replaced by a load on its own layout that's no faster. With the same timbers in
+  another order, that's only tested.
+- A mortar time from 30 to 120 s can be chosen just when it's no earlier than the record.
 - On any challenge, the maker's plan earns three stars. Another load does just when it lays twenty
   by the chosen time, or by the maker's if none was chosen.
-- Opening the challenge that's already kept changes only its time, and another starts with no plan
-  and no best. Either way, what's kept has the time that was opened, whatever was there before.
-- A score counts only on the challenge where it was made, and never costs a star there, whichever
-  time it's counted by.
+- Opening the challenge that's already saved changes only its time. A different one is saved with no
+  plan and no best. Either way, the saved time is then the link's.
+- A score is saved only to the challenge where it was made, and never replaces a best that earns
+  more stars, whatever the mortar's time. That saving a score or a plan leaves that time alone is
+  only tested.
 
-A throw is *on target* if a free catcher would get it, leaving the bell aside. An aim is *worn out*
-at a throw if one of that mason's earlier throws in the load was on target, and none would be from
-this one through a twentieth, however many bricks they really get.
+What each label means:
 
 | Label | What happened |
 |-|-|
@@ -136,7 +141,9 @@ The proofs **stop** here:
   nothing else is only tested.
 - They say nothing of a sum that overflows, which would panic. The five jobs' numbers, and the
   yard's, are far from that.
-- Stars are proved safe only once a save has been read, and with one tab saving at a time.
+- The rules about stars, plans, records and challenges are proved of each change to a save, once
+  it has been read, and with one tab saving at a time. That the page makes those changes when it
+  should, and shows what's saved, is only tested. REVIEWS.md has a case where it loses a plan.
 
 These are **checked as the page runs**: that angles, strengths, paces and chosen times are in range,
 saved ones included, that a load's plan has an aim for each thrower, and that a layout keeps to the
@@ -146,6 +153,8 @@ These are **only tested**:
 
 - What the claims take from the code: that a fresh throw leaves at the angle and strength that were
   set, where a mason's hands are, how long a wind-up and the laying take, and the bell's path.
+- That a load in the yard or on a challenge has the layout's masons, timbers and bell, each where
+  the layout puts it.
 - The words and the color for each cause, which are read back from the table, the chart and the
   picture, and the advice that goes with it.
 - The history of holds and throws that the chart draws. Whole loads, on the five jobs and on
@@ -153,7 +162,7 @@ These are **only tested**:
 - That a load ends, and that its last brick is drawn as landed when the picture stops.
 - That a dropped brick and its label are drawn along its arc up to the bounce, and back and down
   from there.
-- What earns each star, and that every job can be won with three.
+- What earns each star, apart from a challenge's third, and that every job can be won with three.
 - Reading a save. A damaged value loses only the plan or the score that it's in, but if the save
   isn't JSON at all, the page starts afresh. Either way, the old text is set aside in the browser.
   The yard's layout, plan, record and chosen time, and the challenge, are each saved apart.
