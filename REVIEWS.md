@@ -57,3 +57,57 @@ README.md gives each of these as a choice or a limit. I saw each one, and each c
 - **The rules look only at ticks, and it shows.** On the transept with 67/76, 67/66, 70/83 at pace
   3.0 s, bricks 11 to 14 hit the post, the weaker 15 and 16 are laid, and 17 to 20 hit it again. The
   first four are "Hit a beam" and the last four "Thrower tired", though all eight sank from tiring.
+
+## 2027-01-09, at 11f2355
+
+I ran the built page in Chromium, and looked where the review above didn't. The code is the same, so
+its bugs and limits still stand, and aren't repeated here. No proved rule failed.
+
+I tried emulated touch, windows from 320 to 1920 px wide, and 1,360 random presses, drags, keys and
+reloads, with the counts compared to the picture after each. On 80 loads on the porch and the nave,
+the distances, speeds and percentages under "How close" matched a separate model, and the chart
+agreed with the table. I also tried saves and a link made by earlier builds, an old build's tab
+beside a new one, each save cut short, blocked storage, the Back button, sorting the table, and
+"Watch". The browser played the right number of each note on two loads, though I couldn't listen.
+
+### Bugs, worst first
+
+1. **On a phone, a second tap on + changes another mason's aim.**
+   - Input: at 390×750, on a first visit, tap "Skip to the end". Scroll down 250 px, so that the
+     picture and Hob's dials are both in view. Tap the + of Hob's angle three times, without moving
+     the finger.
+   - Right: Hob's angle goes from 70 to 73, as it does when the page is scrolled down 600 px.
+     Nudging an aim after a load is the game's main move, and these buttons are there for fingers.
+   - Seen: the first tap moves all the dials up by 101 px. Hob ends at 71, and *Agnes's* angle goes
+     from 60 to 62. Three taps on Agnes's strength likewise raise it by one, and the pace by 0.2 s.
+     After a win with 68/71, 67/72 at pace 1.8 s, two taps on Hob's strength left 68/72, 67/73, and
+     that's the plan that was saved.
+2. **"Start the load" does nothing the first time, after a number is typed in the yard.**
+   - Input: at 1366×768, in a new yard, add a timber and click "Skip to the end". Type 290 as
+     Agnes's step right, and go straight to clicking "Start the load".
+   - Right: the load starts on the new layout, as it does if there's no timber.
+   - Seen: the step is taken, but the button jumps up 76 px from under the pointer, and no load
+     starts until it's clicked again. "Skip to the end" is the same. At 390×750, both happen
+     without the timber too.
+3. **A refused link seems to have opened, if the page is scrolled.**
+   - Input: at 1366×768, open the porch's link with 45 s, skip a load, and scroll down 150 px or
+     more, toward the chart. Paste the link with 50 s, cut short, into that tab's address bar.
+   - Right: a message that the player can see. The yard's ticket has such a link "refused with a
+     message".
+   - Seen: the message is wholly above the window, and the page doesn't scroll to it. The link leaves
+     the address as a good one does, and the same layout is on show, still with 45 s.
+
+### For the owner to decide
+
+These may be deliberate. I saw each one, and each could hurt a player.
+
+- **"Back to my record" discards the layout in hand,** without asking. One click lost three added
+  masons, a timber and the bell, and nothing brings them back. README.md doesn't mention the button.
+- **A double click on a timber's × removes two timbers,** since the next one's × takes its place.
+  That can't be undone either.
+- **A mortar time is kept only after Enter, or once the field is left.** With 60 there, typing 45
+  and reloading gave 60 again, though the ticket says that the field survives a reload.
+- **A save that's cut short loses the five jobs' stars without a word.** README.md gives this as a
+  limit. The old text is set aside, but the page doesn't say so, or offer it back.
+- **On a phone, a swipe that starts on the picture doesn't scroll the page,** even on empty sky. The
+  picture is two fifths of the first screen, and the dials are below it.
