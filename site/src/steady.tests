@@ -1,6 +1,10 @@
 // No dial, field or button moves in the window because a load's result comes or goes.
 import test_tabs { BrowserTab, css, open_blank_tab, wait }
-import ./player { go_to_yard, orders }
+import ./links { address_of }
+import ./player { build, enter, give_orders, go_to_yard, orders }
+import ./rules/layout { Layout }
+import ./rules/scaffold { Plan }
+import ./rules/solutions { solution }
 
 with test_tabs
 
@@ -70,5 +74,66 @@ test "one click takes a step that's been typed, and starts or skips the load" {
     expect tab.is_visible("Pause")
   } else {
     expect tab.texts(css(".outcome h2")) == ["0 of 20 laid in 48.96 s"]
+  }
+}
+
+// A result's own button comes and goes with it, and so does the table with a load.
+const controls = ":is(button, input, select):not(.outcome *, .drops *), .report"
+const controls_and_table = ":is(button, input, select):not(.outcome *)"
+
+// Brings or removes the result, and checks all that's in the window before or after.
+fn expect_steady(tab: BrowserTab, height: Int, watched: Str, change: fn()) {
+  (before, results) = (tab.bounding_boxes(css(watched)), tab.count(css(".outcome")))
+  change()
+  after = tab.bounding_boxes(css(watched))
+  expect tab.count(css(".outcome")) == 1 - results and after.size == before.size
+  for i, was in before {
+    if [was, after[i]].any(box => box.y < F64(height) and box.y + min(box.height, 44.0) > 0.0) {
+      expect (after[i].x, after[i].y, after[i].width) == (was.x, was.y, was.width)
+    }
+  }
+}
+
+type Scene = job | plain_yard | record_yard | challenge
+
+// In the last two, a timber is in the corner of the sky where the result could lie.
+fn set_scene(tab: BrowserTab, scene: Scene) {
+  match scene {
+    :job => enter(tab, :belfry, Plan { ..solution(:belfry), pace: 25 })
+    :plain_yard => go_to_yard(tab)
+    :record_yard => {
+      build(tab, timbered())
+      give_orders(tab, solution(:porch))
+    }
+    :challenge => tab.visit(address_of(timbered(), solution(:porch)))
+  }
+}
+
+fn timbered() -> Layout { Layout.starting().with_new_timber() }
+
+test "no control moves as a result comes or goes, at any size or scroll" {
+  set_time_limit(120s)
+  (width, height) = each((320, 568), (390, 750), (800, 400), (900, 500), (1366, 768), (1500, 1400))
+  scene = each(Scene.all)
+  tab = open_at(width, height)
+  set_scene(tab, scene)
+  is_yard = scene is :plain_yard | :record_yard
+
+  // A fired event doesn't scroll to its control, as a click would.
+  for turn, above_chart in [60.0, 200.0, 450.0, 800.0, 9999.0] {
+    y = max(0.0, tab.bounding_box(css(".report")).y + scrolled(tab) - above_chart)
+    scroll_to(tab, y)
+    expect_steady(tab, height, controls, () => tab.fire_event("Skip to the end", "click"))
+    scroll_to(tab, y)
+    expect_steady(tab, height, controls_and_table, () => tab.fire_event("Raise Pace", "click"))
+    tab.fire_event("Lower Pace", "click")
+    expect_steady(tab, height, controls, () => tab.fire_event("Skip to the end", "click"))
+
+    // Each of these takes the table away too.
+    if is_yard { tab.type("Hugh's step right", "{269 - turn}") }
+    scroll_to(tab, y)
+    expect_steady(tab, height, controls, () => {
+      if is_yard { tab.press("enter") } else { tab.fire_event("Start the load", "click") }
+    })
   }
 }
