@@ -1,10 +1,11 @@
 // No dial, field or button moves in the window because a load's result comes or goes.
 import test_tabs { BrowserTab, css, open_blank_tab, wait }
 import ./links { address_of }
-import ./player { build, enter, give_orders, go_to_yard, orders }
+import ./player { build, enter, give_orders, go_to_yard, orders, solve }
+import ./rules/job { Job }
 import ./rules/layout { Layout }
 import ./rules/scaffold { Plan }
-import ./rules/solutions { solution }
+import ./rules/solutions { plan_of, solution }
 
 with test_tabs
 
@@ -136,4 +137,42 @@ test "no control moves as a result comes or goes, at any size or scroll" {
       if is_yard { tab.press("enter") } else { tab.fire_event("Start the load", "click") }
     })
   }
+}
+
+test "the longest results show whole, and hide no throw" {
+  set_time_limit(120s)
+  tab = open_at(390, 750)
+  match each("button", "fifteen stars", "timber") {
+    "fifteen stars" => for job in Job.all.reversed() {
+      solve(tab, job)
+      tab.click("Skip to the end")
+    }
+    "timber" => set_scene(tab, :challenge)
+    else => {}
+  }
+
+  give_orders(tab, plan_of([(68, 73), (69, 77)], 19))
+  tab.click("Skip to the end")
+
+  // Each is the narrowest window for one of the styles.
+  for width in [320, 352, 390, 512, 896, 1152] {
+    for height in [600, 768] {
+      tab.resize(width, height)
+      result = tab.bounding_box(css(".outcome"))
+      expect result.y + result.height <= tab.bounding_box(css(".transport")).y
+      expect tab.bounding_boxes(css(".arc .dot, .ring, .mason, .beam"))
+        .all(box => not box.overlaps(result))
+    }
+  }
+}
+
+test "the room for the result takes nothing from the picture, and they fit the window together" {
+  (width, height, picture) = each((390, 750, (368.0, 294.0)), (1366, 768, (968.0, 496.0)))
+  tab = open_at(width, height)
+  go_to_yard(tab)
+  tab.click("Skip to the end")
+  stage = tab.bounding_box(css("#stage"))
+  expect (stage.width.round(), stage.height.round()) == picture
+  expect tab.bounding_boxes(css("#stage, .outcome, .transport"))
+    .all(box => box.y >= 0.0 and box.y + box.height <= F64(height))
 }

@@ -15,24 +15,34 @@ pub view Stars(count: Int) {
   </span>
 }
 
+// The result lies on the sky, or else in a room that's kept for it, so it never moves a control.
 pub view Outcome() {
-  <div role="status">
-    if game.relay.is_over() {
-      score = Score.of(game.relay)
-      <div class="outcome" class.on-the-sky={has_empty_corner(game.scaffold)}>
-        <h2>
-          "{score.laid} of 20 laid in {words.load_time(game.site, score.ticks)}"
-          if game.site.stars(score) is some(stars) { <Stars count={stars}/> }
-        </h2>
-        <p>{advice(game.site, game.relay)}</p>
-        match game.site {
-          :job(job) => <Onward job={job} score={score}/>
-          :yard(layout) => if saving.record?.design == Design { layout, plan: game.plan } {
-            <p><b>"That's your record."</b></p>
-          }
-          :challenge(_) => {}
-        }
-      </div>
+  // The yard always keeps the room, since any step that's typed could fill the corner.
+  live fits_the_sky = game.site is not :yard(_) and has_empty_corner(game.scaffold)
+
+  <div class="room" class.on-the-sky={@fits_the_sky}>
+    if not game.relay.is_over() {
+      <p class="awaited">"The load's result will be shown here."</p>
+    }
+    <div role="status">
+      if game.relay.is_over() { <Result score={Score.of(game.relay)}/> }
+    </div>
+  </div>
+}
+
+view Result(score: Score) {
+  <div class="outcome">
+    <h2>
+      "{score.laid} of 20 laid in {words.load_time(game.site, score.ticks)}"
+      if game.site.stars(score) is some(stars) { <Stars count={stars}/> }
+    </h2>
+    <p>{advice(game.site, game.relay)}</p>
+    match game.site {
+      :job(job) => <Onward job={job} score={score}/>
+      :yard(layout) => if saving.record?.design == Design { layout, plan: game.plan } {
+        <p><b>"That's your record."</b></p>
+      }
+      :challenge(_) => {}
     }
   </div>
 }

@@ -31,3 +31,11 @@ i { background: var(--block) }
   .blocks { gap: 0 }
   dt { font-size: .8rem }
 }
+
+/* Where a count fits beside its label, that brings the dials nearer to the picture. */
+@media (23rem <= width < 36rem) {
+  .transport { row-gap: .375rem; padding-block: .375rem }
+  .tally > div { grid-template-columns: 1fr auto; padding: .125rem .2rem .25rem; font-size: .8rem; text-align: start }
+  .blocks { margin-top: 0 }
+  dt { font-size: .7rem }
+}
