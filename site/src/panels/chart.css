@@ -3,6 +3,9 @@ figcaption { display: flex; flex-wrap: wrap; align-items: baseline; gap: 0 1rem;
 h2 { margin: 0; font-family: var(--font-heading); font-size: 1.15rem }
 p, ol, ul, li { margin: 0; padding: 0 }
 
+/* These words keep their room, so that a change of plan doesn't push the table down. */
+.unsaid { visibility: hidden }
+
 /* The rows span all three columns, and the plot lies over the middle one. */
 .chart { --columns: 3.75rem minmax(0, 1fr) 12.5rem; display: grid; grid-template-columns: var(--columns) }
 .rows { grid-area: 1 / 1 / 2 / 4; display: grid; grid-auto-rows: 1fr }

@@ -36,7 +36,12 @@ pub view Chart() {
   <figure class="card" style.--row="{row_height}px">
     <figcaption>
       <h2>"Where the relay jammed"</h2>
-      <p class="muted">{caption(@jammed)}</p>
+      <p class="muted">
+        {caption(@jammed)}
+        <span class.unsaid={game.load is none or game.mode != :planning}>
+          " That was before your latest change."
+        </span>
+      </p>
     </figcaption>
     <div class="chart">
       <ol class="rows">
@@ -56,12 +61,10 @@ fn caption(jammed: Int?) -> Text {
     return "Start a load, and each brick's climb is charted here."
   }
 
-  finding = match jammed {
+  match jammed {
     some(mason) => "The worst link was from {game.posts[mason - 1].worker.title} to {game.posts[mason].worker.title}."
     none => "No brick has been dropped."
   }
-
-  if game.mode == :planning { "{finding} That was before your latest change." } else { finding }
 }
 
 view Row(mason: Int, report: Report, is_jammed: Bool) {

@@ -15,7 +15,9 @@
 
 h2 { display: flex; flex-wrap: wrap; justify-content: space-between; gap: 0 .5rem; margin: 0 0 .125rem; font-family: var(--font-heading); font-size: 1.15rem }
 p, ul, li { margin: 0; padding: 0 }
-.goals { padding-inline: .75rem; color: var(--muted-foreground); font-size: .8rem }
+
+/* The second row is kept for the best score, which a result can bring. */
+.goals { display: grid; grid-template-rows: auto calc(1lh + .25rem); padding-inline: .75rem; color: var(--muted-foreground); font-size: .8rem }
 li { display: flex; gap: .5rem }
 .best { margin-top: .25rem; color: var(--foreground) }
 
