@@ -230,6 +230,26 @@ test "another challenge starts afresh, with its own time" {
   expect result_of(tab, belled_plan(osberts_strength: 70)) == "20 of 20 laid in 56.40 s ★★★"
 }
 
+test "a link that brings back the challenge on show keeps that tab's plan" {
+  first = open_tab(porch_at(45))
+  give_orders(first, Plan { ..solution(:porch), pace: 21 })
+  _ = open_tab(address_of(belled(), belled_plan()))
+  first.visit(porch_at(50))
+  is_played = each(false, true)
+  if is_played { expect play(first) == "20 of 20 laid in 44.58 s ★★★" }
+  first.reload()
+  expect orders(first) == "68° 73% 67° 72% 2.1 s" and sets_at(first, "50.00 s")
+  expect challenge_stars(first) == if is_played { 3 } else { 0 }
+}
+
+test "a challenge that another tab brings back starts afresh there" {
+  first = open_tab(porch_at(45))
+  give_orders(first, Plan { ..solution(:porch), pace: 21 })
+  second = open_tab(address_of(belled(), belled_plan()))
+  second.visit(porch_at(50))
+  expect orders(second) == "60° 56% 60° 56% 2.4 s"
+}
+
 test "a link with a bad time is refused, and the kept time stays" {
   tab = open_tab(porch_at(120))
   design = json.encode(Design { layout: Layout.starting(), plan: solution(:porch) })
