@@ -250,6 +250,41 @@ test "a challenge that another tab brings back starts afresh there" {
   expect orders(second) == "60° 56% 60° 56% 2.4 s"
 }
 
+type Deed = open_porch | open_porch_later | open_belled | nudge | go_to_nave
+
+test "whatever two tabs have done, the next visit finds the link last opened, and its plan" (
+  deeds: List<(Bool, Deed)>,
+) {
+  set_time_limit(120s)
+  tabs = [open_tab("/"), open_tab("/")]
+
+  // The crew of the challenge that's kept, and the last plan that anyone made for it.
+  var kept = List<Text>(), made: Text? = none
+  for (is_second, deed) in deeds[..min(deeds.size, 10)] {
+    tab = tabs[if is_second { 1 } else { 0 }]
+    match deed {
+      :open_porch => tab.visit(porch_at(45))
+      :open_porch_later => tab.visit(porch_at(50))
+      :open_belled => tab.visit(old_link)
+      :nudge => tab.click("Raise Hob's angle")
+      :go_to_nave => choose(tab, :nave)
+    }
+
+    if not tab.has_text(css("[aria-selected=true]"), "Challenge") { continue }
+    if deed == :nudge {
+      if crew(tab) == kept { made = orders(tab) }
+      continue
+    }
+
+    if crew(tab) != kept { (kept, made) = (crew(tab), none) }
+    if made is none and tab.value("Hob's angle") != "60" { made = orders(tab) }
+    next = open_tab("/")
+    expect next.has_text(css("[aria-selected=true]"), "Challenge") and crew(next) == kept
+    expect orders(next) == (made else orders(tab))
+    next.close()
+  }
+}
+
 test "a link with a bad time is refused, and the kept time stays" {
   tab = open_tab(porch_at(120))
   design = json.encode(Design { layout: Layout.starting(), plan: solution(:porch) })
