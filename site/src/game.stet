@@ -11,6 +11,7 @@ import ./rules/roster { Roster }
 import ./rules/scaffold { Pace, Plan }
 import ./rules/score { Score }
 import ./rules/site { Site }
+import ./rules/terms { Terms }
 import ./saving
 
 pub type Mode = planning | playing | paused
@@ -66,6 +67,12 @@ pub fn choose(site: Site) {
 
   @site = site
   saving.keep_site(site)
+}
+
+pub fn open_challenge(terms: Terms) {
+  is_on_show = @site.is_same_challenge(:challenge(terms))
+  saving.keep_challenge(terms, if is_on_show { some(@plan) } else { none })
+  choose(:challenge(terms))
 }
 
 // The time last opened holds, even if that was in another tab. It makes no difference to a load.

@@ -5,7 +5,6 @@ import router
 import ./game
 import ./rules/link { Refusal, link_data, read_link }
 import ./rules/terms { Terms }
-import ./saving
 
 const marker = "challenge="
 
@@ -32,8 +31,7 @@ fn open(data: Str) {
   }
 
   @refusal = none
-  saving.keep_challenge(terms)
-  game.choose(:challenge(terms))
+  game.open_challenge(terms)
 }
 
 pub view RefusedLink() {

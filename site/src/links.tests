@@ -1,5 +1,6 @@
 import codec
 import json
+import random
 import test_tabs { BrowserTab, css, open_blank_tab, open_tab }
 import ./player { build, choose, crew, give_orders, go_to_yard, orders, play, set_aim, steps }
 import ./rules/layout { Layout }
@@ -250,18 +251,39 @@ test "a challenge that another tab brings back starts afresh there" {
   expect orders(second) == "60° 56% 60° 56% 2.4 s"
 }
 
+test "a plan comes back with its link, but not a best from before, nor over a later plan" {
+  first = get_stuck()
+  second = open_tab(old_link, browser: "friend")
+  first.visit(porch_at(40))
+  second.reload()
+  expect orders(second) == "68° 73% 67° 72% 2.1 s" and challenge_stars(second) == 0
+
+  second.click("Raise Pace")
+  first.visit(porch_at(45))
+  expect orders(first) == "68° 73% 67° 72% 2.1 s"
+  first.reload()
+  expect orders(first) == "68° 73% 67° 72% 2.2 s"
+}
+
+test "a reload comes back to the link last opened, though its tab was already showing it" {
+  first = open_tab(porch_at(45))
+  choose(open_tab("/"), :nave)
+  first.visit(porch_at(45))
+  first.reload()
+  expect sets_at(first, "45.00 s")
+}
+
 type Deed = open_porch | open_porch_later | open_belled | nudge | go_to_nave
 
-test "whatever two tabs have done, the next visit finds the link last opened, and its plan" (
-  deeds: List<(Bool, Deed)>,
-) {
+test "whatever two tabs have done, the next visit finds the link last opened, and its plan" {
   set_time_limit(120s)
+  var draws = random.new(u64(each(0..5)))
   tabs = [open_tab("/"), open_tab("/")]
 
   // The crew of the challenge that's kept, and the last plan that anyone made for it.
   var kept = List<Text>(), made: Text? = none
-  for (is_second, deed) in deeds[..min(deeds.size, 10)] {
-    tab = tabs[if is_second { 1 } else { 0 }]
+  for _ in 0..30 {
+    (tab, deed) = (tabs[draws.below(2)], Deed.all[draws.below(Deed.all.size)])
     match deed {
       :open_porch => tab.visit(porch_at(45))
       :open_porch_later => tab.visit(porch_at(50))

@@ -58,8 +58,14 @@ pub fn keep_site(site: Site) {
 
 pub fn keep_mortar_seconds(seconds: MortarSeconds?) { @mortar.set(seconds) }
 
-pub fn keep_challenge(terms: Terms) {
-  @attempt.change(it => it.open(terms.record.design, terms.mortar_seconds))
+// `shown` is this tab's plan, if it's on that challenge already.
+pub fn keep_challenge(terms: Terms, shown: Plan?) {
+  @attempt.change(it => {
+    it.open(terms.record.design, terms.mortar_seconds)
+    if shown is some(plan) { it.restore_plan(terms.record.design, plan) }
+  })
+
+  @last_tab.set(:challenge)
 }
 
 pub fn plan_for(site: Site) -> Plan {

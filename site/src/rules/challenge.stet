@@ -68,8 +68,12 @@ pub fn Challenge.plan_for(self, design: Design) -> Plan {
 
   match @plan {
     some(plan) if @design == design and plan.aims.size == design.layout.stands.size => plan
-    else => Plan { aims: List.filled(design.layout.stands.size, starting_aim), pace: starting_pace }
+    else => starting_plan(design)
   }
+}
+
+fn starting_plan(design: Design) -> Plan {
+  Plan { aims: List.filled(design.layout.stands.size, starting_aim), pace: starting_pace }
 }
 
 pub fn Challenge.keep_plan(edit self, design: Design, plan: Plan) {
@@ -77,6 +81,17 @@ pub fn Challenge.keep_plan(edit self, design: Design, plan: Plan) {
   claim @plan == if @design == design { some(plan) } else { old @plan }
 
   if @design == design { @plan = plan }
+}
+
+// A tab may still show a plan that was lost from the save when another challenge was opened.
+pub fn Challenge.restore_plan(edit self, design: Design, shown: Plan) {
+  claim identical(self, Challenge { ..old self, plan: @plan })
+  claim if @design == design and old @plan is none { @plan == shown }
+
+  // It never replaces one that the player has made since.
+  claim if (old self).plan_for(design) != starting_plan(design) { @plan == old @plan }
+
+  if @plan_for(design) == starting_plan(design) { @keep_plan(design, shown) }
 }
 
 pub fn Challenge.best_on(self, design: Design) -> Score? {
