@@ -55,6 +55,16 @@ test "a field never goes on showing what the layout can't have" {
   }
 }
 
+test "a step with a decimal point is rounded, and outlasts a reload" {
+  tab = open_yard()
+  (typed, shown) = each(("290.0", "290"), ("290.5", "291"))
+  tab.type("Agnes's step right", typed)
+  tab.press("tab")
+  expect tab.value("Agnes's step right") == shown
+  tab.reload()
+  expect tab.value("Agnes's step right") == shown
+}
+
 test "there's room for three timbers and one bell, and each can be taken away" {
   tab = open_yard()
   for _ in 0..3 { tab.click("Add a timber") }

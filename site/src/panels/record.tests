@@ -151,6 +151,21 @@ test "a time that's typed past a limit stops there, and the finished load stays"
     and copies(tab, porch_at(120))
 }
 
+test "a time with a decimal point is rounded, and the link carries what the field then shows" {
+  tab = open_with_record()
+  tab.resize(1366, 768)
+  for (typed, whole) in [("40.00", 40), ("40.0", 40), ("45.5", 46), ("38.88", 39), ("120.6", 120)] {
+    tab.type(field, typed)
+    expect copies(tab, porch_at(whole)) and tab.value(field) == "{whole}"
+  }
+
+  tab.set_clipboard("untouched")
+  tab.type(field, "38.4")
+  tab.click("Copy a challenge")
+  expect tab.value(field) == "38" and tab.copied() == "untouched"
+  expect tab.has_text(css("#copy-note"), "Choose 39 s or more")
+}
+
 test "the time calls off no load, and gives the yard no mortar" {
   tab = open_with_record()
   tab.click("Start the load")
