@@ -47,7 +47,7 @@ test "whatever is typed as the mortar's time, a link carries what the field then
   go_to_yard(tab)
   give_orders(tab, solution(:porch))
   _ = play(tab)
-  odd: List<Text> = ["", "45.", "4.5e1", "1e30", "045", "+45", "45,5", "-", "4e", ".", "4.5.5"]
+  odd: List<Text> = ["", "45.", "4.5e1", "1e30", "045", "+45", "45,5", "-", "4e", ".", "45.5.5"]
   for typed in odd + fractions.map(fraction => "59{fraction}") {
     tab.type("Mortar sets at", "60")
     tab.press("enter")

@@ -8,6 +8,7 @@ import ../rules/layout {
   min_period, min_right, min_side, new_bell,
 }
 import ../words { tenths }
+import ./entry { settle }
 
 pub view Builder(layout: Layout) {
   <div class="builder" tabindex="-1">
@@ -182,8 +183,8 @@ view Length(label: Str, name: Str, low: Int = 0, high: Int, amount: Int, on.chan
       aria-label={name}
       min={low}
       max={high}
-      value={amount}
-      on.change={on.change(value.clamp(low, high))}
+      value={F64(amount)}
+      on.change={on.change(settle(value, low, high, event))}
     />
     <span>"cm {label}"</span>
   </label>

@@ -46,7 +46,7 @@ test "changing a step carries the later masons along" {
 test "a field never goes on showing what the layout can't have" {
   tab = open_yard()
   for (typed, shown) in [
-    ("401", "400"), ("999", "400"), ("", "400"), ("250.5", "400"), ("-7", "200"),
+    ("401", "400"), ("999", "400"), ("", "400"), ("250.5", "251"), ("-7", "200"),
   ] {
     tab.type("Agnes's step right", typed)
     tab.press("tab")

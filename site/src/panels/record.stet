@@ -6,6 +6,7 @@ import ../rules/layout { Layout }
 import ../rules/terms { Terms, earliest_seconds, max_mortar_seconds, min_mortar_seconds }
 import ../saving
 import ../words { exact_seconds }
+import ./entry { settle }
 
 // The latest try at copying a link.
 data Copying { terms: Terms, link: Text, has_worked: Bool }
@@ -78,9 +79,9 @@ pub view RecordCard(layout: Layout) {
 }
 
 view MortarField(is_too_early: Bool) {
-  fn choose(typed: Int?) {
+  fn choose(typed: F64?, event: TextEvent) {
     seconds = typed else return saving.keep_mortar_seconds(none)
-    saving.keep_mortar_seconds(seconds.clamp(min_mortar_seconds, max_mortar_seconds))
+    saving.keep_mortar_seconds(settle(seconds, min_mortar_seconds, max_mortar_seconds, event))
   }
 
   <label>
@@ -94,8 +95,8 @@ view MortarField(is_too_early: Bool) {
       aria-invalid={is_too_early}
       min={min_mortar_seconds}
       max={max_mortar_seconds}
-      value={saving.mortar_seconds.map(seconds => Int(seconds))}
-      on.change={choose(value)}
+      value={saving.mortar_seconds.map(seconds => F64(seconds))}
+      on.change={choose(value, event)}
     />
     <span class="muted">"s"</span>
   </label>

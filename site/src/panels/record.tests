@@ -140,7 +140,7 @@ test "the link carries the field's time, or none while it's empty" {
 test "a time that's typed past a limit stops there, and the finished load stays" {
   tab = open_with_record()
   for (typed, shown) in [
-    ("45.5", ""), ("29", "30"), ("-7", "30"), ("500", "120"), ("121", "120"), ("45.5", "120"),
+    ("45.5", "46"), ("29", "30"), ("-7", "30"), ("500", "120"), ("121", "120"), ("4e", "120"),
   ] {
     tab.type(field, typed)
     tab.press("tab")
