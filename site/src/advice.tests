@@ -1,8 +1,10 @@
 import ./rules/job { Job }
-import ./rules/layouts { Sketch, played_on, rough_aim }
+import ./rules/layouts { Sketch, layout_of, played_on, rough_aim }
 import ./rules/mason { Aim }
+import ./rules/record { Design, Record }
 import ./rules/scaffold { Pace, Plan }
 import ./rules/solutions { plan_of, played, solution }
+import ./rules/terms { Terms }
 
 fn said(job: Job, plan: Plan) -> Text { advice(:job(job), played(job, plan)) }
 
@@ -20,6 +22,42 @@ test "a clean load that's late is told who holds the pace back" {
   // Osbert turns twice at 0.64 s, and winds up for 1.08 s.
   expect said(:nave, Plan { ..solution(:nave), pace: 30 })
     == "The mortar set at 53 s, so allow less time between bricks. Osbert is the slowest, at 2.36 s a brick."
+}
+
+const less_time = "so allow less time between bricks."
+
+const other_aims = "and a faster pace won't help. Change the aims: a softer throw has a shorter "
+  + "wind-up, and a lower one arrives sooner."
+
+test "a late load is told to change its aims if no faster pace lays twenty" {
+  expect said(:porch, plan_of([(68, 73), (69, 77)], 19))
+    == "The mortar set at 40 s, {other_aims} Agnes is the slowest, at 1.84 s a brick."
+  expect said(:porch, plan_of([(68, 73), (67, 72)], 19))
+    == "The mortar set at 40 s, {less_time} Agnes is the slowest, at 1.74 s a brick."
+}
+
+test "a faster pace counts, though those between drop bricks" {
+  laid =
+    [20, 21, 22, 23].map(pace => played(:belfry, Plan { ..solution(:belfry), pace }).tally().laid)
+  expect laid[0] == 20 and laid[1..].all(count => count < 20)
+  expect said(:belfry, Plan { ..solution(:belfry), pace: 24 }).contains(less_time)
+}
+
+test "a faster pace that takes just as long is no help, and nor is there one past the fastest" {
+  layout = layout_of([(:hugh, 340, 350)])
+  record = Record.of(Design { layout, plan: plan_of([(72, 91)], 15) }) else panic("it dropped one")
+  (pace, ticks, words) = each((17, 1781, less_time), (16, 1743, other_aims), (15, 1743, other_aims))
+  relay = played_on(layout, plan_of([(72, 92)], pace))
+  expect relay.now == ticks
+  expect advice(:challenge(Terms(record)), relay)
+    == "The mortar set at 34.48 s, {words} Hob is the slowest, at 1.66 s a brick."
+}
+
+test "a steeper throw is advised only for a brick that's too fast even at its top" {
+  expect said(:nave, plan_of([(60, 78), (72, 75), (78, 80)], 28))
+    == "Osbert threw 13 bricks too fast for Hugh. Bring the top of the arc into the ring."
+  expect said(:porch, plan_of([(58, 76), (67, 72)], 24))
+    == "Hob threw 20 bricks too fast for Agnes. Throw more steeply, with the top of the arc near the ring."
 }
 
 test "a brick that hit something is timed from its throw" {
