@@ -1,6 +1,7 @@
 // A second, plain version of a load, written from README.md. It goes a mason at a time where the
 // relay goes a tick at a time, and takes only the jobs' numbers and the bell's path from the rules.
 // So it also checks what the claims share with the code, and the history that the chart draws.
+import ../advice { advice }
 import ./arc { Point }
 import ./cause { Cause }
 import ./crew { Post }
@@ -255,4 +256,66 @@ test "a brick that meets a timber and the bell in the same tick has hit the bell
 
   relay = played_on(layout, plan_of([(70, 74)], 24))
   expect compare_load(relay, layout.posts()) == List.filled(20, Cause.struck_bell)
+}
+
+// The tick at which the twentieth brick is laid, if it is.
+fn twenty_laid_at(job: Job, plan: Plan) -> Int? {
+  history = modeled(job.posts(), job.scaffold().obstacles, plan)
+  history.spells.filter(held => held.mason == plan.aims.size).get(19)?.let_go
+}
+
+type Touch = Int where -2 <= it <= 2
+
+test "less time is advised just when a load is late, and a faster pace lays twenty sooner" (
+  job: Job,
+  slower: Size,
+  touches: List<(u8, Touch, Touch)>,
+) {
+  set_time_limit(120s)
+  winning = solution(job)
+  var aims = copy winning.aims
+  for (mason, steeper, harder) in touches {
+    i = Int(mason) % aims.size
+    aims[i] = Aim {
+      angle: winning.aims[i].angle + steeper,
+      strength: winning.aims[i].strength + harder,
+    }
+  }
+
+  // The advice changes near the fastest pace that lays twenty.
+  paces = List.filled_by(26, i => 15 + i)
+  from = paces.first_where(pace => twenty_laid_at(job, Plan { aims, pace }) is not none)
+  plan = Plan { aims, pace: min(40, (from else 15) + slower % 8) }
+  said = advice(:job(job), played(job, plan))
+  ticks = twenty_laid_at(job, plan)
+  is_late = ticks is some(tick) and tick > job.mortar_seconds * 50
+  can_be_sooner = paces[..plan.pace - 15].any(pace => {
+    twenty_laid_at(job, Plan { aims, pace }) is some(sooner) and sooner < (ticks else 0)
+  })
+
+  expect said.contains("less time") == (is_late and can_be_sooner)
+  expect said.contains("a faster pace won't help") == (is_late and not can_be_sooner)
+}
+
+test "a steeper throw is advised just when the first brick that's too fast is never slow enough" {
+  set_time_limit(120s)
+  job = each(Job.all)
+  (posts, obstacles) = (job.posts(), job.scaffold().obstacles)
+  thrower = each(0, posts.size - 2)
+  for angle in 45..=84 by 3 {
+    for strength in 66..=96 by 3 {
+      var aims = copy solution(job).aims
+      aims[thrower] = Aim { angle, strength }
+      plan = Plan { ..solution(job), aims }
+      said = advice(:job(job), played(job, plan))
+      if not said.contains("too fast") { continue }
+
+      endings = modeled(posts, obstacles, plan).endings.filter(it => it.thrower == thrower)
+      throws = endings.find_where(it => it.cause == :too_fast) else panic("none was too fast")
+      thrown = path(posts[thrower], posts[thrower + 1], aims[thrower], throws, 0, [])
+      is_ever_slow = thrown.any(instant => instant.is_slow)
+      expect said.contains("steep") == not is_ever_slow
+      expect said.contains("Bring the top of the arc into the ring") == is_ever_slow
+    }
+  }
 }
