@@ -4,6 +4,7 @@ import ./rules/cause { Cause }
 import ./rules/crew { Worker }
 import ./rules/evidence { last_chance, missed_by_cm, slowest_in_reach, weakened_by }
 import ./rules/flight { Flight }
+import ./rules/pacing { faster_pace_helps }
 import ./rules/relay { Relay }
 import ./rules/report { Report }
 import ./rules/score { Score }
@@ -24,7 +25,11 @@ pub fn advice(site: Site, relay: Relay) -> Text {
   cycle = exact_seconds(busiest.free_at - busiest.from)
   slowest = "{relay.scaffold.masons[busiest.mason].name} is the slowest, at {cycle} a brick."
   mortar = mortar_time(site) else return "Not a brick lost. {slowest}"
-  "The mortar set at {mortar}, so allow less time between bricks. {slowest}"
+  if faster_pace_helps(relay) {
+    return "The mortar set at {mortar}, so allow less time between bricks. {slowest}"
+  }
+
+  "The mortar set at {mortar}, and a faster pace won't help. Change the aims: a softer throw has a shorter wind-up, and a lower one arrives sooner. {slowest}"
 }
 
 fn remedy(cause: Cause, bricks: Str, thrower: Str, catcher: Str) -> Text {
