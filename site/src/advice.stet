@@ -1,6 +1,5 @@
 // What the foreman says about a finished load, and about each drop.
 import ./rules/brick { Drop, Hold }
-import ./rules/cause { Cause }
 import ./rules/crew { Worker }
 import ./rules/evidence { last_chance, missed_by_cm, slowest_in_reach, weakened_by }
 import ./rules/flight { Flight }
@@ -17,7 +16,10 @@ pub fn advice(site: Site, relay: Relay) -> Text {
     trouble = report.troubles(thrower)[0]
     bricks = Int(trouble.count).with_noun("brick")
     masons = relay.scaffold.masons
-    return remedy(trouble.cause, bricks, masons[thrower].name, masons[thrower + 1].name)
+    first = report.drops.first_where(
+      drop => drop.pass.thrower == thrower and drop.cause == trouble.cause
+    ) else panic("no such brick was dropped")
+    return remedy(first, bricks, masons[thrower].name, masons[thrower + 1].name)
   }
 
   if site.stars(Score.of(relay)) == 3 { return "Not a brick lost, and the mortar is still wet." }
@@ -32,11 +34,15 @@ pub fn advice(site: Site, relay: Relay) -> Text {
   "The mortar set at {mortar}, and a faster pace won't help. Change the aims: a softer throw has a shorter wind-up, and a lower one arrives sooner. {slowest}"
 }
 
-fn remedy(cause: Cause, bricks: Str, thrower: Str, catcher: Str) -> Text {
-  match cause {
+// `first` is the first of the bricks that were lost in this way.
+fn remedy(first: Drop, bricks: Str, thrower: Str, catcher: Str) -> Text {
+  throw = first.pass.flight.throw
+  match first.cause {
     :short => "{thrower} threw {bricks} short of {catcher}. Try a flatter or a harder throw."
     :low => "{thrower} threw {bricks} too low for {catcher}. Raise the top of the arc."
     :over => "{thrower} threw {bricks} over {catcher}'s hands. Lower the top of the arc."
+    :too_fast if throw.is_slow(throw.arc.peak_age()) =>
+      "{thrower} threw {bricks} too fast for {catcher}. Bring the top of the arc into the ring."
     :too_fast => "{thrower} threw {bricks} too fast for {catcher}. Throw more steeply, with the top of the arc near the ring."
     :tired => "{thrower} tired, and {bricks} sank too far for {catcher} to catch. Start high in the ring, so that the arc has room to sink."
     :hands_full =>
