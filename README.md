@@ -13,6 +13,24 @@ who can't keep up. The chart shows where the relay jammed, and the table replays
     stet test           # some of the tests need Chromium
     stet prove
 
+## The result and its advice
+
+In a window 1,152 px wide or more, a load's result lies on the sky. In a narrower one, in the yard,
+or where a challenge has something in that corner, it has a room under the picture, which is kept
+for it between loads.
+
+- A late load is told to allow less time just when the same aims would lay all twenty sooner at some
+  faster pace. Otherwise it's told that a faster pace won't help, and to change the aims. Either way
+  it's given the mortar's time and the slowest mason.
+- "Too fast" is told to throw more steeply just when the first of the bricks that the advice counts
+  is too fast even at its highest tick. Otherwise it's told to bring that top into the ring.
+
+These must always hold:
+
+- No dial, field or button moves in the window because a load's result comes or goes, at any size or
+  scroll. So the page always goes on for a window's height below its controls, even with no table.
+- The player is told to quicken the pace only when that can lay twenty sooner.
+
 ## The yard and challenges
 
 The yard is for jobs of your own. Drag the masons, the timbers and the bell, or type their places in
@@ -27,6 +45,8 @@ whole centimeters. Loads play as on any job, with no stars and no mortar.
 - Changing the layout calls off the load, and clears its trails, chart and table.
 - The yard keeps one *record*: a layout, and the plan that laid twenty on it. Laying twenty on
   another layout, or faster on the same one, replaces it.
+- "Back to my record" discards the layout in hand, with its plan and its load, for the record's
+  layout and plan. It doesn't ask, and can't be undone.
 - While the layout is the record's, "Copy a challenge" copies a link that carries the record. It
   opens as a seventh tab, whose stars don't count toward the fifteen.
 - The link also carries "Mortar sets at", in whole seconds from 30 to 120. If that's empty, the
@@ -38,6 +58,8 @@ whole centimeters. Loads play as on any job, with no stars and no mortar.
 - The page keeps one challenge, with the player's plan and best, until a different one is opened. A
   link that differs only in its time keeps both. The time last opened holds, in every tab that's on
   that challenge, and the best's stars are counted by it, up or down.
+- If a link brings back the challenge that its tab is still showing, that tab's plan is kept, unless
+  another tab has made one for it since. A best from before the other challenge was opened is lost.
 - A link that can't be read, breaks a limit or doesn't lay twenty by its own mortar's time is
   refused, and changes nothing.
 - On a laptop, the picture stays in view while any mason is aimed. With four masons or more, a
@@ -46,6 +68,7 @@ whole centimeters. Loads play as on any job, with no stars and no mortar.
 These must always hold:
 
 - Any challenge that opens can be won with three stars.
+- A link carries the time that its field shows once it's copied.
 - Everyone who opens the same link gets the same mortar time, after a reload too.
 - Links and saves from before times could be chosen open with the times, plans and stars they had.
 - On every layout, the rules hold as on the five jobs, and every fall lands before the picture
@@ -62,8 +85,16 @@ These must always hold:
   saved. So one nudge in an old tab replaces the plan that another saved, though never its stars.
   The same goes for the yard's layout, though not its record.
 - **A tab that's on a challenge stays on it** when another tab opens a different one. It can still
-  be played there, but nothing more of it is saved.
+  be played there, but nothing more of it is saved until its link is opened again. If that's done
+  in another tab, the first tab's plan is saved only at its next change.
 - **Two tabs that save at the same moment may lose one change.**
+- **Sending a friend more time can wipe their plan and stars,** if the record has changed since.
+- **On a phone, the times under a slow load's chart can run together.**
+- **A refused link's message is out of sight** if the page is scrolled down.
+- **A double click on a timber's × removes two timbers,** and that can't be undone.
+- **A mortar time is kept only after Enter, or once the field is left,** so a reload can lose it.
+- **A save that's cut short loses the five jobs' stars,** and the page doesn't say so.
+- **On a phone, a swipe that starts on the picture doesn't scroll the page.**
 
 ## The rules
 
@@ -96,6 +127,8 @@ These are **proved**, for any scaffold and any plan:
 - A load's playback doesn't end until every dropped brick has come down to the ground.
 - The list behind the chart and the table has every drop so far, once, and no others. It counts
   them rightly by thrower and cause, and the "worst link" is a pair of masons who lost the most.
+- The search behind "allow less time" succeeds just when some faster pace lays twenty sooner with
+  the same aims.
 - Recording a score keeps the better one. Neither that, nor saving a plan or the choice of job, ever
   loses a star. Saving a plan leaves the other jobs' plans as they were.
 
@@ -114,6 +147,8 @@ These are **proved** of the yard and of challenges:
   by the chosen time, or by the maker's if none was chosen.
 - Opening the challenge that's already saved changes only its time. A different one is saved with no
   plan and no best. Either way, the saved time is then the link's.
+- Putting back a tab's plan after that changes nothing else. It's saved if there's no plan, and
+  replaces none but the starting one.
 - A score is saved only to the challenge where it was made, and never replaces a best that earns
   more stars, whatever the mortar's time. That saving a score or a plan leaves that time alone is
   only tested.
@@ -143,7 +178,7 @@ The proofs **stop** here:
   yard's, are far from that.
 - The rules about stars, plans, records and challenges are proved of each change to a save, once
   it has been read, and with one tab saving at a time. That the page makes those changes when it
-  should, and shows what's saved, is only tested. REVIEWS.md has a case where it loses a plan.
+  should, and shows what's saved, is only tested.
 
 These are **checked as the page runs**: that angles, strengths, paces and chosen times are in range,
 saved ones included, that a load's plan has an aim for each thrower, and that a layout keeps to the
@@ -156,7 +191,8 @@ These are **only tested**:
 - That a load in the yard or on a challenge has the layout's masons, timbers and bell, each where
   the layout puts it.
 - The words and the color for each cause, which are read back from the table, the chart and the
-  picture, and the advice that goes with it.
+  picture, and the advice that goes with it. The advice on pace and steepness is compared with the
+  plain version of the rules, on the five jobs.
 - The history of holds and throws that the chart draws. Whole loads, on the five jobs and on
   generated layouts, are compared with a second, plain version of the rules, in rules/model.tests.
 - That a load ends, and that its last brick is drawn as landed when the picture stops.
@@ -170,6 +206,9 @@ These are **only tested**:
 - Writing and reading a link, dragging, and that masons keep their steps as others come and go.
 - That a chosen time gets from the field to the link, and from there to the goals, the chart, the
   advice, other tabs and the next visit. That older links and saves open as they did.
+- That no control moves as a result comes or goes, in six windows at five scrolls each, and that the
+  longest results fit their room. The table's own buttons still come, go and shift with its drops.
+- Rounding what's typed in each number field.
 - That the picture shows the whole layout and stays in view at 1366×768, and that the page fits a
   phone.
 - The forecast, how close each drop came, winding a load back, saving, and the rest of what the
@@ -201,7 +240,8 @@ In the yard:
 - "No aim lasts the load" goes by *on target*, so it counts timbers, and not the bell or the pace.
 - A mason who's removed and added again is a newcomer. The order of the timbers makes no difference
   to whether a layout is the record's.
-- A number that's typed past a limit stops at the limit, as a drag does.
+- A number that's typed is rounded to the nearest whole one, halves up, and then stops at the
+  limits, as a drag does. A link whose time isn't whole is refused.
 - The picture holds still under a drag until the layout outgrows it, and is fitted again afterward.
 - A load's result is in hundredths, as on a challenge. The clock and the table keep their tenths.
 - A record is set once its load has been watched or skipped to the end, as stars are.
