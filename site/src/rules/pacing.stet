@@ -11,7 +11,9 @@ fn score_at(load: Relay, pace: Pace) -> Score {
 // Each pace has to be played, since one may clear the bell though a slower one doesn't.
 pub fn faster_pace_helps(load: Relay) -> Bool {
   claim result == any pace: Pace {
-    pace < load.plan.pace and score_at(load, pace).laid == 20 and score_at(load, pace).ticks < load.now
+    pace < load.plan.pace
+      and score_at(load, pace).laid == 20
+      and score_at(load, pace).ticks < load.now
   }
 
   for pace in reverse min_pace..load.plan.pace {
