@@ -176,3 +176,12 @@ test "the room for the result takes nothing from the picture, and they fit the w
   expect tab.bounding_boxes(css("#stage, .outcome, .transport"))
     .all(box => box.y >= 0.0 and box.y + box.height <= F64(height))
 }
+
+test "a step that leaves no lasting aim moves no control, so the next click lands" {
+  tab = open_at(1366, 768)
+  go_to_yard(tab)
+  before = tab.bounding_boxes(css(controls))
+  tab.type("Hugh's step up", "0.5")
+  tab.press("enter")
+  expect tab.is_visible("No aim lasts the load") and tab.bounding_boxes(css(controls)) == before
+}
