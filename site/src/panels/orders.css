@@ -8,7 +8,10 @@ h2 { display: flex; align-items: baseline; gap: .4rem; margin: 0; font-size: 1.1
 h2::before { content: ""; width: .65rem; height: .65rem; border-radius: 50%; background: var(--tunic) }
 h2 small { color: var(--muted-foreground); font-size: .85rem; font-style: italic; font-weight: normal }
 .traits { grid-column: 1 / -1; margin: 0; color: var(--muted-foreground); font-size: .75rem }
-.doomed { grid-column: 1 / -1; display: flex; align-items: center; gap: .3rem; margin: 0; color: var(--destructive); font-size: .85rem; font-weight: 700 }
+
+/* This line is kept while it's empty, or typing a step could move what's about to be clicked. */
+.stamina { grid-column: 1 / -1; height: 1rem; line-height: 1rem }
+.doomed { display: flex; align-items: center; gap: .3rem; margin: 0; color: var(--destructive); font-size: .85rem; font-weight: 700 }
 
 .dial {
   grid-column: 1 / -1;

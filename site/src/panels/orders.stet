@@ -15,7 +15,6 @@ pub view Orders() {
       <li class="worker-{post.worker.name}">
         <h2>{post.worker.title}<small>{post.worker.role}</small></h2>
         if game.forecasts.get(i) is some(forecast) { <Verdict forecast={forecast}/> }
-        if game.site is :yard(_) { <Stamina thrower={i}/> }
         <p class="traits">{traits(post.worker, i)}</p>
         if game.site is :yard(layout) and i > 0 and layout.stands.get(i - 1) is some(stand) {
           <StepFields
@@ -26,6 +25,7 @@ pub view Orders() {
         }
         if game.plan.aims.get(i) is some(aim) {
           <AimDials name={post.worker.title} aim={aim} on.change={game.set_aim(i, value)}/>
+          if game.site is :yard(_) { <Stamina thrower={i}/> }
         }
       </li>
     }
@@ -76,9 +76,11 @@ view Stamina(thrower: Int) {
       game.scaffold.obstacles,
     )
 
-  if @is_doomed {
-    <p class="doomed"><Icon name={icons.triangle_alert}/>"No aim lasts the load"</p>
-  }
+  <div class="stamina">
+    if @is_doomed {
+      <p class="doomed"><Icon name={icons.triangle_alert}/>"No aim lasts the load"</p>
+    }
+  </div>
 }
 
 view AimDials(name: Str, aim: Aim, on.change: Aim) {
