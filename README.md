@@ -45,8 +45,8 @@ whole centimeters. Loads play as on any job, with no stars and no mortar.
 - Changing the layout calls off the load, and clears its trails, chart and table.
 - The yard keeps one *record*: a layout, and the plan that laid twenty on it. Laying twenty on
   another layout, or faster on the same one, replaces it.
-- "Back to my record" discards the layout in hand, with its plan and its load, for the record's
-  layout and plan. It doesn't ask, and can't be undone.
+- "Back to my record" puts back the record's layout and plan. It doesn't ask, and can't be undone.
+  If only the plan changes, the result goes, but the trails, the chart and the table stay.
 - While the layout is the record's, "Copy a challenge" copies a link that carries the record. It
   opens as a seventh tab, whose stars don't count toward the fifteen.
 - The link also carries "Mortar sets at", in whole seconds from 30 to 120. If that's empty, the

@@ -232,3 +232,45 @@ test "one press of the mouse takes the new time and copies its link" {
   tab.pointer_up()
   expect tab.copied()?.ends_with(porch_at(45)) == true
 }
+
+test "going back to the record keeps the trails, chart and table, unless the layout changes" {
+  tab = open_with_record()
+  tab.type("Pace", "17")
+  expect play(tab).starts_with("17 of 20 ")
+  left = [".trail", ".climb", ".drops"]
+  before = left.map(part => tab.count(css(part)))
+  tab.click("Back to my record")
+  expect orders(tab) == "68° 73% 67° 72% 1.8 s" and tab.count(css(".outcome")) == 0
+  expect left.map(part => tab.count(css(part))) == before and before.all(count => count > 0)
+  expect tab.has_text(css("figcaption"), "That was before your latest change.")
+  expect drops(tab) == [7, 14, 20].map(brick => "No. {brick} Still turning")
+
+  tab.click("Add Maud")
+  _ = play(tab)
+  expect left.all(part => tab.count(css(part)) > 0)
+  tab.click("Back to my record")
+  expect left.all(part => tab.count(css(part)) == 0)
+}
+
+fn note(tab: BrowserTab) -> Text { tab.texts(css("#copy-note"))[0] }
+
+fn is_marked(tab: BrowserTab) -> Bool { tab.attribute(field, "aria-invalid") == "true" }
+
+test "the card's note and the field's mark follow the time, the layout and the record" {
+  tab = open_with_record()
+  too_early = "No link can be copied if the mortar sets before your own load ends. Choose 39 s or more, or leave it empty."
+  set_mortar(tab, "38")
+  expect is_marked(tab) and note(tab) == too_early
+  tab.click("Add Maud")
+  expect not is_marked(tab) and tab.is_disabled("Copy a challenge")
+  expect note(tab)
+    == "A challenge needs your record's layout. Go back to that, or lay all twenty on this one."
+  tab.click("Back to my record")
+  expect is_marked(tab) and note(tab) == too_early
+
+  set_mortar(tab, "45")
+  expect copies(tab, porch_at(45)) and note(tab) == "Copied. Send the link to a friend."
+  set_aim(tab, "Hob", 67, 73)
+  expect play(tab) == "20 of 20 laid in 38.86 s" and record(tab) == "Your record is 38.86 s"
+  expect note(tab) == "Whoever opens the link has to lay all twenty in 45 s for three stars."
+}
