@@ -1,10 +1,32 @@
 import test_tabs { BrowserTab, css, open_tab }
 import ./links { address_of }
-import ./player { build, choose, counts, crew, go_to_yard, open_quietly, set_length }
+import ./player { build, choose, counts, crew, go_to_yard, open_quietly, play, set_aim, set_length }
 import ./rules/layouts { spire_by_hand }
 import ./rules/solutions { solution }
 
 with test_tabs
+
+// This is the example in README.md, so change the two together.
+test "a first visit goes from no stars to three on the porch" {
+  tab = open_tab("/")
+  expect play(tab).starts_with("0 of 20 laid in 49.0 s") and tab.count(css(".outcome .earned")) == 0
+  expect tab.texts(css(".outcome p"))
+    == ["Agnes threw 20 bricks too low for Hugh. Raise the top of the arc."]
+
+  set_aim(tab, "Agnes", 70, 74)
+  expect play(tab).starts_with("20 of 20 laid in 50.4 s")
+    and tab.count(css(".outcome .earned")) == 2
+  expect tab.texts(css(".outcome p")) == [
+    "The mortar set at 40 s, so allow less time between bricks. Agnes is the slowest, at 1.78 s a brick.",
+  ]
+
+  set_aim(tab, "Hob", 68, 73)
+  set_aim(tab, "Agnes", 67, 72)
+  tab.type("Pace", "18")
+  expect play(tab).starts_with("20 of 20 laid in 38.9 s")
+    and tab.count(css(".outcome .earned")) == 3
+  expect tab.texts(css(".outcome p")) == ["Not a brick lost, and the mortar is still wet."]
+}
 
 test "each job has its own scaffold and hazards" {
   tab = open_tab("/")

@@ -1,9 +1,10 @@
 // The proofs are about causes, and the player reads words. So the words are written out again here,
 // and read back from each place where the page shows them.
 import test_tabs { BrowserTab, css, open_tab }
-import ./player { enter }
+import ./player { build, enter, give_orders, play }
 import ./rules/cause { Cause }
 import ./rules/job { Job }
+import ./rules/layouts { layout_of }
 import ./rules/report { Report }
 import ./rules/scaffold { Plan }
 import ./rules/solutions { plan_of, played, solution }
@@ -161,6 +162,24 @@ test "a throw that sinks into a post is put down to tiring once no later one wou
     == ["6.4", "6.8", "7.2", "7.6"].map(share => "It was {share}% weaker, and hit a beam.")
   expect tab.texts(css(".trouble.fault-hazard")) == ["Hit a beam ×4"]
   expect tab.texts(css(".trouble.fault-tiring")) == ["Thrower tired ×4"]
+}
+
+test "of two causes that tie, the chart, the picture and the advice put the same one first" {
+  tab = after_load(:transept, plan_of([(67, 76), (67, 66), (70, 83)], 24))
+  expect tab.texts(css(".outcome h2"))[0].starts_with("12 of 20 laid in 49.1 s")
+  expect tab.texts(css(".trouble")) == ["Thrower tired ×4", "Hit a beam ×4"]
+  expect tab.texts(css(".total")) == ["Thrower tired ×4", "Hit a beam ×4"]
+  expect tab.texts(css(".outcome p"))[0]
+    .starts_with("Agnes tired, and 4 bricks sank too far for Wat to catch.")
+}
+
+test "the advice counts a single brick as one" {
+  tab = open_tab("/")
+  build(tab, layout_of([(:hugh, 318, 200)]))
+  give_orders(tab, plan_of([(68, 73)], 20))
+  expect play(tab) == "19 of 20 laid in 40.08 s"
+  expect tab.texts(css(".outcome p"))[0]
+    .starts_with("Hob tired, and 1 brick sank too far for Hugh to catch.")
 }
 
 test "a brick stays too fast, after one was caught, if a weaker throw would be on target again" {

@@ -143,6 +143,24 @@ test "a challenge's stars don't count toward the fifteen" {
   expect not tab.has_text(css("main"), "Fifteen stars.") and not tab.is_visible("On to the nave")
 }
 
+test "a challenge's best has the most bricks, in the least time, and outlasts a reload" {
+  tab = open_tab(porch_at(45))
+  expect play(tab).starts_with("0 of 20 ") and tab.count(css(".best")) == 0
+  for (hobs_aim, best, stars) in [
+    ((71, 69), "Your best is 11 laid in 47.42 s.", 0),
+    ((74, 71), "Your best is 12 laid in 47.58 s.", 1),
+    ((70, 69), "Your best is 12 laid in 47.40 s.", 1),
+    ((74, 71), "Your best is 12 laid in 47.40 s.", 1),
+  ] {
+    give_orders(tab, plan_of([hobs_aim, (67, 72)], 24))
+    _ = play(tab)
+    expect tab.texts(css(".best")) == [best] and challenge_stars(tab) == stars
+  }
+
+  tab.reload()
+  expect tab.texts(css(".best")) == ["Your best is 12 laid in 47.40 s."]
+}
+
 test "a tab that's still on the last challenge earns nothing on the new one" {
   stale = open_as_friend(address_of(belled(), belled_plan()))
   fresh = open_tab(address_of(belled(), belled_plan(osberts_strength: 70)), browser: "friend")
@@ -243,12 +261,18 @@ test "a link that brings back the challenge on show keeps that tab's plan" {
   expect challenge_stars(first) == if is_played { 3 } else { 0 }
 }
 
-test "a challenge that another tab brings back starts afresh there" {
+test "a challenge that another tab brings back starts afresh, until the first tab's next change" {
   first = open_tab(porch_at(45))
   give_orders(first, Plan { ..solution(:porch), pace: 21 })
   second = open_tab(address_of(belled(), belled_plan()))
   second.visit(porch_at(50))
   expect orders(second) == "60° 56% 60° 56% 2.4 s"
+  second.reload()
+  expect orders(second) == "60° 56% 60° 56% 2.4 s"
+  expect orders(first) == "68° 73% 67° 72% 2.1 s" and sets_at(first, "50.00 s")
+  first.click("Raise Pace")
+  second.reload()
+  expect orders(second) == "68° 73% 67° 72% 2.2 s"
 }
 
 test "a plan comes back with its link, but not a best from before, nor over a later plan" {

@@ -1,6 +1,10 @@
-// What the page makes of a save that's partly damaged.
+// What the page saves, and what it makes of a save that's partly damaged.
+import codec
 import test_tabs { BrowserTab, css, open_blank_tab }
-import ./player { choose, go_to_yard, orders, steps }
+import ./links { porch_at }
+import ./player {
+  choose, give_orders, go_to_yard, open_quietly, orders, play, set_length, solve, steps,
+}
 import ./rules/layouts { belled, belled_plan }
 import ./rules/saves { Part, junk, whole_save }
 import ./rules/solutions { solution }
@@ -12,6 +16,61 @@ fn open_with(save: Str) -> BrowserTab {
   tab.store(:local, "bricks-up-the-scaffold", save)
   tab.visit("/")
   tab
+}
+
+const porch_layout = `{"stands":[{"worker":"agnes","step":{"right":280,"up":220}},`
+  + `{"worker":"hugh","step":{"right":270,"up":220}}],"timbers":[]}`
+
+const porch_aims = `"aims":[{"angle":68,"strength":73},{"angle":67,"strength":72}]`
+const porch_design = `"layout":` + porch_layout + `,"plan":{` + porch_aims + `,"pace":18}`
+
+// Players' browsers hold these texts, so a new name in the code mustn't change them.
+test "each of the eight saves, and a link, is written just so" {
+  tab = open_quietly()
+  solve(tab, :porch)
+  _ = play(tab)
+  go_to_yard(tab)
+  give_orders(tab, solution(:porch))
+  _ = play(tab)
+  set_length(tab, "Mortar sets at", 60)
+  tab.click("Copy a challenge")
+  data = codec.base64_url("\{" + porch_design + `,"mortar_seconds":60}`)
+  expect tab.copied() == "https://page.test/#challenge={data}"
+  tab.visit(porch_at(45))
+  give_orders(tab, Plan { ..solution(:porch), pace: 21 })
+  _ = play(tab)
+
+  saves: List<(Text, Text)> = [
+    (
+      "",
+      `{"job":"porch","plans":{"porch":{`
+        + porch_aims
+        + `,"pace":18}},"bests":{"porch":{"laid":20,"ticks":1944}}}`,
+    ),
+    (
+      "-challenge",
+      `{"design":{`
+        + porch_design
+        + `},"mortar_seconds":45,"plan":{`
+        + porch_aims
+        + `,"pace":21},"best":{"laid":20,"ticks":2229}}`,
+    ),
+    ("-layout", porch_layout),
+    ("-mortar", "60"),
+    ("-muted", "true"),
+    ("-record", `{` + porch_design + `}`),
+    (
+      "-roster",
+      `{"orders":[{"worker":"hob","aim":{"angle":68,"strength":73}},`
+        + `{"worker":"agnes","aim":{"angle":67,"strength":72}}],"pace":18}`,
+    ),
+    ("-tab", `"challenge"`),
+  ]
+
+  expect tab.stored_keys(:local).size == 8
+  for (suffix, text) in saves {
+    expect tab.stored(:local, "bricks-up-the-scaffold{suffix}") == text
+  }
 }
 
 test "a saved pace that's out of range doesn't cost the player their stars" {

@@ -1,5 +1,6 @@
 import test_tabs { BrowserTab, css, open_tab, wait }
-import ../player { enter, open_quietly, place, set_aim, solve }
+import ../player { build, enter, give_orders, open_quietly, place, set_aim, solve }
+import ../rules/layouts { layout_of }
 import ../rules/solutions { plan_of }
 
 with test_tabs
@@ -14,6 +15,23 @@ test "a drop is labeled as it falls, and then counted under its catcher" {
   tab.click("Skip to the end")
   expect tab.count(css(".falling")) == 0 and tab.texts(css(".total")) == ["Too low ×20"]
   expect tab.count(css("[transform='translate(550 -440)'] > .total")) == 1
+}
+
+test "a count goes over the head of a catcher who's level with a neighbor, and else under the feet" {
+  (hughs_rise, label, is_overhead) = each((0, "Went over ×20", true), (200, "Too low ×20", false))
+  tab = open_tab("/")
+  tab.resize(1366, 768)
+  build(tab, layout_of([(:agnes, 200, 0), (:hugh, 200, hughs_rise)]))
+  give_orders(tab, plan_of([(55, 38), (60, 56)], 24))
+  tab.click("Skip to the end")
+  expect tab.texts(css(".total")) == [label]
+  (count, hugh) = (tab.bounding_box(css(".total")), tab.bounding_box(css(".mason.worker-hugh")))
+  expect count.x < hugh.x + hugh.width / 2.0 < count.x + count.width
+  expect if is_overhead {
+    count.y + count.height <= hugh.y
+  } else {
+    count.y >= hugh.y + hugh.height
+  }
 }
 
 test "a trail runs from the thrower's hands to where the brick was lost" {
