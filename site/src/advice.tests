@@ -1,10 +1,10 @@
+import ./rules/challenge { Challenge }
 import ./rules/job { Job }
 import ./rules/layouts { Sketch, layout_of, played_on, rough_aim }
 import ./rules/mason { Aim }
 import ./rules/record { Design, Record }
 import ./rules/scaffold { Pace, Plan }
 import ./rules/solutions { plan_of, played, solution }
-import ./rules/terms { Terms }
 
 fn said(job: Job, plan: Plan) -> Text { advice(:job(job), played(job, plan)) }
 
@@ -49,7 +49,7 @@ test "a faster pace that takes just as long is no help, and nor is there one pas
   (pace, ticks, words) = each((17, 1781, less_time), (16, 1743, other_aims), (15, 1743, other_aims))
   relay = played_on(layout, plan_of([(72, 92)], pace))
   expect relay.now == ticks
-  expect advice(:challenge(Terms(record)), relay)
+  expect advice(:challenge(Challenge(record)), relay)
     == "The mortar set at 34.48 s, {words} Hob is the slowest, at 1.66 s a brick."
 }
 

@@ -1,5 +1,6 @@
 // What the page knows, and the ways in which the player can change it.
 import ./rules/arc { ticks_per_second }
+import ./rules/challenge { Challenge }
 import ./rules/forecast { Forecast }
 import ./rules/job { Job }
 import ./rules/layout { Layout }
@@ -11,7 +12,6 @@ import ./rules/roster { Roster }
 import ./rules/scaffold { Pace, Plan }
 import ./rules/score { Score }
 import ./rules/site { Site }
-import ./rules/terms { Terms }
 import ./saving
 
 pub type Mode = planning | playing | paused
@@ -28,7 +28,7 @@ pub var load: Playback? = none
 // One for each tab. The one in hand is as this page has it, whatever another has saved since.
 pub live sites = {
   var all = Job.all.map(job => Site.job(job)) + [saving.yard]
-  if saving.challenge is some(challenge) { all.push(challenge) }
+  if saving.kept_challenge is some(challenge) { all.push(challenge) }
   match all.find_where(site => site.name() == @site.name()) {
     some(index) => all[index] = @site
     none => all.push(@site)
@@ -69,17 +69,17 @@ pub fn choose(site: Site) {
   saving.keep_site(site)
 }
 
-pub fn open_challenge(terms: Terms) {
-  is_on_show = @site.is_same_challenge(:challenge(terms))
-  saving.keep_challenge(terms, if is_on_show { some(@plan) } else { none })
-  choose(:challenge(terms))
+pub fn open_challenge(challenge: Challenge) {
+  is_on_show = @site.is_same_challenge(:challenge(challenge))
+  saving.keep_challenge(challenge, if is_on_show { some(@plan) } else { none })
+  choose(:challenge(challenge))
 }
 
 // The time last opened holds, even if that was in another tab. It makes no difference to a load.
 task follow_the_mortar {
-  restart on saving.challenge
+  restart on saving.kept_challenge
 
-  if saving.challenge is some(kept) and kept.is_same_challenge(@site) { @site = kept }
+  if saving.kept_challenge is some(kept) and kept.is_same_challenge(@site) { @site = kept }
 }
 
 pub fn set_aim(thrower: Int, aim: Aim) {

@@ -3,8 +3,8 @@ import browser
 import icons { Icon }
 import router
 import ./game
+import ./rules/challenge { Challenge }
 import ./rules/link { Refusal, link_data, read_link }
-import ./rules/terms { Terms }
 
 const marker = "challenge="
 
@@ -12,7 +12,9 @@ var refusal: Refusal? = none
 
 fn own_address() -> Text { router.url.cut('#').0 }
 
-pub fn link_to(terms: Terms) -> Text { "{window.origin}{own_address()}#{marker}{link_data(terms)}" }
+pub fn link_to(challenge: Challenge) -> Text {
+  "{window.origin}{own_address()}#{marker}{link_data(challenge)}"
+}
 
 // The link is taken out of the address, or a reload would open it again over a later challenge.
 task open_links {
@@ -25,13 +27,13 @@ task open_links {
 }
 
 fn open(data: Str) {
-  terms = read_link(data) catch why {
+  challenge = read_link(data) catch why {
     @refusal = why
     return
   }
 
   @refusal = none
-  game.open_challenge(terms)
+  game.open_challenge(challenge)
 }
 
 pub view RefusedLink() {

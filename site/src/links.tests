@@ -3,13 +3,13 @@ import json
 import random
 import test_tabs { BrowserTab, css, open_blank_tab, open_tab }
 import ./player { build, choose, crew, give_orders, go_to_yard, orders, play, set_aim, steps }
+import ./rules/challenge { MortarSeconds }
 import ./rules/layout { Layout }
 import ./rules/layouts { belled, belled_plan }
 import ./rules/link { forged }
 import ./rules/record { Design, Record }
 import ./rules/scaffold { Plan }
 import ./rules/solutions { plan_of, solution }
-import ./rules/terms { MortarSeconds }
 
 with test_tabs
 
@@ -21,8 +21,8 @@ const old_save = `{"job":"porch","plans":{"porch":{"aims":[{"angle":68,"strength
 
 pub fn address_of(layout: Layout, plan: Plan, mortar_seconds: MortarSeconds? = none) -> Text {
   record = Record.of(Design { layout, plan }) else panic("it didn't lay twenty")
-  terms = Terms.of(record, mortar_seconds) else panic("it's too early")
-  "/#challenge={link_data(terms)}"
+  challenge = Challenge.of(record, mortar_seconds) else panic("it's too early")
+  "/#challenge={link_data(challenge)}"
 }
 
 pub fn porch_at(mortar_seconds: MortarSeconds?) -> Text {

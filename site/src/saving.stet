@@ -2,28 +2,31 @@
 // loses no other, and nothing but a job ever writes to the jobs' plans and stars.
 import json { Json }
 import storage
-import ./rules/challenge { Challenge, read_challenge }
+import ./rules/challenge { Challenge, MortarSeconds }
+import ./rules/challenge_progress { ChallengeProgress, read_challenge_progress }
+import ./rules/job_progress { JobProgress, read_job_progress }
 import ./rules/layout { Layout }
-import ./rules/progress { Progress, read_progress }
 import ./rules/record { Design, Record }
 import ./rules/roster { Roster }
 import ./rules/scaffold { Plan }
 import ./rules/score { Score }
 import ./rules/site { Site }
-import ./rules/terms { MortarSeconds, Terms }
 
 type Tab = jobs | yard | challenge
 Tab is Json
 
-live progress = storage.slot("bricks-up-the-scaffold", Progress(), from_text: read_progress)
+live progress = storage.slot("bricks-up-the-scaffold", JobProgress(), from_text: read_job_progress)
 live last_tab = storage.slot("bricks-up-the-scaffold-tab", Tab.jobs)
 live layout = storage.slot("bricks-up-the-scaffold-layout", Layout.starting())
 live roster = storage.slot("bricks-up-the-scaffold-roster", Roster.starting())
 live design = storage.slot<Design?>("bricks-up-the-scaffold-record", none)
 live mortar = storage.slot<MortarSeconds?>("bricks-up-the-scaffold-mortar", none)
 
-live attempt =
-  storage.slot("bricks-up-the-scaffold-challenge", Challenge(), from_text: read_challenge)
+live attempt = storage.slot(
+  "bricks-up-the-scaffold-challenge",
+  ChallengeProgress(),
+  from_text: read_challenge_progress,
+)
 
 pub live yard = Site.yard(@layout.value)
 pub live record = Record.of(@design.value)
@@ -34,14 +37,16 @@ pub live mortar_seconds = @mortar.value
 // The design is taken out first, so that its load isn't played again at each change of aim.
 live challenge_design = @attempt.value.design
 live challenge_record = Record.of(@challenge_design)
-pub live challenge = @challenge_record.map(record => Site.challenge(@attempt.value.terms(record)))
+
+pub live kept_challenge =
+  @challenge_record.map(record => Site.challenge(@attempt.value.challenge(record)))
 
 pub fn last_site() -> Site {
   last_job = Site.job(@progress.value.job)
   match @last_tab.value {
     :jobs => last_job
     :yard => @yard
-    :challenge => @challenge else last_job
+    :challenge => @kept_challenge else last_job
   }
 }
 
@@ -59,10 +64,10 @@ pub fn keep_site(site: Site) {
 pub fn keep_mortar_seconds(seconds: MortarSeconds?) { @mortar.set(seconds) }
 
 // `shown` is this tab's plan, if it's on that challenge already.
-pub fn keep_challenge(terms: Terms, shown: Plan?) {
+pub fn keep_challenge(challenge: Challenge, shown: Plan?) {
   @attempt.change(it => {
-    it.open(terms.record.design, terms.mortar_seconds)
-    if shown is some(plan) { it.restore_plan(terms.record.design, plan) }
+    it.open(challenge.record.design, challenge.mortar_seconds)
+    if shown is some(plan) { it.restore_plan(challenge.record.design, plan) }
   })
 
   @last_tab.set(:challenge)
@@ -72,7 +77,7 @@ pub fn plan_for(site: Site) -> Plan {
   match site {
     :job(job) => @progress.value.plan_for(job)
     :yard(layout) => @roster.value.plan_for(layout)
-    :challenge(terms) => @attempt.value.plan_for(terms.record.design)
+    :challenge(challenge) => @attempt.value.plan_for(challenge.record.design)
   }
 }
 
@@ -84,7 +89,7 @@ pub fn keep_plan(site: Site, plan: Plan) {
       @layout.set(layout)
       @roster.set(Roster.of(layout, plan))
     }
-    :challenge(terms) => @attempt.change(it => it.keep_plan(terms.record.design, plan))
+    :challenge(challenge) => @attempt.change(it => it.keep_plan(challenge.record.design, plan))
   }
 }
 
@@ -92,7 +97,7 @@ pub fn best_on(site: Site) -> Score? {
   match site {
     :job(job) => @progress.value.best_on(job)
     :yard(_) => none
-    :challenge(terms) => @attempt.value.best_on(terms.record.design)
+    :challenge(challenge) => @attempt.value.best_on(challenge.record.design)
   }
 }
 
@@ -100,11 +105,11 @@ pub fn stars_on(site: Site) -> Int { site.stars(best_on(site) else return 0) els
 
 pub fn keep_score(site: Site, plan: Plan, score: Score) {
   match site {
-    :job(job) => @progress.change(it => it.record(job, score))
+    :job(job) => @progress.change(it => it.keep_score(job, score))
     :yard(layout) => {
       made = Record.of(Design { layout, plan }) else return
       @design.change(it => if made.replaces(Record.of(it)) { it = made.design })
     }
-    :challenge(terms) => @attempt.change(it => it.record(terms.record.design, score))
+    :challenge(challenge) => @attempt.change(it => it.keep_score(challenge.record.design, score))
   }
 }

@@ -2,22 +2,22 @@
 import icons { Icon }
 import ../game
 import ../links { link_to }
+import ../rules/challenge { Challenge, earliest_seconds, max_mortar_seconds, min_mortar_seconds }
 import ../rules/layout { Layout }
-import ../rules/terms { Terms, earliest_seconds, max_mortar_seconds, min_mortar_seconds }
 import ../saving
 import ../words { exact_seconds }
 import ./entry { settle }
 
 // The latest try at copying a link.
-data Copying { terms: Terms, link: Text, has_worked: Bool }
+data Copying { challenge: Challenge, link: Text, has_worked: Bool }
 
 pub view RecordCard(layout: Layout) {
   var copying: Copying? = none
   live is_records_layout = saving.record?.design.layout.is_same_as(layout) == true
 
   // What a link would carry, if there's one to be had.
-  live terms = match saving.record {
-    some(record) if @is_records_layout => Terms.of(record, saving.mortar_seconds)
+  live challenge = match saving.record {
+    some(record) if @is_records_layout => Challenge.of(record, saving.mortar_seconds)
     else => none
   }
 
@@ -25,9 +25,9 @@ pub view RecordCard(layout: Layout) {
     restart if running
 
     // A time that's too early doesn't disable the button, since a better one may be half typed.
-    sent = @terms else return Window.focus("mortar-seconds")
+    sent = @challenge else return Window.focus("mortar-seconds")
     link = link_to(sent)
-    @copying = Copying { terms: sent, link, has_worked: await Clipboard.write(link) }
+    @copying = Copying { challenge: sent, link, has_worked: await Clipboard.write(link) }
   }
 
   <div class="record">
@@ -42,7 +42,7 @@ pub view RecordCard(layout: Layout) {
       <Icon name={icons.undo_2}/>"Back to my record"
     </button>
     <div class="sending">
-      <MortarField is_too_early={@is_records_layout and @terms is none}/>
+      <MortarField is_too_early={@is_records_layout and @challenge is none}/>
       <button disabled={not @is_records_layout} aria-describedby="copy-note" on.click={copy_link()}>
         <Icon name={icons.link}/>"Copy a challenge"
       </button>
@@ -54,11 +54,11 @@ pub view RecordCard(layout: Layout) {
         <p class="muted">
           "A challenge needs your record's layout. Go back to that, or lay all twenty on this one."
         </p>
-      } else if @terms is none and saving.record is some(record) {
+      } else if @challenge is none and saving.record is some(record) {
         <p class="danger">
           "No link can be copied if the mortar sets before your own load ends. Choose {earliest_seconds(record)} s or more, or leave it empty."
         </p>
-      } else if @copying is some(tried) and tried.terms == @terms {
+      } else if @copying is some(tried) and tried.challenge == @challenge {
         if tried.has_worked {
           <p>"Copied. Send the link to a friend."</p>
         } else {

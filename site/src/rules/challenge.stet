@@ -1,114 +1,32 @@
-// The one challenge that the page keeps, with the player's own plan and best on it.
-import json { Json }
-import ./mason { starting_aim }
-import ./record { Design, Record }
-import ./scaffold { Plan }
-import ./score { Score }
-import ./terms { MortarSeconds, Terms }
+// What a challenge asks: to lay twenty on a record's layout before the mortar sets.
+import ./arc { ticks_per_second }
+import ./record { Record }
 
-const starting_pace = 24
+pub const min_mortar_seconds = 30
+pub const max_mortar_seconds = 120
 
-// Another tab may have opened a different one, so each call says which challenge it's about.
-pub type Challenge {
-  pub readonly design: Design? = none,
-  mortar_seconds: MortarSeconds? = none,
-  plan: Plan? = none,
-  best: Score? = none,
-}
+pub type MortarSeconds = Int where min_mortar_seconds <= it <= max_mortar_seconds
 
-pub Challenge is Json
+// If the maker chose no time, the mortar sets at the record's.
+pub type Challenge { pub readonly record: Record, pub readonly mortar_seconds: MortarSeconds? }
+  claim @record.ticks <= @mortar_tick()
 
-pub fn Challenge.new() -> Challenge { Challenge {} }
+pub fn Challenge.new(record: Record) -> Challenge { Challenge { record, mortar_seconds: none } }
 
-// A damaged time, plan or best takes nothing else with it.
-pub fn read_challenge(text: Str) -> Challenge? {
-  save = try json.parse_object(text)
-  Challenge {
-    design: json.try_decode<Design>(save.at("design").json()),
-    mortar_seconds: json.try_decode<MortarSeconds>(save.at("mortar_seconds").json()),
-    plan: json.try_decode<Plan>(save.at("plan").json()),
-    best: json.try_decode<Score>(save.at("best").json()),
-  }
-}
-
-// The same design with another time is the same challenge.
-pub fn Challenge.open(edit self, design: Design, mortar_seconds: MortarSeconds?) {
-  claim @design == design and @mortar_seconds == mortar_seconds
-  claim if old @design == design {
-    identical(self, Challenge { ..old self, mortar_seconds })
-  } else {
-    @plan is none and @best is none
+// The maker's plan is all that shows that a challenge can be won, so it has to be in time itself.
+pub fn Challenge.of(record: Record, mortar_seconds: MortarSeconds?) -> Challenge? {
+  claim (result is none) == (mortar_seconds is some(seconds) and seconds * 50 < record.ticks)
+  claim if result is some(challenge) {
+    challenge.record == record and challenge.mortar_seconds == mortar_seconds
   }
 
-  if @design != design { self = Challenge { design } }
-  @mortar_seconds = mortar_seconds
+  if mortar_seconds is some(seconds) and seconds < earliest_seconds(record) { return none }
+  Challenge { record, mortar_seconds }
 }
 
-// `record` is the design's. Only damage can have made the time too early, and then it's lost.
-pub fn Challenge.terms(self, record: Record) -> Terms {
-  Terms.of(record, @mortar_seconds) else Terms(record)
-}
+pub fn earliest_seconds(record: Record) -> Int { Int(record.ticks).ceil_div(ticks_per_second) }
 
-// Whatever a browser kept before, it's left with the link's own terms.
-pub proof fn everyone_gets_the_same_time(before: Challenge, terms: Terms) {
-  spec kept = opened(before, terms)
-  claim if Record.of(kept.design) returns replayed {
-    replayed is some(record) and kept.terms(record) == terms
-  }
-}
-
-spec fn opened(before: Challenge, terms: Terms) -> Challenge {
-  var kept = before
-  kept.open(terms.record.design, terms.mortar_seconds)
-  kept
-}
-
-pub fn Challenge.plan_for(self, design: Design) -> Plan {
-  claim result.aims.size == design.layout.stands.size
-
-  match @plan {
-    some(plan) if @design == design and plan.aims.size == design.layout.stands.size => plan
-    else => starting_plan(design)
-  }
-}
-
-fn starting_plan(design: Design) -> Plan {
-  Plan { aims: List.filled(design.layout.stands.size, starting_aim), pace: starting_pace }
-}
-
-pub fn Challenge.keep_plan(edit self, design: Design, plan: Plan) {
-  claim @design == old @design and @best == old @best
-  claim @plan == if @design == design { some(plan) } else { old @plan }
-
-  if @design == design { @plan = plan }
-}
-
-// A tab may still show a plan that was lost from the save when another challenge was opened.
-pub fn Challenge.restore_plan(edit self, design: Design, shown: Plan) {
-  claim identical(self, Challenge { ..old self, plan: @plan })
-  claim if @design == design and old @plan is none { @plan == shown }
-
-  // It never replaces one that the player has made since.
-  claim if (old self).plan_for(design) != starting_plan(design) { @plan == old @plan }
-
-  if @plan_for(design) == starting_plan(design) { @keep_plan(design, shown) }
-}
-
-pub fn Challenge.best_on(self, design: Design) -> Score? {
-  if @design == design { @best } else { none }
-}
-
-pub fn Challenge.record(edit self, design: Design, score: Score) {
-  claim @design == old @design and @plan == old @plan
-
-  // A score counts only on the challenge where it was made, and never costs a star.
-  claim @best == old @best or (@design == design and @best == score)
-  claim every mortar_tick: Int {
-    stars = @best?.stars_by(mortar_tick) else 0
-    stars >= ((old @best)?.stars_by(mortar_tick) else 0)
-      and (@design != design or stars >= score.stars_by(mortar_tick))
-  }
-
-  if @design != design or (@best is some(best) and not score.beats(best)) { return }
-  @best = score
+pub fn Challenge.mortar_tick(self) -> Int {
+  seconds = @mortar_seconds else return @record.ticks
+  seconds * ticks_per_second
 }

@@ -1,48 +1,22 @@
-import ./layouts { belled, belled_plan }
-import ./saves { junk }
+import ./layout { Layout }
+import ./record { Design }
 import ./solutions { plan_of }
 
-const start = plan_of([(60, 56), (60, 56), (60, 56)], 24)
-const own_plan = plan_of([(31, 32), (33, 34), (35, 36)], 37)
-const own_best = Score { laid: 13, ticks: 2500 }
-
-fn design(strength: Int) -> Design {
-  Design { layout: belled(), plan: belled_plan(osberts_strength: strength) }
+fn porch_record(aims: [(Int, Int)]) -> Record {
+  Record.of(Design { layout: Layout.starting(), plan: plan_of(aims, 18) })
+    else panic("it didn't lay twenty")
 }
 
-fn played() -> Challenge {
-  var challenge = Challenge()
-  challenge.open(design(69), 60)
-  challenge.keep_plan(design(69), own_plan)
-  challenge.record(design(69), own_best)
-  challenge
+test "the mortar sets at the chosen time, or else at the record's" {
+  record = porch_record([(68, 73), (67, 72)])
+  expect Challenge.of(record, none)?.mortar_tick() == 1944
+  expect Challenge.of(record, 39)?.mortar_tick() == 1950
+  expect Challenge.of(record, 120)?.mortar_tick() == 6000
 }
 
-test "the same challenge keeps the plan and the best, and another starts afresh" {
-  var challenge = played()
-  challenge.open(design(69), 60)
-  expect challenge == played()
-  challenge.open(design(70), 60)
-  expect challenge.plan_for(design(70)) == start and challenge.best_on(design(70)) is none
-}
-
-test "damage to the player's plan or best loses only that" {
-  text = json.encode(played())
-  expect read_challenge(text) == played()
-  bad = each(junk)
-  expect read_challenge(text.replace(`"pace":37`, `"pace":` + bad))
-    == Challenge { ..played(), plan: none }
-  expect read_challenge(text.replace(`"laid":13`, `"laid":` + bad))
-    == Challenge { ..played(), best: none }
-  expect Challenge { ..played(), plan: plan_of([(31, 32)], 37) }.plan_for(design(69)) == start
-}
-
-test "a time that's damaged, or too early to be met, gives way to the record's" {
-  bad = each(junk + ["121", "56"])
-  text = json.encode(played()).replace(`"mortar_seconds":60`, `"mortar_seconds":` + bad)
-  damaged = read_challenge(text) else panic("it wasn't read")
-  record = Record.of(damaged.design) else panic("it didn't lay twenty")
-  expect played().terms(record).mortar_tick() == 3000
-    and damaged.terms(record).mortar_tick() == 2819
-  expect damaged.plan == own_plan and damaged.best == own_best
+test "a time may be the record's very tick, but not a tick earlier" {
+  (level, late) = (porch_record([(68, 77), (68, 75)]), porch_record([(68, 77), (69, 75)]))
+  expect level.ticks == 1950 and earliest_seconds(level) == 39
+  expect Challenge.of(level, 39) is not none and Challenge.of(level, 38) is none
+  expect late.ticks == 1951 and earliest_seconds(late) == 40 and Challenge.of(late, 39) is none
 }

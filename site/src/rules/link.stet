@@ -2,8 +2,8 @@
 import codec
 import format
 import json { Json }
+import ./challenge { Challenge, MortarSeconds }
 import ./record { Design, Record }
-import ./terms { MortarSeconds, Terms }
 
 pub table Refusal | reason: Str {
   unreadable      | "That challenge's link can't be read. It may have been cut short."
@@ -16,17 +16,21 @@ pub table Refusal | reason: Str {
 data Sent { design: format.Flat<Design>, mortar_seconds: MortarSeconds? = none }
 Sent is Json { null_is_none = false }
 
-pub fn link_data(terms: Terms) -> Text {
-  sent = Sent { design: format.Flat(terms.record.design), mortar_seconds: terms.mortar_seconds }
+pub fn link_data(challenge: Challenge) -> Text {
+  sent = Sent {
+    design: format.Flat(challenge.record.design),
+    mortar_seconds: challenge.mortar_seconds,
+  }
+
   codec.base64_url(json.encode(sent))
 }
 
 // Anyone can write a link, so its plan is played here, to see that it lays twenty in time.
-pub fn read_link(data: Str) -> Terms {
+pub fn read_link(data: Str) -> Challenge {
   bytes = codec.from_base64_exact(data, codec.base64_url_safe) else fail Refusal.unreadable
   text = bytes.utf8() else fail Refusal.unreadable
   if json.parse_object(text) is none { fail Refusal.unreadable }
   sent = json.try_decode<Sent>(text) else fail Refusal.off_limits
   record = Record.of(sent.design.value) else fail Refusal.unproven
-  Terms.of(record, sent.mortar_seconds) else fail Refusal.too_early
+  Challenge.of(record, sent.mortar_seconds) else fail Refusal.too_early
 }

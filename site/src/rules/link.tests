@@ -17,8 +17,8 @@ pub fn forged(from: Str, to: Str) -> Text {
 fn with_time(time: Str) -> Text { forged(`"plan":`, `"mortar_seconds":` + time + `,"plan":`) }
 
 test "a link carries its record and any chosen time, but no word on how long the record took" {
-  terms = Terms.of(belled_record(), each(none, 57, 120)) else panic("it's too early")
-  expect read_link(link_data(terms)) == terms
+  challenge = Challenge.of(belled_record(), each(none, 57, 120)) else panic("it's too early")
+  expect read_link(link_data(challenge)) == challenge
   expect read_link(forged(`"plan":`, `"ticks":7,"plan":`)).mortar_tick() == 2819
 }
 
@@ -33,7 +33,7 @@ test "a link whose mortar sets before its own plan finishes is refused" {
 }
 
 test "a link that's cut short anywhere is refused" {
-  data = each(link_data(Terms(belled_record())), with_time("60"))
+  data = each(link_data(Challenge(belled_record())), with_time("60"))
   for size in 0..data.size { expect read_link(data[..size]) fails Refusal.unreadable }
 }
 

@@ -1,14 +1,14 @@
 // Wherever a load can be played.
 import ./arc { ticks_per_second }
+import ./challenge { Challenge }
 import ./crew { Post }
 import ./job { Job }
 import ./layout { Layout }
 import ./relay { played_out }
 import ./scaffold { Scaffold }
 import ./score { Score }
-import ./terms { Terms }
 
-pub type Site = job(Job) | yard(Layout) | challenge(Terms)
+pub type Site = job(Job) | yard(Layout) | challenge(Challenge)
 
 pub fn Site.name(self) -> Literal {
   match self {
@@ -30,7 +30,7 @@ pub fn Site.brief(self) -> Str {
   match self {
     :job(job) => job.brief()
     :yard(_) => "Build a job of your own: drag the masons about, and add what you like. Lay all twenty on it, and you can send it to a friend."
-    :challenge(terms) if terms.mortar_seconds is not none => "Someone built this in their yard, and laid all twenty. They chose when the mortar sets, and finished in time."
+    :challenge(challenge) if challenge.mortar_seconds is not none => "Someone built this in their yard, and laid all twenty. They chose when the mortar sets, and finished in time."
     :challenge(_) => "Someone built this in their yard, and laid all twenty. The mortar sets at the very moment that they finished."
   }
 }
@@ -39,7 +39,7 @@ pub fn Site.posts(self) -> List<Post> {
   match self {
     :job(job) => job.posts()
     :yard(layout) => layout.posts()
-    :challenge(terms) => terms.record.design.layout.posts()
+    :challenge(challenge) => challenge.record.design.layout.posts()
   }
 }
 
@@ -47,7 +47,7 @@ pub fn Site.scaffold(self) -> Scaffold {
   match self {
     :job(job) => job.scaffold()
     :yard(layout) => layout.scaffold()
-    :challenge(terms) => terms.record.design.layout.scaffold()
+    :challenge(challenge) => challenge.record.design.layout.scaffold()
   }
 }
 
@@ -61,16 +61,16 @@ pub fn Site.mortar_tick(self) -> Int? {
   match self {
     :job(job) => job.mortar_seconds * ticks_per_second
     :yard(_) => none
-    :challenge(terms) => terms.mortar_tick()
+    :challenge(challenge) => challenge.mortar_tick()
   }
 }
 
 pub fn Site.stars(self, score: Score) -> Int? { score.stars_by(try @mortar_tick()) }
 
 // Whatever a challenge is, its maker's plan fits it and earns three stars.
-pub proof fn a_challenge_can_be_won(terms: Terms, other: Score) {
-  spec site = Site.challenge(terms)
-  spec record = terms.record
+pub proof fn a_challenge_can_be_won(challenge: Challenge, other: Score) {
+  spec site = Site.challenge(challenge)
+  spec record = challenge.record
   claim record.design.plan.fits(site.scaffold())
   claim if record.design.score() returns _ {
     site.stars(Score.of(played_out(site.scaffold(), record.design.plan))) == 3
@@ -78,7 +78,7 @@ pub proof fn a_challenge_can_be_won(terms: Terms, other: Score) {
 
   // So does any twenty that's laid by the chosen time, or by the maker's if none was chosen.
   claim (site.stars(other) == 3)
-    == (other.laid == 20 and match terms.mortar_seconds {
+    == (other.laid == 20 and match challenge.mortar_seconds {
       some(seconds) => other.ticks <= seconds * 50
       none => other.ticks <= record.design.score().ticks
     })

@@ -6,17 +6,17 @@ test "whatever is saved reads back the same" (
   plans: List<(Job, Plan)>,
   scores: List<(Job, Score)>,
 ) {
-  var progress = Progress()
+  var progress = JobProgress()
   progress.keep_job(job)
   for (planned, plan) in plans { progress.keep_plan(planned, plan) }
-  for (played, score) in scores { progress.record(played, score) }
-  expect read_progress(json.encode(progress)) == progress
+  for (played, score) in scores { progress.keep_score(played, score) }
+  expect read_job_progress(json.encode(progress)) == progress
 }
 
 test "any junk in place of any value loses that entry and no other" {
   part = each(Part.all)
-  whole = read_progress(whole_save) else panic("the whole save wasn't read")
-  kept = read_progress(whole_save.replace(part.text, each(junk))) else panic("it wasn't read")
+  whole = read_job_progress(whole_save) else panic("the whole save wasn't read")
+  kept = read_job_progress(whole_save.replace(part.text, each(junk))) else panic("it wasn't read")
   expect kept.job == if part.belongs_to == :job { :porch } else { :belfry }
   for job in Job.all {
     (loses_plan, loses_best) = (part.belongs_to == :plan, part.belongs_to == :best)

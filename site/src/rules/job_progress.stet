@@ -1,11 +1,11 @@
-// What's kept between visits: the job in hand, and each job's latest plan and best score.
+// What's saved of the five jobs: the one in hand, and the latest plan and best score on each.
 import json { Json }
 import ./job { Job }
 import ./scaffold { Plan }
 import ./score { Score }
 
 // Both maps go by the job's name.
-pub type Progress {
+pub type JobProgress {
   pub readonly job: Job = :porch,
   plans: Map<Text, Plan> = Map(),
   bests: Map<Text, Score> = Map(),
@@ -13,9 +13,9 @@ pub type Progress {
   // Nothing that's done here ever costs the player a star, on any job.
   claim every method { keeps_stars(old self, self) }
 
-pub Progress is Json
+pub JobProgress is Json
 
-spec fn keeps_stars(before: Progress, after: Progress) -> Bool {
+spec fn keeps_stars(before: JobProgress, after: JobProgress) -> Bool {
   every job: Job {
     if before.best_on(job) is some(earned) {
       after.best_on(job) is some(kept) and kept.stars(job) >= earned.stars(job)
@@ -23,15 +23,15 @@ spec fn keeps_stars(before: Progress, after: Progress) -> Bool {
   }
 }
 
-pub fn Progress.new() -> Progress { Progress {} }
+pub fn JobProgress.new() -> JobProgress { JobProgress {} }
 
 // A save that can't be read whole is read one plan and one score at a time, so that a value that's
 // damaged, or is from a version with other limits, takes nothing else with it.
-pub fn read_progress(text: Str) -> Progress? {
-  if json.try_decode<Progress>(text) is some(whole) { return whole }
+pub fn read_job_progress(text: Str) -> JobProgress? {
+  if json.try_decode<JobProgress>(text) is some(whole) { return whole }
 
   save = try json.parse_object(text)
-  Progress {
+  JobProgress {
     job: json.try_decode<Job>(save.at("job").json()) else :porch,
     plans: readable_entries<Plan>(save.at("plans")),
     bests: readable_entries<Score>(save.at("bests")),
@@ -47,10 +47,10 @@ fn readable_entries<T: Json + Owned>(object: json.Node) -> Map<Text, T> {
   entries
 }
 
-pub fn Progress.keep_job(edit self, job: Job) { @job = job }
+pub fn JobProgress.keep_job(edit self, job: Job) { @job = job }
 
 // A saved plan may have been edited by hand, or made for a different number of masons.
-pub fn Progress.plan_for(self, job: Job) -> Plan {
+pub fn JobProgress.plan_for(self, job: Job) -> Plan {
   claim result.fits(job.scaffold())
 
   match @plans.get(job.name) {
@@ -59,7 +59,7 @@ pub fn Progress.plan_for(self, job: Job) -> Plan {
   }
 }
 
-pub fn Progress.keep_plan(edit self, job: Job, plan: Plan) {
+pub fn JobProgress.keep_plan(edit self, job: Job, plan: Plan) {
   claim @plans.get(job.name) == plan
   claim every other: Job {
     other == job or @plans.get(other.name) == (old @plans).get(other.name)
@@ -68,9 +68,9 @@ pub fn Progress.keep_plan(edit self, job: Job, plan: Plan) {
   @plans[job.name] = plan
 }
 
-pub fn Progress.best_on(self, job: Job) -> Score? { @bests.get(job.name) }
+pub fn JobProgress.best_on(self, job: Job) -> Score? { @bests.get(job.name) }
 
-pub fn Progress.record(edit self, job: Job, score: Score) {
+pub fn JobProgress.keep_score(edit self, job: Job, score: Score) {
   claim @best_on(job) is some(best) and best.stars(job) >= score.stars(job)
 
   // The best has the most bricks, in the least time, and is a score that was really made.

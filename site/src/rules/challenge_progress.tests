@@ -1,0 +1,49 @@
+import ./layouts { belled, belled_plan }
+import ./saves { junk }
+import ./solutions { plan_of }
+
+const start = plan_of([(60, 56), (60, 56), (60, 56)], 24)
+const own_plan = plan_of([(31, 32), (33, 34), (35, 36)], 37)
+const own_best = Score { laid: 13, ticks: 2500 }
+
+fn design(strength: Int) -> Design {
+  Design { layout: belled(), plan: belled_plan(osberts_strength: strength) }
+}
+
+fn played() -> ChallengeProgress {
+  var progress = ChallengeProgress()
+  progress.open(design(69), 60)
+  progress.keep_plan(design(69), own_plan)
+  progress.keep_score(design(69), own_best)
+  progress
+}
+
+test "the same challenge keeps the plan and the best, and another starts afresh" {
+  var progress = played()
+  progress.open(design(69), 60)
+  expect progress == played()
+  progress.open(design(70), 60)
+  expect progress.plan_for(design(70)) == start and progress.best_on(design(70)) is none
+}
+
+test "damage to the player's plan or best loses only that" {
+  text = json.encode(played())
+  expect read_challenge_progress(text) == played()
+  bad = each(junk)
+  expect read_challenge_progress(text.replace(`"pace":37`, `"pace":` + bad))
+    == ChallengeProgress { ..played(), plan: none }
+  expect read_challenge_progress(text.replace(`"laid":13`, `"laid":` + bad))
+    == ChallengeProgress { ..played(), best: none }
+  expect ChallengeProgress { ..played(), plan: plan_of([(31, 32)], 37) }.plan_for(design(69))
+    == start
+}
+
+test "a time that's damaged, or too early to be met, gives way to the record's" {
+  bad = each(junk + ["121", "56"])
+  text = json.encode(played()).replace(`"mortar_seconds":60`, `"mortar_seconds":` + bad)
+  damaged = read_challenge_progress(text) else panic("it wasn't read")
+  record = Record.of(damaged.design) else panic("it didn't lay twenty")
+  expect played().challenge(record).mortar_tick() == 3000
+    and damaged.challenge(record).mortar_tick() == 2819
+  expect damaged.plan == own_plan and damaged.best == own_best
+}

@@ -1,32 +1,0 @@
-// What a challenge asks: to lay twenty on a record's layout before the mortar sets.
-import ./arc { ticks_per_second }
-import ./record { Record }
-
-pub const min_mortar_seconds = 30
-pub const max_mortar_seconds = 120
-
-pub type MortarSeconds = Int where min_mortar_seconds <= it <= max_mortar_seconds
-
-// If the maker chose no time, the mortar sets at the record's.
-pub type Terms { pub readonly record: Record, pub readonly mortar_seconds: MortarSeconds? }
-  claim @record.ticks <= @mortar_tick()
-
-pub fn Terms.new(record: Record) -> Terms { Terms { record, mortar_seconds: none } }
-
-// The maker's plan is all that shows that a challenge can be won, so it has to be in time itself.
-pub fn Terms.of(record: Record, mortar_seconds: MortarSeconds?) -> Terms? {
-  claim (result is none) == (mortar_seconds is some(seconds) and seconds * 50 < record.ticks)
-  claim if result is some(terms) {
-    terms.record == record and terms.mortar_seconds == mortar_seconds
-  }
-
-  if mortar_seconds is some(seconds) and seconds < earliest_seconds(record) { return none }
-  Terms { record, mortar_seconds }
-}
-
-pub fn earliest_seconds(record: Record) -> Int { Int(record.ticks).ceil_div(ticks_per_second) }
-
-pub fn Terms.mortar_tick(self) -> Int {
-  seconds = @mortar_seconds else return @record.ticks
-  seconds * ticks_per_second
-}

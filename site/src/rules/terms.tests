@@ -1,22 +1,0 @@
-import ./layout { Layout }
-import ./record { Design }
-import ./solutions { plan_of }
-
-fn porch_record(aims: [(Int, Int)]) -> Record {
-  Record.of(Design { layout: Layout.starting(), plan: plan_of(aims, 18) })
-    else panic("it didn't lay twenty")
-}
-
-test "the mortar sets at the chosen time, or else at the record's" {
-  record = porch_record([(68, 73), (67, 72)])
-  expect Terms.of(record, none)?.mortar_tick() == 1944
-  expect Terms.of(record, 39)?.mortar_tick() == 1950
-  expect Terms.of(record, 120)?.mortar_tick() == 6000
-}
-
-test "a time may be the record's very tick, but not a tick earlier" {
-  (level, late) = (porch_record([(68, 77), (68, 75)]), porch_record([(68, 77), (69, 75)]))
-  expect level.ticks == 1950 and earliest_seconds(level) == 39
-  expect Terms.of(level, 39) is not none and Terms.of(level, 38) is none
-  expect late.ticks == 1951 and earliest_seconds(late) == 40 and Terms.of(late, 39) is none
-}
