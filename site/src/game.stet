@@ -28,7 +28,7 @@ pub var load: Playback? = none
 // One for each tab. The one in hand is as this page has it, whatever another has saved since.
 pub live sites = {
   var all = Job.all.map(job => Site.job(job)) + [saving.yard]
-  if saving.kept_challenge is some(challenge) { all.push(challenge) }
+  if saving.kept_challenge is some(challenge) { all.push(:challenge(challenge)) }
   match all.find_where(site => site.name() == @site.name()) {
     some(index) => all[index] = @site
     none => all.push(@site)
@@ -79,7 +79,8 @@ pub fn open_challenge(challenge: Challenge) {
 task follow_the_mortar {
   restart on saving.kept_challenge
 
-  if saving.kept_challenge is some(kept) and kept.is_same_challenge(@site) { @site = kept }
+  kept = Site.challenge(saving.kept_challenge else return)
+  if kept.is_same_challenge(@site) { @site = kept }
 }
 
 pub fn set_aim(thrower: Int, aim: Aim) {

@@ -15,45 +15,47 @@ import ./rules/site { Site }
 type Tab = jobs | yard | challenge
 Tab is Json
 
-live progress = storage.slot("bricks-up-the-scaffold", JobProgress(), from_text: read_job_progress)
 live last_tab = storage.slot("bricks-up-the-scaffold-tab", Tab.jobs)
-live layout = storage.slot("bricks-up-the-scaffold-layout", Layout.starting())
-live roster = storage.slot("bricks-up-the-scaffold-roster", Roster.starting())
-live design = storage.slot<Design?>("bricks-up-the-scaffold-record", none)
-live mortar = storage.slot<MortarSeconds?>("bricks-up-the-scaffold-mortar", none)
 
-live attempt = storage.slot(
+live job_progress =
+  storage.slot("bricks-up-the-scaffold", JobProgress(), from_text: read_job_progress)
+
+live yard_layout = storage.slot("bricks-up-the-scaffold-layout", Layout.starting())
+live yard_roster = storage.slot("bricks-up-the-scaffold-roster", Roster.starting())
+live yard_record = storage.slot<Design?>("bricks-up-the-scaffold-record", none)
+live yard_mortar = storage.slot<MortarSeconds?>("bricks-up-the-scaffold-mortar", none)
+
+live challenge_progress = storage.slot(
   "bricks-up-the-scaffold-challenge",
   ChallengeProgress(),
   from_text: read_challenge_progress,
 )
 
-pub live yard = Site.yard(@layout.value)
-pub live record = Record.of(@design.value)
+pub live yard = Site.yard(@yard_layout.value)
+pub live record = Record.of(@yard_record.value)
 
 // This is for the challenges that the player sends. One that they've opened has its own.
-pub live mortar_seconds = @mortar.value
+pub live mortar_seconds = @yard_mortar.value
 
-// The design is taken out first, so that its load isn't played again at each change of aim.
-live challenge_design = @attempt.value.design
-live challenge_record = Record.of(@challenge_design)
-
-pub live kept_challenge =
-  @challenge_record.map(record => Site.challenge(@attempt.value.challenge(record)))
+// The challenge last opened. Its design is taken out first, so that the maker's load isn't played
+// again at each change of aim.
+live kept_design = @challenge_progress.value.design
+live kept_record = Record.of(@kept_design)
+pub live kept_challenge = @kept_record.map(record => @challenge_progress.value.challenge(record))
 
 pub fn last_site() -> Site {
-  last_job = Site.job(@progress.value.job)
+  last_job = Site.job(@job_progress.value.job)
   match @last_tab.value {
     :jobs => last_job
     :yard => @yard
-    :challenge => @kept_challenge else last_job
+    :challenge => :challenge(@kept_challenge else return last_job)
   }
 }
 
 pub fn keep_site(site: Site) {
   match site {
     :job(job) => {
-      @progress.change(it => it.keep_job(job))
+      @job_progress.change(it => it.keep_job(job))
       @last_tab.set(:jobs)
     }
     :yard(_) => @last_tab.set(:yard)
@@ -61,13 +63,13 @@ pub fn keep_site(site: Site) {
   }
 }
 
-pub fn keep_mortar_seconds(seconds: MortarSeconds?) { @mortar.set(seconds) }
+pub fn keep_mortar_seconds(seconds: MortarSeconds?) { @yard_mortar.set(seconds) }
 
 // `shown` is this tab's plan, if it's on that challenge already.
 pub fn keep_challenge(challenge: Challenge, shown: Plan?) {
-  @attempt.change(it => {
-    it.open(challenge.record.design, challenge.mortar_seconds)
-    if shown is some(plan) { it.restore_plan(challenge.record.design, plan) }
+  @challenge_progress.change(it => {
+    it.open(challenge)
+    if shown is some(plan) { it.restore_plan(challenge, plan) }
   })
 
   @last_tab.set(:challenge)
@@ -75,29 +77,29 @@ pub fn keep_challenge(challenge: Challenge, shown: Plan?) {
 
 pub fn plan_for(site: Site) -> Plan {
   match site {
-    :job(job) => @progress.value.plan_for(job)
-    :yard(layout) => @roster.value.plan_for(layout)
-    :challenge(challenge) => @attempt.value.plan_for(challenge.record.design)
+    :job(job) => @job_progress.value.plan_for(job)
+    :yard(layout) => @yard_roster.value.plan_for(layout)
+    :challenge(challenge) => @challenge_progress.value.plan_for(challenge)
   }
 }
 
 // The yard's layout is saved with its plan, so that both come from the same tab.
 pub fn keep_plan(site: Site, plan: Plan) {
   match site {
-    :job(job) => @progress.change(it => it.keep_plan(job, plan))
+    :job(job) => @job_progress.change(it => it.keep_plan(job, plan))
     :yard(layout) => {
-      @layout.set(layout)
-      @roster.set(Roster.of(layout, plan))
+      @yard_layout.set(layout)
+      @yard_roster.set(Roster.of(layout, plan))
     }
-    :challenge(challenge) => @attempt.change(it => it.keep_plan(challenge.record.design, plan))
+    :challenge(challenge) => @challenge_progress.change(it => it.keep_plan(challenge, plan))
   }
 }
 
 pub fn best_on(site: Site) -> Score? {
   match site {
-    :job(job) => @progress.value.best_on(job)
+    :job(job) => @job_progress.value.best_on(job)
     :yard(_) => none
-    :challenge(challenge) => @attempt.value.best_on(challenge.record.design)
+    :challenge(challenge) => @challenge_progress.value.best_on(challenge)
   }
 }
 
@@ -105,11 +107,11 @@ pub fn stars_on(site: Site) -> Int { site.stars(best_on(site) else return 0) els
 
 pub fn keep_score(site: Site, plan: Plan, score: Score) {
   match site {
-    :job(job) => @progress.change(it => it.keep_score(job, score))
+    :job(job) => @job_progress.change(it => it.keep_score(job, score))
     :yard(layout) => {
       made = Record.of(Design { layout, plan }) else return
-      @design.change(it => if made.replaces(Record.of(it)) { it = made.design })
+      @yard_record.change(it => if made.replaces(Record.of(it)) { it = made.design })
     }
-    :challenge(challenge) => @attempt.change(it => it.keep_score(challenge.record.design, score))
+    :challenge(challenge) => @challenge_progress.change(it => it.keep_score(challenge, score))
   }
 }

@@ -114,9 +114,10 @@ test "a save that couldn't all be read is set aside before it's written over" {
 // The belled layout is the yard's and the record's, and the porch's is a challenge that's been won.
 fn new_saves() -> List<(Text, Text)> {
   porch = Design { layout: Layout.starting(), plan: solution(:porch) }
+  challenge = Challenge(Record.of(porch) else panic("it didn't lay twenty"))
   var won = ChallengeProgress()
-  won.open(porch, none)
-  won.keep_score(porch, porch.score())
+  won.open(challenge)
+  won.keep_score(challenge, porch.score())
   [
     ("layout", json.encode(belled())),
     ("roster", json.encode(Roster.of(belled(), belled_plan()))),

@@ -1,6 +1,11 @@
 // What a challenge asks: to lay twenty on a record's layout before the mortar sets.
+//
+// It's made in layers. A Design is a layout with a plan for it. A Record is a design that has been
+// played and has laid twenty, with the time that it took. A Challenge is a record with any time
+// that its maker chose for the mortar. The friend's own plan and best are no part of it, and are
+// saved in a ChallengeProgress.
 import ./arc { ticks_per_second }
-import ./record { Record }
+import ./record { Design, Record }
 
 pub const min_mortar_seconds = 30
 pub const max_mortar_seconds = 120
@@ -23,6 +28,11 @@ pub fn Challenge.of(record: Record, mortar_seconds: MortarSeconds?) -> Challenge
   if mortar_seconds is some(seconds) and seconds < earliest_seconds(record) { return none }
   Challenge { record, mortar_seconds }
 }
+
+// This is what tells challenges apart. The same design with another time is the same challenge.
+pub fn Challenge.design(self) -> read Design { @record.design }
+
+pub fn Challenge.throwers(self) -> Size { @design().layout.stands.size }
 
 pub fn earliest_seconds(record: Record) -> Int { Int(record.ticks).ceil_div(ticks_per_second) }
 

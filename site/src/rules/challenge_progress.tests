@@ -6,24 +6,27 @@ const start = plan_of([(60, 56), (60, 56), (60, 56)], 24)
 const own_plan = plan_of([(31, 32), (33, 34), (35, 36)], 37)
 const own_best = Score { laid: 13, ticks: 2500 }
 
-fn design(strength: Int) -> Design {
-  Design { layout: belled(), plan: belled_plan(osberts_strength: strength) }
+// Each strength makes a different challenge, with 60 s.
+fn made_with(strength: Int) -> Challenge {
+  record = Record.of(Design { layout: belled(), plan: belled_plan(osberts_strength: strength) })
+    else panic("it didn't lay twenty")
+  Challenge.of(record, 60) else panic("it's too early")
 }
 
 fn played() -> ChallengeProgress {
   var progress = ChallengeProgress()
-  progress.open(design(69), 60)
-  progress.keep_plan(design(69), own_plan)
-  progress.keep_score(design(69), own_best)
+  progress.open(made_with(69))
+  progress.keep_plan(made_with(69), own_plan)
+  progress.keep_score(made_with(69), own_best)
   progress
 }
 
 test "the same challenge keeps the plan and the best, and another starts afresh" {
   var progress = played()
-  progress.open(design(69), 60)
+  progress.open(made_with(69))
   expect progress == played()
-  progress.open(design(70), 60)
-  expect progress.plan_for(design(70)) == start and progress.best_on(design(70)) is none
+  progress.open(made_with(70))
+  expect progress.plan_for(made_with(70)) == start and progress.best_on(made_with(70)) is none
 }
 
 test "damage to the player's plan or best loses only that" {
@@ -34,7 +37,7 @@ test "damage to the player's plan or best loses only that" {
     == ChallengeProgress { ..played(), plan: none }
   expect read_challenge_progress(text.replace(`"laid":13`, `"laid":` + bad))
     == ChallengeProgress { ..played(), best: none }
-  expect ChallengeProgress { ..played(), plan: plan_of([(31, 32)], 37) }.plan_for(design(69))
+  expect ChallengeProgress { ..played(), plan: plan_of([(31, 32)], 37) }.plan_for(made_with(69))
     == start
 }
 

@@ -17,11 +17,7 @@ data Sent { design: format.Flat<Design>, mortar_seconds: MortarSeconds? = none }
 Sent is Json { null_is_none = false }
 
 pub fn link_data(challenge: Challenge) -> Text {
-  sent = Sent {
-    design: format.Flat(challenge.record.design),
-    mortar_seconds: challenge.mortar_seconds,
-  }
-
+  sent = Sent { design: format.Flat(challenge.design()), mortar_seconds: challenge.mortar_seconds }
   codec.base64_url(json.encode(sent))
 }
 

@@ -39,7 +39,7 @@ pub fn Site.posts(self) -> List<Post> {
   match self {
     :job(job) => job.posts()
     :yard(layout) => layout.posts()
-    :challenge(challenge) => challenge.record.design.layout.posts()
+    :challenge(challenge) => challenge.design().layout.posts()
   }
 }
 
@@ -47,13 +47,13 @@ pub fn Site.scaffold(self) -> Scaffold {
   match self {
     :job(job) => job.scaffold()
     :yard(layout) => layout.scaffold()
-    :challenge(challenge) => challenge.record.design.layout.scaffold()
+    :challenge(challenge) => challenge.design().layout.scaffold()
   }
 }
 
 // Their mortar may set at different times.
 pub fn Site.is_same_challenge(self, other: Site) -> Bool {
-  self is :challenge(one) and other is :challenge(two) and one.record.design == two.record.design
+  self is :challenge(one) and other is :challenge(two) and one.design() == two.design()
 }
 
 // The yard has no mortar, and so no stars.
