@@ -58,7 +58,23 @@ pub live traces = @load.map(load => Report.of(load.shown, load.shown.now))
 pub live report = @load.map(load => Report.of(load.outcome, load.seen))
 
 pub fn choose(site: Site) {
-  if site == @site { return }
+  if site != @site { go_to(site) }
+}
+
+pub fn open_challenge(challenge: Challenge) {
+  if @site.is_same_challenge(:challenge(challenge)) {
+    saving.keep_challenge_on_show(challenge, @plan)
+  } else {
+    saving.keep_challenge(challenge)
+  }
+
+  // A reload has to come back here, even if it was already on show and another tab has saved a
+  // different site since. `choose` would save nothing then.
+  go_to(:challenge(challenge))
+}
+
+// A challenge keeps its plan and its load when only its time changes.
+fn go_to(site: Site) {
   if not site.is_same_challenge(@site) {
     @plan = saving.plan_for(site)
     @mode = :planning
@@ -67,12 +83,6 @@ pub fn choose(site: Site) {
 
   @site = site
   saving.keep_site(site)
-}
-
-pub fn open_challenge(challenge: Challenge) {
-  is_on_show = @site.is_same_challenge(:challenge(challenge))
-  saving.keep_challenge(challenge, if is_on_show { some(@plan) } else { none })
-  choose(:challenge(challenge))
 }
 
 // The time last opened holds, even if that was in another tab. It makes no difference to a load.

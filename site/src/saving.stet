@@ -65,14 +65,15 @@ pub fn keep_site(site: Site) {
 
 pub fn keep_mortar_seconds(seconds: MortarSeconds?) { @yard_mortar.set(seconds) }
 
-// `shown` is this tab's plan, if it's on that challenge already.
-pub fn keep_challenge(challenge: Challenge, shown: Plan?) {
+pub fn keep_challenge(challenge: Challenge) { @challenge_progress.change(it => it.open(challenge)) }
+
+// This is for a challenge that the tab is already showing. Another tab may have opened a different
+// one since, and so dropped from the save a plan that the player can still see.
+pub fn keep_challenge_on_show(challenge: Challenge, shown: Plan) {
   @challenge_progress.change(it => {
     it.open(challenge)
-    if shown is some(plan) { it.restore_plan(challenge, plan) }
+    it.restore_plan(challenge, shown)
   })
-
-  @last_tab.set(:challenge)
 }
 
 pub fn plan_for(site: Site) -> Plan {
