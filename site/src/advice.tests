@@ -1,10 +1,10 @@
+import ./fixtures/layouts { Sketch, layout_of, played_on, rough_aim }
+import ./fixtures/plans { plan_of, played, solution }
 import ./rules/challenge { Challenge }
 import ./rules/job { Job }
-import ./rules/layouts { Sketch, layout_of, played_on, rough_aim }
 import ./rules/mason { Aim }
 import ./rules/record { Design, Record }
 import ./rules/scaffold { Pace, Plan }
-import ./rules/solutions { plan_of, played, solution }
 
 fn said(job: Job, plan: Plan) -> Text { advice(:job(job), played(job, plan)) }
 

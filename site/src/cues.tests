@@ -1,6 +1,6 @@
+import ./fixtures/plans { plan_of, solution }
 import ./rules/job { Job }
 import ./rules/scaffold { Plan }
-import ./rules/solutions { plan_of, solution }
 
 fn all_heard(take relay: Relay, ticks_a_frame: Int) -> List<Cue> {
   var heard = List<Cue>()

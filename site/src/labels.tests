@@ -1,13 +1,13 @@
 // The proofs are about causes, and the player reads words. So the words are written out again here,
 // and read back from each place where the page shows them.
 import test_tabs { BrowserTab, css, open_tab }
-import ./player { build, enter, give_orders, play }
+import ./fixtures/layouts { layout_of }
+import ./fixtures/plans { plan_of, played, solution }
+import ./fixtures/player { build, enter, give_orders, play }
 import ./rules/cause { Cause }
 import ./rules/job { Job }
-import ./rules/layouts { layout_of }
 import ./rules/report { Report }
 import ./rules/scaffold { Plan }
-import ./rules/solutions { plan_of, played, solution }
 
 with test_tabs
 

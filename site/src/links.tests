@@ -2,14 +2,16 @@ import codec
 import json
 import random
 import test_tabs { BrowserTab, css, open_blank_tab, open_tab }
-import ./player { build, choose, crew, give_orders, go_to_yard, orders, play, set_aim, steps }
+import ./fixtures/layouts { belled, belled_plan }
+import ./fixtures/plans { plan_of, solution }
+import ./fixtures/player {
+  build, choose, crew, give_orders, go_to_yard, orders, play, set_aim, steps,
+}
 import ./rules/challenge { MortarSeconds }
 import ./rules/layout { Layout }
-import ./rules/layouts { belled, belled_plan }
 import ./rules/link { forged }
 import ./rules/record { Design, Record }
 import ./rules/scaffold { Plan }
-import ./rules/solutions { plan_of, solution }
 
 with test_tabs
 

@@ -1,13 +1,13 @@
 // What the page saves, and what it makes of a save that's partly damaged.
 import codec
 import test_tabs { BrowserTab, css, open_blank_tab }
-import ./links { porch_at }
-import ./player {
+import ./fixtures/layouts { belled, belled_plan }
+import ./fixtures/plans as solutions { solution }
+import ./fixtures/player {
   choose, give_orders, go_to_yard, open_quietly, orders, play, set_length, solve, steps,
 }
-import ./rules/layouts { belled, belled_plan }
-import ./rules/saves { Part, junk, whole_save }
-import ./rules/solutions { solution }
+import ./fixtures/saves { Part, junk, whole_save }
+import ./links { porch_at }
 
 with test_tabs
 

@@ -1,6 +1,6 @@
 import test_tabs { css, open_tab }
-import ./player { choose, crew, give_orders, go_to_yard, orders, play }
-import ./rules/solutions { solution }
+import ./fixtures/plans { solution }
+import ./fixtures/player { choose, crew, give_orders, go_to_yard, orders, play }
 
 with test_tabs
 

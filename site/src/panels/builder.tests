@@ -1,10 +1,10 @@
 import test_tabs { BrowserTab, css, open_tab }
-import ../player {
+import ../fixtures/layouts { spire_by_hand, tallest, tallest_plan }
+import ../fixtures/plans { solution }
+import ../fixtures/player {
   build, counts, give_orders, go_to_yard, open_quietly, orders, place, play, set_aim, set_length,
   set_step, steps,
 }
-import ../rules/layouts { spire_by_hand, tallest, tallest_plan }
-import ../rules/solutions { solution }
 
 with test_tabs
 

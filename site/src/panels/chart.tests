@@ -1,7 +1,7 @@
 import test_tabs { css, open_tab, wait }
+import ../fixtures/plans { plan_of }
+import ../fixtures/player { enter, open_quietly, set_aim, solve }
 import ../links { porch_at }
-import ../player { enter, open_quietly, set_aim, solve }
-import ../rules/solutions { plan_of }
 
 with test_tabs
 

@@ -1,7 +1,7 @@
 import test_tabs { BrowserTab, css, open_tab, wait }
-import ../player { build, give_orders, open_quietly, set_aim, solve }
-import ../rules/layouts { layout_of }
-import ../rules/solutions { plan_of }
+import ../fixtures/layouts { layout_of }
+import ../fixtures/plans { plan_of }
+import ../fixtures/player { build, give_orders, open_quietly, set_aim, solve }
 
 with test_tabs
 

@@ -1,5 +1,5 @@
 import test_tabs { css, open_tab, wait }
-import ../player { counts, open_quietly, place, set_aim, solve }
+import ../fixtures/player { counts, open_quietly, place, set_aim, solve }
 
 with test_tabs
 

@@ -1,8 +1,8 @@
 import test_tabs { BrowserTab, css, open_blank_tab, open_tab, wait }
-import ../player { choose, enter, open_quietly, set_aim, solve }
+import ../fixtures/plans { solution }
+import ../fixtures/player { choose, enter, open_quietly, set_aim, solve }
 import ../rules/job { Job }
 import ../rules/scaffold { Plan }
-import ../rules/solutions { solution }
 
 with test_tabs
 

@@ -1,10 +1,10 @@
 import test_tabs { BrowserTab, css, open_tab, wait }
-import ../links { address_of, porch_at }
-import ../player {
+import ../fixtures/layouts { belled, belled_plan, layout_of }
+import ../fixtures/plans { plan_of, solution }
+import ../fixtures/player {
   build, give_orders, go_to_yard, open_quietly, orders, play, set_aim, set_step, steps,
 }
-import ../rules/layouts { belled, belled_plan, layout_of }
-import ../rules/solutions { plan_of, solution }
+import ../links { address_of, porch_at }
 
 with test_tabs
 

@@ -1,5 +1,5 @@
 import test_tabs { open_tab, role, wait }
-import ../player { counts }
+import ../fixtures/player { counts }
 
 test "the sound can be turned off, and stays off" with test_tabs {
   tab = open_tab("/")

@@ -1,5 +1,5 @@
 import test_tabs { css, open_tab, wait }
-import ../player { choose, counts, open_quietly }
+import ../fixtures/player { choose, counts, open_quietly }
 
 with test_tabs
 

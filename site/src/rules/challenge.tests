@@ -1,6 +1,6 @@
+import ../fixtures/plans { plan_of }
 import ./layout { Layout }
 import ./record { Design }
-import ./solutions { plan_of }
 
 fn porch_record(aims: [(Int, Int)]) -> Record {
   Record.of(Design { layout: Layout.starting(), plan: plan_of(aims, 18) })

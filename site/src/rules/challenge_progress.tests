@@ -1,6 +1,6 @@
-import ./layouts { belled, belled_plan }
-import ./saves { junk }
-import ./solutions { plan_of }
+import ../fixtures/layouts { belled, belled_plan }
+import ../fixtures/plans { plan_of }
+import ../fixtures/saves { junk }
 
 const start = plan_of([(60, 56), (60, 56), (60, 56)], 24)
 const own_plan = plan_of([(31, 32), (33, 34), (35, 36)], 37)

@@ -1,6 +1,6 @@
+import ../fixtures/plans { played, solution }
 import ./flight { rehearse }
 import ./score { Score }
-import ./solutions { played, solution }
 import ./throw { longest_flight }
 
 test "every job can be won with three stars" {

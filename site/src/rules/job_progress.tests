@@ -1,5 +1,5 @@
 import json
-import ./saves { Part, junk, whole_save }
+import ../fixtures/saves { Part, junk, whole_save }
 
 test "whatever is saved reads back the same" (
   job: Job,

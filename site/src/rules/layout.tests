@@ -1,10 +1,12 @@
 import json
+import ../fixtures/layouts {
+  belled, belled_plan, layout_of, played_on, spire_by_hand, tallest, tallest_plan,
+}
+import ../fixtures/plans { plan_of, solution }
 import ./cause { Cause }
 import ./job { Job }
-import ./layouts { belled, belled_plan, layout_of, played_on, spire_by_hand, tallest, tallest_plan }
 import ./relay { Relay }
 import ./score { Score }
-import ./solutions { plan_of, solution }
 
 // The numbers of the bricks that were dropped for a cause.
 fn lost_to(relay: Relay, cause: Cause) -> List<Int> {

@@ -1,5 +1,5 @@
-import ./layouts { Sketch, belled, belled_plan, played_on, rough_aim }
-import ./saves { junk }
+import ../fixtures/layouts { Sketch, belled, belled_plan, played_on, rough_aim }
+import ../fixtures/saves { junk }
 import ./scaffold { Pace, Plan }
 import ./score { Score }
 

@@ -2,17 +2,17 @@
 // relay goes a tick at a time, and takes only the jobs' numbers and the bell's path from the rules.
 // So it also checks what the claims share with the code, and the history that the chart draws.
 import ../advice { advice }
+import ../fixtures/layouts { Sketch, layout_of, played_on, rough_aim }
+import ../fixtures/plans { plan_of, played, solution }
 import ./arc { Point }
 import ./cause { Cause }
 import ./crew { Post }
 import ./job { Job }
 import ./layout { HungBell, Timber }
-import ./layouts { Sketch, layout_of, played_on, rough_aim }
 import ./mason { Aim }
 import ./obstacle { Obstacle }
 import ./relay { Relay }
 import ./scaffold { Pace, Plan }
-import ./solutions { plan_of, played, solution }
 
 // A mason had a brick from the tick `from`.
 data Spell { mason: Int, brick: Int, from: Int, let_go: Int, free_at: Int }

@@ -1,5 +1,5 @@
+import ../fixtures/layouts { belled, belled_plan }
 import ./layout { Timber }
-import ./layouts { belled, belled_plan }
 
 fn record_of(layout: Layout, pace: Int) -> Record {
   Record.of(Design { layout, plan: belled_plan(pace: pace) }) else panic("it didn't lay twenty")

@@ -1,7 +1,7 @@
+import ../fixtures/plans { plan_of, played, solution }
 import ./job { Job }
 import ./mason { Aim }
 import ./scaffold { Pace, Plan }
-import ./solutions { plan_of, played, solution }
 
 // Wat throws too gently to last, and the pace is too fast for Osbert.
 const muddle = plan_of([(60, 78), (72, 73), (69, 79)], 20)

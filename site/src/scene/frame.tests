@@ -1,6 +1,6 @@
+import ../fixtures/layouts { Sketch }
 import ../rules/job { Job }
 import ../rules/layout { HungBell, Layout, Timber }
-import ../rules/layouts { Sketch }
 
 fn shows(frame: Frame, x: Int, y: Int) -> Bool {
   frame.left <= F64(x) <= frame.left + frame.width

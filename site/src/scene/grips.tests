@@ -1,5 +1,5 @@
 import test_tabs { BrowserTab, css, open_tab }
-import ../player { go_to_yard, orders, place, steps }
+import ../fixtures/player { go_to_yard, orders, place, steps }
 
 with test_tabs
 

@@ -1,5 +1,5 @@
 import test_tabs { BrowserTab, css, open_tab }
-import ../player { place }
+import ../fixtures/player { place }
 
 with test_tabs
 

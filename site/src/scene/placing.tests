@@ -1,14 +1,14 @@
+import ../fixtures/layouts { Sketch, rough_aim, tallest, tallest_plan }
+import ../fixtures/plans { plan_of, played }
+import ../rules/brick { Pass }
 import ../rules/fall { landing_tick }
 import ../rules/flight { Flight }
 import ../rules/job { Job }
 import ../rules/layout { Layout, Timber }
-import ../rules/layouts { Sketch, rough_aim, tallest, tallest_plan }
 import ../rules/mason { Aim, max_angle, max_strength, min_angle, min_strength }
 import ../rules/playback { Playback }
-import ../rules/brick { Pass }
 import ../rules/scaffold { Pace, Plan }
 import ../rules/throw { Throw }
-import ../rules/solutions { plan_of, played }
 
 test "no two bricks share a place in the wall, and it's built from the bottom up" {
   for later in 1..20 {

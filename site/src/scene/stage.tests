@@ -1,5 +1,5 @@
 import test_tabs { BrowserTab, css, open_tab }
-import ../player { choose, counts, place, set_aim, solve }
+import ../fixtures/player { choose, counts, place, set_aim, solve }
 
 with test_tabs
 
