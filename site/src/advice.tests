@@ -1,12 +1,11 @@
-import ./fixtures/layouts { Sketch, layout_of, played_on, rough_aim }
+import ./fixtures/challenges { challenge_of }
+import ./fixtures/layouts { Sketch, layout_of, rough_aim }
 import ./fixtures/plans { plan_of, played, solution }
-import ./rules/challenge { Challenge }
 import ./rules/job { Job }
 import ./rules/mason { Aim }
-import ./rules/record { Design, Record }
 import ./rules/scaffold { Pace, Plan }
 
-fn said(job: Job, plan: Plan) -> Text { advice(:job(job), played(job, plan)) }
+fn said(job: Job, plan: Plan) -> Text { advice(:job(job), played(job.scaffold(), plan)) }
 
 test "the advice names the mason who is at fault" {
   expect said(:porch, plan_of([(84, 74), (70, 74)], 30))
@@ -37,19 +36,20 @@ test "a late load is told to change its aims if no faster pace lays twenty" {
 }
 
 test "a faster pace counts, though those between drop bricks" {
-  laid =
-    [20, 21, 22, 23].map(pace => played(:belfry, Plan { ..solution(:belfry), pace }).tally().laid)
+  laid = [20, 21, 22, 23].map(
+    pace => played(Job.belfry.scaffold(), Plan { ..solution(:belfry), pace }).tally().laid
+  )
   expect laid[0] == 20 and laid[1..].all(count => count < 20)
   expect said(:belfry, Plan { ..solution(:belfry), pace: 24 }).contains(less_time)
 }
 
 test "a faster pace that takes just as long is no help, and nor is there one past the fastest" {
   layout = layout_of([(:hugh, 340, 350)])
-  record = Record.of(Design { layout, plan: plan_of([(72, 91)], 15) }) else panic("it dropped one")
+  challenge = challenge_of(layout, plan_of([(72, 91)], 15))
   (pace, ticks, words) = each((17, 1781, less_time), (16, 1743, other_aims), (15, 1743, other_aims))
-  relay = played_on(layout, plan_of([(72, 92)], pace))
+  relay = played(layout.scaffold(), plan_of([(72, 92)], pace))
   expect relay.now == ticks
-  expect advice(:challenge(Challenge(record)), relay)
+  expect advice(:challenge(challenge), relay)
     == "The mortar set at 34.48 s, {words} Hob is the slowest, at 1.66 s a brick."
 }
 
@@ -62,7 +62,7 @@ test "a steeper throw is advised only for a brick that's too fast even at its to
 
 test "a brick that hit something is timed from its throw" {
   // At 4.67 m/s across, Agnes's brick needs 9 ticks for the 83 cm to within a radius of the post.
-  relay = played(:transept, plan_of([(67, 76), (45, 66), (70, 83)], 30))
+  relay = played(Job.transept.scaffold(), plan_of([(67, 76), (45, 66), (70, 83)], 30))
   drop = Report.of(relay, relay.now).drops[0]
   expect how_close(drop, :wat, relay.holds) == "It was stopped 0.18 s after the throw."
 }
@@ -75,7 +75,7 @@ test "any load ends, and there's something to say about it and each of its drops
   set_time_limit(120s)
   var aims = copy solution(job).aims
   for (mason, aim) in changes { aims[Int(mason) % aims.size] = aim }
-  relay = played(job, Plan { aims, pace })
+  relay = played(job.scaffold(), Plan { aims, pace })
   expect not advice(:job(job), relay).is_empty()
   for drop in Report.of(relay, relay.now).drops {
     evidence = how_close(drop, job.posts()[drop.pass.catcher()].worker, relay.holds)
@@ -94,7 +94,7 @@ test "there's something to say about any load on any layout, and each of its dro
   layout = sketch.layout()
   var aims = layout.stands.map(stand => rough_aim(stand.step))
   for (mason, aim) in changes { aims[Int(mason) % aims.size] = aim }
-  relay = played_on(layout, Plan { aims, pace })
+  relay = played(layout.scaffold(), Plan { aims, pace })
   expect not advice(:yard(layout), relay).is_empty()
   for drop in Report.of(relay, relay.now).drops {
     evidence = how_close(drop, layout.stands[drop.pass.thrower].worker, relay.holds)

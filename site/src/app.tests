@@ -1,10 +1,10 @@
 import test_tabs { BrowserTab, css, open_tab }
+import ./fixtures/challenges { address_of }
 import ./fixtures/layouts { spire_by_hand }
 import ./fixtures/plans { solution }
 import ./fixtures/player {
   build, choose, counts, crew, go_to_yard, open_quietly, play, set_aim, set_length,
 }
-import ./links { address_of }
 
 with test_tabs
 

@@ -1,9 +1,9 @@
 // What holds of every number field, whatever is typed in it.
 import random
 import test_tabs { css }
+import ./fixtures/challenges { porch_at }
 import ./fixtures/plans { solution }
 import ./fixtures/player { give_orders, go_to_yard, open_quietly, play }
-import ./links { porch_at }
 
 with test_tabs
 

@@ -56,7 +56,7 @@ test "each cause reads the same in the table, the chart, the picture and the adv
   cause = each(Cause.all)
   (job, plan) = mishap(cause)
   (label, color) = wording(cause)
-  relay = played(job, plan)
+  relay = played(job.scaffold(), plan)
   drops = Report.of(relay, relay.now).drops
   expect not drops.is_empty() and drops.all(drop => drop.cause == cause)
 

@@ -2,34 +2,22 @@ import codec
 import json
 import random
 import test_tabs { BrowserTab, css, open_blank_tab, open_tab }
+import ./fixtures/challenges { address_of, belled_at, forged, porch_at }
 import ./fixtures/layouts { belled, belled_plan }
 import ./fixtures/plans { plan_of, solution }
 import ./fixtures/player {
   build, choose, crew, give_orders, go_to_yard, orders, play, set_aim, steps,
 }
-import ./rules/challenge { MortarSeconds }
+import ./fixtures/saves { jobs_key }
 import ./rules/layout { Layout }
-import ./rules/link { forged }
-import ./rules/record { Design, Record }
+import ./rules/record { Design }
 import ./rules/scaffold { Plan }
 
 with test_tabs
 
-const jobs_key = "bricks-up-the-scaffold"
-
 // As the version before the yard wrote it.
 const old_save = `{"job":"porch","plans":{"porch":{"aims":[{"angle":68,"strength":73},`
   + `{"angle":67,"strength":72}],"pace":18}},"bests":{"porch":{"laid":20,"ticks":1944}}}`
-
-pub fn address_of(layout: Layout, plan: Plan, mortar_seconds: MortarSeconds? = none) -> Text {
-  record = Record.of(Design { layout, plan }) else panic("it didn't lay twenty")
-  challenge = Challenge.of(record, mortar_seconds) else panic("it's too early")
-  "/#challenge={link_data(challenge)}"
-}
-
-pub fn porch_at(mortar_seconds: MortarSeconds?) -> Text {
-  address_of(Layout.starting(), solution(:porch), mortar_seconds: mortar_seconds)
-}
 
 fn open_as_friend(address: Str) -> BrowserTab {
   tab = open_blank_tab(browser: "friend")
@@ -53,7 +41,7 @@ fn result_of(tab: BrowserTab, plan: Plan) -> Text {
 }
 
 fn win_belled() -> BrowserTab {
-  tab = open_as_friend(address_of(belled(), belled_plan()))
+  tab = open_as_friend(belled_at(none))
   give_orders(tab, belled_plan())
   _ = play(tab)
   expect challenge_stars(tab) == 3
@@ -69,12 +57,12 @@ test "the link that's copied carries the record, whatever the plan has become si
   set_aim(tab, "Hob", 30, 30)
   tab.click("Copy a challenge")
   link = tab.copied() else panic("nothing was copied")
-  expect link.starts_with("http") and link.ends_with(address_of(belled(), belled_plan()))
+  expect link.starts_with("http") and link.ends_with(belled_at(none))
   expect tab.is_visible("Copied. Send the link to a friend.")
 }
 
 test "a challenge starts from scratch, and its mortar sets at the maker's very tick" {
-  address = address_of(belled(), belled_plan())
+  address = belled_at(none)
   tab = open_as_friend(address)
   expect tab.has_text(css("[aria-selected=true]"), "Challenge") and tab.address() == "/"
   expect crew(tab) == ["Hob", "Maud", "Osbert", "Hugh"] and tab.count(css(".bell")) == 1
@@ -120,7 +108,7 @@ test "a bad link is refused and changes nothing, and a different challenge repla
     expect tab.has_text(css("[aria-selected=true]"), "Porch")
   }
 
-  tab.visit(address_of(Layout.starting(), solution(:porch)))
+  tab.visit(porch_at(none))
   expect crew(tab) == ["Hob", "Agnes", "Hugh"] and orders(tab) == "60° 56% 60° 56% 2.4 s"
   expect challenge_stars(tab) == 0 and tab.count(css(".alert")) == 0
   expect tab.is_visible("Lay all 20 in 38.88 s, before the mortar sets")
@@ -138,7 +126,7 @@ test "a challenge's stars don't count toward the fifteen" {
     ["nave", "transept", "belfry", "spire"].map(job => `"` + job + `":{"laid":20,"ticks":1000}`)
   tab = open_blank_tab()
   tab.store(:local, jobs_key, `{"bests":{` + bests.join(",") + "}}")
-  tab.visit(address_of(Layout.starting(), solution(:porch)))
+  tab.visit(porch_at(none))
   give_orders(tab, solution(:porch))
   _ = play(tab)
   expect tab.count(css("[role=tab] .earned")) == 15
@@ -164,7 +152,7 @@ test "a challenge's best has the most bricks, in the least time, and outlasts a 
 }
 
 test "a tab that's still on the last challenge earns nothing on the new one" {
-  stale = open_as_friend(address_of(belled(), belled_plan()))
+  stale = open_as_friend(belled_at(none))
   fresh = open_tab(address_of(belled(), belled_plan(osberts_strength: 70)), browser: "friend")
   give_orders(stale, belled_plan())
   expect play(stale) == "20 of 20 laid in 56.38 s ★★★"
@@ -176,7 +164,7 @@ test "a tab that's still on the last challenge earns nothing on the new one" {
 test "the yard and a challenge still work when nothing can be saved" {
   tab = open_blank_tab()
   tab.set_storage_full(true)
-  tab.visit(address_of(belled(), belled_plan()))
+  tab.visit(belled_at(none))
   give_orders(tab, belled_plan())
   _ = play(tab)
   go_to_yard(tab)
@@ -239,13 +227,13 @@ test "every tab on a challenge goes by the time last opened, and keeps its load"
   first.visit(porch_at(40))
   expect first.count(css(".outcome .earned")) == 2
   expect sets_at(second, "40.00 s") and challenge_stars(second) == 2
-  second.visit(address_of(belled(), belled_plan(), mortar_seconds: 60))
+  second.visit(belled_at(60))
   expect sets_at(first, "40.00 s") and crew(first) == ["Hob", "Agnes", "Hugh"]
 }
 
 test "another challenge starts afresh, with its own time" {
   tab = get_stuck()
-  tab.visit(address_of(belled(), belled_plan(), mortar_seconds: 60))
+  tab.visit(belled_at(60))
   expect challenge_stars(tab) == 0 and orders(tab) == "60° 56% 60° 56% 60° 56% 2.4 s"
   expect sets_at(tab, "60.00 s")
   expect result_of(tab, belled_plan(osberts_strength: 70)) == "20 of 20 laid in 56.40 s ★★★"
@@ -254,7 +242,7 @@ test "another challenge starts afresh, with its own time" {
 test "a link that brings back the challenge on show keeps that tab's plan" {
   first = open_tab(porch_at(45))
   give_orders(first, Plan { ..solution(:porch), pace: 21 })
-  _ = open_tab(address_of(belled(), belled_plan()))
+  _ = open_tab(belled_at(none))
   first.visit(porch_at(50))
   is_played = each(false, true)
   if is_played { expect play(first) == "20 of 20 laid in 44.58 s ★★★" }
@@ -266,7 +254,7 @@ test "a link that brings back the challenge on show keeps that tab's plan" {
 test "a challenge that another tab brings back starts afresh, until the first tab's next change" {
   first = open_tab(porch_at(45))
   give_orders(first, Plan { ..solution(:porch), pace: 21 })
-  second = open_tab(address_of(belled(), belled_plan()))
+  second = open_tab(belled_at(none))
   second.visit(porch_at(50))
   expect orders(second) == "60° 56% 60° 56% 2.4 s"
   second.reload()
@@ -279,7 +267,7 @@ test "a challenge that another tab brings back starts afresh, until the first ta
 
 test "a plan comes back with its link, but not a best from before, nor over a later plan" {
   first = get_stuck()
-  second = open_tab(old_link, browser: "friend")
+  second = open_tab(belled_at(none), browser: "friend")
   first.visit(porch_at(40))
   second.reload()
   expect orders(second) == "68° 73% 67° 72% 2.1 s" and challenge_stars(second) == 0
@@ -313,7 +301,7 @@ test "whatever two tabs have done, the next visit finds the link last opened, an
     match deed {
       :open_porch => tab.visit(porch_at(45))
       :open_porch_later => tab.visit(porch_at(50))
-      :open_belled => tab.visit(old_link)
+      :open_belled => tab.visit(belled_at(none))
       :nudge => tab.click("Raise Hob's angle")
       :go_to_nave => choose(tab, :nave)
     }
@@ -369,15 +357,15 @@ const old_challenge = `{"design":{"layout":{"stands":[`
 
 test "a save and a link from before chosen times open as they did" {
   tab = open_blank_tab()
-  tab.store(:local, "bricks-up-the-scaffold-challenge", old_challenge)
-  tab.store(:local, "bricks-up-the-scaffold-tab", `"challenge"`)
+  tab.store(:local, "{jobs_key}-challenge", old_challenge)
+  tab.store(:local, "{jobs_key}-tab", `"challenge"`)
   for address in ["/", old_link[..]] {
     tab.visit(address)
     expect sets_at(tab, "56.38 s") and challenge_stars(tab) == 2 and tab.count(css(".alert")) == 0
     expect orders(tab) == "68° 71% 74° 77% 68° 70% 2.6 s"
   }
 
-  tab.visit(address_of(belled(), belled_plan(), mortar_seconds: 60))
+  tab.visit(belled_at(60))
   expect sets_at(tab, "60.00 s") and challenge_stars(tab) == 3
-  expect address_of(belled(), belled_plan()) == old_link
+  expect belled_at(none) == old_link
 }

@@ -1,19 +1,19 @@
 // What the page saves, and what it makes of a save that's partly damaged.
 import codec
 import test_tabs { BrowserTab, css, open_blank_tab }
+import ./fixtures/challenges { challenge_of, porch_at }
 import ./fixtures/layouts { belled, belled_plan }
-import ./fixtures/plans as solutions { solution }
+import ./fixtures/plans { solution }
 import ./fixtures/player {
   choose, give_orders, go_to_yard, open_quietly, orders, play, set_length, solve, steps,
 }
-import ./fixtures/saves { Part, junk, whole_save }
-import ./links { porch_at }
+import ./fixtures/saves { Part, jobs_key, junk, whole_save }
 
 with test_tabs
 
 fn open_with(save: Str) -> BrowserTab {
   tab = open_blank_tab()
-  tab.store(:local, "bricks-up-the-scaffold", save)
+  tab.store(:local, jobs_key, save)
   tab.visit("/")
   tab
 }
@@ -68,9 +68,7 @@ test "each of the eight saves, and a link, is written just so" {
   ]
 
   expect tab.stored_keys(:local).size == 8
-  for (suffix, text) in saves {
-    expect tab.stored(:local, "bricks-up-the-scaffold{suffix}") == text
-  }
+  for (suffix, text) in saves { expect tab.stored(:local, "{jobs_key}{suffix}") == text }
 }
 
 test "a saved pace that's out of range doesn't cost the player their stars" {
@@ -102,8 +100,8 @@ test "the stars outlast the loss of all the plans" {
 
 test "a save that couldn't all be read is set aside before it's written over" {
   (save, key) = each(
-    (whole_save.replace("2500", "-1"), "bricks-up-the-scaffold.replaced"),
-    (whole_save.replace("}}}", ""), "bricks-up-the-scaffold.unread"),
+    (whole_save.replace("2500", "-1"), "{jobs_key}.replaced"),
+    (whole_save.replace("}}}", ""), "{jobs_key}.unread"),
   )
 
   tab = open_with(save)
@@ -113,11 +111,10 @@ test "a save that couldn't all be read is set aside before it's written over" {
 
 // The belled layout is the yard's and the record's, and the porch's is a challenge that's been won.
 fn new_saves() -> List<(Text, Text)> {
-  porch = Design { layout: Layout.starting(), plan: solution(:porch) }
-  challenge = Challenge(Record.of(porch) else panic("it didn't lay twenty"))
+  challenge = challenge_of(Layout.starting(), solution(:porch))
   var won = ChallengeProgress()
   won.open(challenge)
-  won.keep_score(challenge, porch.score())
+  won.keep_score(challenge, challenge.design().score())
   [
     ("layout", json.encode(belled())),
     ("roster", json.encode(Roster.of(belled(), belled_plan()))),
@@ -146,12 +143,12 @@ test "damage to the yard's layout, plan or record, or to the challenge, loses on
     expect name != lost or text.contains(good)
     tab.store(
       :local,
-      "bricks-up-the-scaffold-{name}",
+      "{jobs_key}-{name}",
       if name == lost { text.replace(good, bad) } else { text },
     )
   }
 
-  tab.store(:local, "bricks-up-the-scaffold", whole_save)
+  tab.store(:local, jobs_key, whole_save)
   tab.visit("/")
   expect tab.has_text(
     css("[aria-selected=true]"),
@@ -168,5 +165,5 @@ test "damage to the yard's layout, plan or record, or to the challenge, loses on
     else => "68° 71% 74° 77% 68° 69% 2.6 s"
   }
 
-  expect tab.stored(:local, "bricks-up-the-scaffold") == whole_save
+  expect tab.stored(:local, jobs_key) == whole_save
 }

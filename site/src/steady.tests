@@ -1,8 +1,8 @@
 // No dial, field or button moves in the window because a load's result comes or goes.
 import test_tabs { BrowserTab, css, open_blank_tab, wait }
+import ./fixtures/challenges { address_of }
 import ./fixtures/plans { plan_of, solution }
 import ./fixtures/player { build, enter, give_orders, go_to_yard, orders, solve }
-import ./links { address_of }
 import ./rules/job { Job }
 import ./rules/layout { Layout }
 import ./rules/scaffold { Plan }

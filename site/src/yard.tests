@@ -1,6 +1,7 @@
 import test_tabs { css, open_tab }
 import ./fixtures/plans { solution }
 import ./fixtures/player { choose, crew, give_orders, go_to_yard, orders, play }
+import ./fixtures/saves { jobs_key }
 
 with test_tabs
 
@@ -18,7 +19,7 @@ test "the yard begins as the porch, and has no stars and no mortar" {
   expect not tab.has_text(css(".legend"), "Mortar") and tab.count(css(".earned")) == 0
   tab.click("Add Maud")
   tab.click("Back to my record")
-  expect tab.stored(:local, "bricks-up-the-scaffold") is none
+  expect tab.stored(:local, jobs_key) is none
   choose(tab, :porch)
   expect orders(tab) == "70° 74% 60° 56% 2.4 s"
 }

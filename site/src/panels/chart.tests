@@ -1,7 +1,7 @@
 import test_tabs { css, open_tab, wait }
+import ../fixtures/challenges { porch_at }
 import ../fixtures/plans { plan_of }
 import ../fixtures/player { enter, open_quietly, set_aim, solve }
-import ../links { porch_at }
 
 with test_tabs
 

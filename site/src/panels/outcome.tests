@@ -1,12 +1,11 @@
 import test_tabs { BrowserTab, css, open_blank_tab, open_tab, wait }
 import ../fixtures/plans { solution }
 import ../fixtures/player { choose, enter, open_quietly, set_aim, solve }
+import ../fixtures/saves { jobs_key }
 import ../rules/job { Job }
 import ../rules/scaffold { Plan }
 
 with test_tabs
-
-const saved = "bricks-up-the-scaffold"
 
 fn stars_on(tab: BrowserTab, job: Job) -> Int {
   tab.count(css("[role=tab]:nth-of-type({Int(job) + 1}) .earned"))
@@ -91,7 +90,7 @@ test "two tabs on one job each keep their own plan, and the last to change it is
 test "a saved plan that's damaged or doesn't fit gives way to the starting one" {
   tab = open_blank_tab()
   aims = each(`[]`, `[{"angle":70,"strength":900},{"angle":70,"strength":70}]`, "?")
-  tab.store(:local, saved, `{"plans":{"porch":{"pace":20,"aims":` + aims + "}}}")
+  tab.store(:local, jobs_key, `{"plans":{"porch":{"pace":20,"aims":` + aims + "}}}")
   tab.visit("/")
   expect tab.value("Hob's strength") == "74" and tab.value("Pace") == "24"
 }
@@ -125,7 +124,7 @@ test "what an earlier visit saved is read back" {
   bests = `{"porch":{"laid":20,"ticks":2000},"nave":{"laid":12,"ticks":2500}}`
   tab.store(
     :local,
-    saved,
+    jobs_key,
     `{"job":"nave","plans":{"nave":{"pace":33,"aims":` + aims + `}},"bests":` + bests + "}",
   )
   tab.visit("/")
@@ -153,7 +152,7 @@ test "whichever job is played last, the ending shows just when no job is short o
   })
 
   tab = open_blank_tab()
-  tab.store(:local, saved, `{"bests":{` + bests.join(",") + "}}")
+  tab.store(:local, jobs_key, `{"bests":{` + bests.join(",") + "}}")
   tab.visit("/")
   solve(tab, last)
   if last == short { tab.type("Pace", "40") }

@@ -1,10 +1,11 @@
 import test_tabs { BrowserTab, css, open_tab, wait }
+import ../fixtures/challenges { belled_at, porch_at }
 import ../fixtures/layouts { belled, belled_plan, layout_of }
 import ../fixtures/plans { plan_of, solution }
 import ../fixtures/player {
   build, give_orders, go_to_yard, open_quietly, orders, play, set_aim, set_step, steps,
 }
-import ../links { address_of, porch_at }
+import ../fixtures/saves { jobs_key }
 
 with test_tabs
 
@@ -182,7 +183,7 @@ test "the time outlasts a change of layout, plan and record, and a reload" {
   expect play(tab) == "20 of 20 laid in 56.38 s"
   tab.reload()
   expect tab.value(field) == "60"
-  expect copies(tab, address_of(belled(), belled_plan(), mortar_seconds: 60))
+  expect copies(tab, belled_at(60))
 }
 
 test "a time that's earlier than the record stays in the field, and makes no link" {
@@ -217,7 +218,7 @@ test "a challenge's time and the field leave each other alone" {
 
 test "a damaged time leaves the field empty, and the record as it was" {
   tab = open_with_record()
-  tab.store(:local, "bricks-up-the-scaffold-mortar", each("121", `{`))
+  tab.store(:local, "{jobs_key}-mortar", each("121", `{`))
   tab.reload()
   expect tab.value(field) == "" and record(tab) == "Your record is 38.88 s"
 }

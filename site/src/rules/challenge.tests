@@ -1,11 +1,8 @@
+import ../fixtures/challenges { record_of }
 import ../fixtures/plans { plan_of }
 import ./layout { Layout }
-import ./record { Design }
 
-fn porch_record(aims: [(Int, Int)]) -> Record {
-  Record.of(Design { layout: Layout.starting(), plan: plan_of(aims, 18) })
-    else panic("it didn't lay twenty")
-}
+fn porch_record(aims: [(Int, Int)]) -> Record { record_of(Layout.starting(), plan_of(aims, 18)) }
 
 test "the mortar sets at the chosen time, or else at the record's" {
   record = porch_record([(68, 73), (67, 72)])

@@ -3,20 +3,22 @@ import ./flight { rehearse }
 import ./score { Score }
 import ./throw { longest_flight }
 
+fn stars_for(job: Job, plan: Plan) -> Int { Score.of(played(job.scaffold(), plan)).stars(job) }
+
 test "every job can be won with three stars" {
   job = each(Job.all)
-  expect Score.of(played(job, solution(job))).stars(job) == 3
+  expect stars_for(job, solution(job)) == 3
 }
 
 test "no job is won by its starting plan, or by good throws at its starting pace" {
   job = each(Job.all)
-  expect Score.of(played(job, job.starting_plan())).stars(job) == 0
-  expect Score.of(played(job, Plan { ..solution(job), pace: job.starting_pace })).stars(job) < 3
+  expect stars_for(job, job.starting_plan()) == 0
+  expect stars_for(job, Plan { ..solution(job), pace: job.starting_pace }) < 3
 }
 
 test "the fastest pace jams every job" {
   job = each(Job.all)
-  relay = played(job, Plan { ..solution(job), pace: 15 })
+  relay = played(job.scaffold(), Plan { ..solution(job), pace: 15 })
   expect relay.bricks.any(brick => brick is :dropped(drop) and drop.cause is :turning | :hands_full)
 }
 

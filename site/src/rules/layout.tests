@@ -1,8 +1,6 @@
 import json
-import ../fixtures/layouts {
-  belled, belled_plan, layout_of, played_on, spire_by_hand, tallest, tallest_plan,
-}
-import ../fixtures/plans { plan_of, solution }
+import ../fixtures/layouts { belled, belled_plan, layout_of, spire_by_hand, tallest, tallest_plan }
+import ../fixtures/plans { plan_of, played, solution }
 import ./cause { Cause }
 import ./job { Job }
 import ./relay { Relay }
@@ -18,28 +16,29 @@ fn lost_to(relay: Relay, cause: Cause) -> List<Int> {
 test "the porch and the spire can be built by hand" {
   expect Layout.starting().scaffold() == Job.porch.scaffold()
   expect spire_by_hand().scaffold() == Job.spire.scaffold()
-  expect Score.of(played_on(spire_by_hand(), solution(:spire))) == Score { laid: 20, ticks: 2838 }
+  expect Score.of(played(spire_by_hand().scaffold(), solution(:spire)))
+    == Score { laid: 20, ticks: 2838 }
 }
 
 test "one centimeter more costs Hob his last brick" {
   plan = plan_of([(68, 73)], 20)
-  expect Score.of(played_on(layout_of([(:hugh, 317, 200)]), plan))
+  expect Score.of(played(layout_of([(:hugh, 317, 200)]).scaffold(), plan))
     == Score { laid: 20, ticks: 2043 }
-  farther = played_on(layout_of([(:hugh, 318, 200)]), plan)
+  farther = played(layout_of([(:hugh, 318, 200)]).scaffold(), plan)
   expect farther.tally().laid == 19 and lost_to(farther, :tired) == [20]
 }
 
 test "a bell of any period starts as the spire's does" {
-  hurried = played_on(belled(), belled_plan(pace: 24))
+  hurried = played(belled().scaffold(), belled_plan(pace: 24))
   expect hurried.tally().laid == 11
   expect lost_to(hurried, :struck_bell) == [6, 7, 8, 9, 10, 11, 12, 19, 20]
   (strength, ticks) = each((68, 2819), (69, 2819), (70, 2820))
-  expect Score.of(played_on(belled(), belled_plan(osberts_strength: strength)))
+  expect Score.of(played(belled().scaffold(), belled_plan(osberts_strength: strength)))
     == Score { laid: 20, ticks }
 }
 
 test "the tallest scaffold can be won" {
-  expect Score.of(played_on(tallest(), tallest_plan())) == Score { laid: 20, ticks: 3477 }
+  expect Score.of(played(tallest().scaffold(), tallest_plan())) == Score { laid: 20, ticks: 3477 }
 }
 
 const at_the_limits = `{"stands":[{"worker":"wat","step":{"right":200,"up":0}},`

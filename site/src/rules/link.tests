@@ -1,23 +1,14 @@
-import ../fixtures/layouts { Sketch, belled, belled_plan, played_on, rough_aim }
+import ../fixtures/challenges { challenge_of, forged }
+import ../fixtures/layouts { Sketch, belled, belled_plan, rough_aim }
+import ../fixtures/plans { played }
 import ../fixtures/saves { junk }
 import ./scaffold { Pace, Plan }
 import ./score { Score }
 
-fn belled_record() -> Record {
-  Record.of(Design { layout: belled(), plan: belled_plan() }) else panic("it didn't lay twenty")
-}
-
-// The belled record's link, with one change to what it says.
-pub fn forged(from: Str, to: Str) -> Text {
-  text = json.encode(belled_record().design)
-  expect text.contains(from)
-  codec.base64_url(text.replace(from, to))
-}
-
 fn with_time(time: Str) -> Text { forged(`"plan":`, `"mortar_seconds":` + time + `,"plan":`) }
 
 test "a link carries its record and any chosen time, but no word on how long the record took" {
-  challenge = Challenge.of(belled_record(), each(none, 57, 120)) else panic("it's too early")
+  challenge = challenge_of(belled(), belled_plan(), seconds: each(none, 57, 120))
   expect read_link(link_data(challenge)) == challenge
   expect read_link(forged(`"plan":`, `"ticks":7,"plan":`)).mortar_tick() == 2819
 }
@@ -33,7 +24,7 @@ test "a link whose mortar sets before its own plan finishes is refused" {
 }
 
 test "a link that's cut short anywhere is refused" {
-  data = each(link_data(Challenge(belled_record())), with_time("60"))
+  data = each(link_data(challenge_of(belled(), belled_plan())), with_time("60"))
   for size in 0..data.size { expect read_link(data[..size]) fails Refusal.unreadable }
 }
 
@@ -61,7 +52,7 @@ test "a link for any layout opens just when its plan lays twenty" (sketch: Sketc
   layout = sketch.layout()
   plan = Plan { aims: layout.stands.map(stand => rough_aim(stand.step)), pace }
   data = codec.base64_url(json.encode(Design { layout, plan }))
-  score = Score.of(played_on(layout, plan))
+  score = Score.of(played(layout.scaffold(), plan))
   if score.laid == 20 {
     expect read_link(data).mortar_tick() == score.ticks
   } else {

@@ -2,7 +2,7 @@
 // relay goes a tick at a time, and takes only the jobs' numbers and the bell's path from the rules.
 // So it also checks what the claims share with the code, and the history that the chart draws.
 import ../advice { advice }
-import ../fixtures/layouts { Sketch, layout_of, played_on, rough_aim }
+import ../fixtures/layouts { Sketch, layout_of, rough_aim }
 import ../fixtures/plans { plan_of, played, solution }
 import ./arc { Point }
 import ./cause { Cause }
@@ -185,7 +185,9 @@ fn recorded(relay: Relay) -> History {
 }
 
 // Expects the relay and the model to agree, and returns the causes that the load had.
-fn compare(job: Job, plan: Plan) -> List<Cause> { compare_load(played(job, plan), job.posts()) }
+fn compare(job: Job, plan: Plan) -> List<Cause> {
+  compare_load(played(job.scaffold(), plan), job.posts())
+}
 
 fn compare_load(relay: Relay, posts: [Post]) -> List<Cause> {
   model = modeled(posts, relay.scaffold.obstacles, relay.plan)
@@ -243,7 +245,7 @@ test "any load on any layout goes as the plain version says" (
   layout = sketch.layout()
   var aims = layout.stands.map(stand => rough_aim(stand.step))
   if wild is some((mason, aim)) { aims[Int(mason) % aims.size] = aim }
-  _ = compare_load(played_on(layout, Plan { aims, pace }), layout.posts())
+  _ = compare_load(played(layout.scaffold(), Plan { aims, pace }), layout.posts())
 }
 
 test "a brick that meets a timber and the bell in the same tick has hit the bell" {
@@ -254,7 +256,7 @@ test "a brick that meets a timber and the bell in the same tick has hit the bell
     bell: HungBell { x: 45, y: 135, period: 24 },
   )
 
-  relay = played_on(layout, plan_of([(70, 74)], 24))
+  relay = played(layout.scaffold(), plan_of([(70, 74)], 24))
   expect compare_load(relay, layout.posts()) == List.filled(20, Cause.struck_bell)
 }
 
@@ -286,7 +288,7 @@ test "less time is advised just when a load is late, and a faster pace lays twen
   paces = List.filled_by(26, i => 15 + i)
   from = paces.first_where(pace => twenty_laid_at(job, Plan { aims, pace }) is not none)
   plan = Plan { aims, pace: min(40, (from else 15) + slower % 8) }
-  said = advice(:job(job), played(job, plan))
+  said = advice(:job(job), played(job.scaffold(), plan))
   ticks = twenty_laid_at(job, plan)
   is_late = ticks is some(tick) and tick > job.mortar_seconds * 50
   can_be_sooner = paces[..plan.pace - 15].any(pace => {
@@ -307,7 +309,7 @@ test "a steeper throw is advised just when the first brick that's too fast is ne
       var aims = copy solution(job).aims
       aims[thrower] = Aim { angle, strength }
       plan = Plan { ..solution(job), aims }
-      said = advice(:job(job), played(job, plan))
+      said = advice(:job(job), played(job.scaffold(), plan))
       if not said.contains("too fast") { continue }
 
       endings = modeled(posts, obstacles, plan).endings.filter(it => it.thrower == thrower)

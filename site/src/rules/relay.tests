@@ -1,3 +1,4 @@
+import ../fixtures/plans { played }
 import ./arc { centimeter, decimeter_per_second }
 import ./cause { Cause }
 import ./mason { Aim, Mason, Tiring, TurnTicks }
@@ -18,13 +19,6 @@ fn stairs(turns: [TurnTicks], tiring: Tiring = 1) -> Scaffold {
 }
 
 const good = Aim { angle: 68, strength: 75 }
-
-fn finished(scaffold: Scaffold, aims: List<Aim>, pace: Pace) -> Relay {
-  var relay = Relay(scaffold, Plan { aims, pace })
-  relay.run_to(10_000)
-  expect relay.is_over()
-  relay
-}
 
 fn fates(relay: Relay) -> List<Cause?> {
   relay.bricks.map(brick => if brick is :dropped(drop) { some(drop.cause) } else { none })
@@ -58,29 +52,30 @@ test "one brick's trip keeps to the masons' times" {
 }
 
 test "good throws at an easy pace lay all twenty" {
-  expect finished(stairs([20, 20, 20]), [good, good], 25).tally() == Tally { laid: 20 }
+  expect played(stairs([20, 20, 20]), Plan { aims: [good, good], pace: 25 }).tally()
+    == Tally { laid: 20 }
 }
 
 test "a mason who needs longer than the pace drops every other brick" {
   // The middle mason needs 2.6 s for each, of which 1.8 s is spent holding it.
-  turning = finished(stairs([10, 40, 10]), [good, good], 20)
+  turning = played(stairs([10, 40, 10]), Plan { aims: [good, good], pace: 20 })
   expect fates(turning)
     == List.filled_by(20, i => if i % 2 == 1 { some(Cause.turning) } else { none })
-  full = finished(stairs([10, 50, 10]), [good, good], 16)
+  full = played(stairs([10, 50, 10]), Plan { aims: [good, good], pace: 16 })
   expect fates(full)
     == List.filled_by(20, i => if i % 2 == 1 { some(Cause.hands_full) } else { none })
 }
 
 test "a tiring arm delivers the first bricks and not the last" {
   // The arc's top sinks out of reach, from 2.47 m to under 2 m, at about 90% of the speed.
-  causes = fates(finished(stairs([20, 20], tiring: 10), [good], 30))
+  causes = fates(played(stairs([20, 20], tiring: 10), Plan { aims: [good], pace: 30 }))
   expect causes[..8].all(cause => cause is none)
   expect causes[11..].all(cause => cause == :tired)
 }
 
 test "a mason doesn't tire from bricks that never reached them" {
   // The middle mason gets every other brick, so the last of theirs is their tenth.
-  relay = finished(stairs([10, 40, 10]), [good, good], 20)
+  relay = played(stairs([10, 40, 10]), Plan { aims: [good, good], pace: 20 })
   expect relay.throws == [20, 10, 0]
   last = relay.passes.last_where(pass => pass.thrower == 1) else panic("nothing was thrown")
   expect last.brick == 18 and last.flight.throw.arc == relay.scaffold.masons[1].throw(good, 9)
@@ -100,7 +95,10 @@ test "in any load, a mason's bricks never overlap, and a jam is blamed on what t
     Aim { angle: 68 + nudges.0, strength: 77 + nudges.1 },
     Aim { ..good, strength: 77 + nudges.2 },
   ]
-  relay = finished(stairs([turns.0, turns.1, turns.2], tiring: tiring), aims, pace)
+
+  // These masons may turn far more slowly than any real one.
+  scaffold = stairs([turns.0, turns.1, turns.2], tiring: tiring)
+  relay = played(scaffold, Plan { aims, pace }, within: 10_000)
 
   for mason, turn in [turns.0, turns.1, turns.2] {
     holds = relay.holds.filter(hold => hold.mason == mason)

@@ -7,7 +7,7 @@ import ./scaffold { Pace, Plan }
 const muddle = plan_of([(60, 78), (72, 73), (69, 79)], 20)
 
 test "a report only knows what had happened by its tick" {
-  relay = played(:nave, muddle)
+  relay = played(Job.nave.scaffold(), muddle)
   var earlier = Relay(relay.scaffold, relay.plan)
   for tick in 0..relay.now by 97 {
     earlier.run_to(tick)
@@ -17,7 +17,7 @@ test "a report only knows what had happened by its tick" {
 
 test "a report knows of a lift, a catch and a drop from the very tick that each happens" {
   // Hob lifts the first brick at tick 1, Agnes takes it at 91, and it's lost at 167.
-  relay = played(:porch, Job.porch.starting_plan())
+  relay = played(Job.porch.scaffold(), Job.porch.starting_plan())
   sizes = [0, 1, 90, 91, 166, 167].map(tick => {
     report = Report.of(relay, tick)
     (report.holds.size, report.passes.size, report.drops.size)
@@ -28,7 +28,7 @@ test "a report knows of a lift, a catch and a drop from the very tick that each 
 
 test "the worst link has lost the most, and of equals it's the one that lost the earliest brick" {
   // Agnes loses every brick that she gets, and Hob loses them all from the tenth on.
-  relay = played(:porch, plan_of([(70, 68), (60, 56)], 24))
+  relay = played(Job.porch.scaffold(), plan_of([(70, 68), (60, 56)], 24))
   drops = Report.of(relay, relay.now).drops
   expect drops.map(drop => Int(drop.pass.thrower)) == List.filled(9, 1) + List.filled(11, 0)
   worst = [9, 17, 18, 19, 20].map(
@@ -40,7 +40,7 @@ test "the worst link has lost the most, and of equals it's the one that lost the
 test "a link's troubles add up to its drops, on any job" (job: Job, pace: Pace, aim: Aim) {
   var aims = copy solution(job).aims
   aims[1] = aim
-  relay = played(job, Plan { aims, pace })
+  relay = played(job.scaffold(), Plan { aims, pace })
   report = Report.of(relay, relay.now)
   expect report.drops.size == relay.tally().dropped
   for thrower in 0..aims.size {
@@ -50,7 +50,7 @@ test "a link's troubles add up to its drops, on any job" (job: Job, pace: Pace, 
 }
 
 test "every drop is in one trouble, and the commonest comes first" {
-  relay = played(:nave, muddle)
+  relay = played(Job.nave.scaffold(), muddle)
   report = Report.of(relay, relay.now)
   expect report.worst_link() == 1
     and report.troubles(0).is_empty()
@@ -61,6 +61,6 @@ test "every drop is in one trouble, and the commonest comes first" {
 }
 
 test "a clean load has no worst link" {
-  relay = played(:nave, solution(:nave))
+  relay = played(Job.nave.scaffold(), solution(:nave))
   expect Report.of(relay, relay.now).worst_link() is none
 }

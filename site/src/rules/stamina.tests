@@ -1,7 +1,7 @@
 import ../fixtures/layouts { layout_of }
 import ./crew { Worker }
 import ./flight { rehearse }
-import ./layout { HungBell, Layout, Step, Timber }
+import ./layout { HungBell, Layout, Timber }
 
 fn can_last(layout: Layout, thrower: Int) -> Bool {
   scaffold = layout.scaffold()

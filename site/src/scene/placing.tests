@@ -21,14 +21,15 @@ test "no two bricks share a place in the wall, and it's built from the bottom up
 
 test "a dropped brick falls, and so keeps its label, until it reaches the ground" {
   // The first is lost at tick 167, at the top of its arc, 4.65 m up. That's a fall of 48.4 ticks.
-  :dropped(drop) = played(:porch, Job.porch.starting_plan()).bricks[0] else panic("it was laid")
+  :dropped(drop) =
+    played(Job.porch.scaffold(), Job.porch.starting_plan()).bricks[0] else panic("it was laid")
   (spot, has_landed) = debris(drop, 215.0)
   expect not has_landed and -brick_height < spot.y < 0.0
   expect debris(drop, 216.0).1
 }
 
 test "every brick that Hob throws past Agnes on the transept lands on his side of the post" {
-  relay = played(:transept, plan_of([(60, 85), (68, 66), (70, 83)], 24))
+  relay = played(Job.transept.scaffold(), plan_of([(60, 85), (68, 66), (70, 83)], 24))
   for brick in relay.bricks {
     :dropped(drop) = brick else panic("it was laid")
     (spot, has_landed) = debris(drop, F64(relay.now + 100))
