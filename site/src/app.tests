@@ -2,9 +2,7 @@ import test_tabs { BrowserTab, css, open_tab }
 import ./fixtures/challenges { address_of }
 import ./fixtures/layouts { spire_by_hand }
 import ./fixtures/plans { solution }
-import ./fixtures/player {
-  build, choose, counts, crew, go_to_yard, open_quietly, play, set_aim, set_length,
-}
+import ./fixtures/player { build, choose, counts, crew, open_quietly, play, set_aim, set_number }
 
 with test_tabs
 
@@ -80,7 +78,7 @@ fn open_full_yard_on_a_laptop() -> BrowserTab {
 }
 
 // Scrolls the page until the target is this far from the top of the window, or as near as it goes.
-fn scroll_to(tab: BrowserTab, target: Str, y: F64) {
+fn scroll_until_at(tab: BrowserTab, target: Str, y: F64) {
   tab.scroll_by(css("html"), 0.0, tab.bounding_box(target).y - y)
 }
 
@@ -94,14 +92,14 @@ test "on a laptop, a full yard's picture is in view wherever a mason's sliders a
   tab = open_full_yard_on_a_laptop()
   if each(false, true) {
     // With a timber in the sky, the load's result takes up room under the picture.
-    set_length(tab, "Timber 3 right", 0)
-    set_length(tab, "Timber 3 up", 1300)
+    set_number(tab, "Timber 3 right", 0)
+    set_number(tab, "Timber 3 up", 1300)
     tab.click("Skip to the end")
   }
 
   for name in crew(tab)[..5] {
     for y in [740.0, 2.0] {
-      scroll_to(tab, "{name}'s strength", y)
+      scroll_until_at(tab, "{name}'s strength", y)
       expect is_in_window(tab, "{name}'s strength")
       for part in [".site", ".arc", ".ring"] { expect is_in_window(tab, css(part)) }
     }
@@ -112,7 +110,7 @@ test "on a laptop, a full yard's picture covers neither the chart nor the table"
   tab = open_full_yard_on_a_laptop()
   tab.click("Skip to the end")
   for part in ["figure", ".drops thead", ".drops tbody tr:last-child"] {
-    scroll_to(tab, css(part), 2.0)
+    scroll_until_at(tab, css(part), 2.0)
     expect is_in_window(tab, css(part))
     expect not tab.bounding_box(css(".site")).overlaps(tab.bounding_box(css(".report")))
   }
@@ -136,7 +134,7 @@ test "the bricks total twenty whatever the player presses in the yard" {
   tab = open_quietly()
   tab.set_frame_rate(4)
   for _ in 0..15 {
-    go_to_yard(tab)
+    choose(tab, :yard)
     tab.run_random_steps(8)
     expect counts(tab).sum() == 20 and tab.count(css(".brick")) == 20
   }

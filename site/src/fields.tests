@@ -3,7 +3,7 @@ import random
 import test_tabs { css }
 import ./fixtures/challenges { porch_at }
 import ./fixtures/plans { solution }
-import ./fixtures/player { give_orders, go_to_yard, open_quietly, play }
+import ./fixtures/player { give_orders, open_yard, play }
 
 with test_tabs
 
@@ -12,8 +12,7 @@ const fractions: List<Text> = [".0", ".00", ".000", ".4", ".499", ".5", ".500", 
 test "every number field rounds halves up, stops at its limits, and shows what it has kept" {
   set_time_limit(120s)
   var draws = random.new(u64(each(0..3)))
-  tab = open_quietly()
-  go_to_yard(tab)
+  tab = open_yard()
   tab.click("Add a timber")
   tab.click("Add the bell")
   names = [
@@ -42,9 +41,7 @@ test "every number field rounds halves up, stops at its limits, and shows what i
 
 test "whatever is typed as the mortar's time, a link carries what the field then shows" {
   set_time_limit(120s)
-  tab = open_quietly()
-  tab.resize(1366, 768)
-  go_to_yard(tab)
+  tab = open_yard(window: (1366, 768))
   give_orders(tab, solution(:porch))
   _ = play(tab)
   odd: List<Text> = ["", "45.", "4.5e1", "1e30", "045", "+45", "45,5", "-", "4e", ".", "45.5.5"]

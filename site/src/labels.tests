@@ -3,7 +3,7 @@
 import test_tabs { BrowserTab, css, open_tab }
 import ./fixtures/layouts { layout_of }
 import ./fixtures/plans { plan_of, played, solution }
-import ./fixtures/player { build, enter, give_orders, play }
+import ./fixtures/player { after_load, build, drop_rows, give_orders, play }
 import ./rules/cause { Cause }
 import ./rules/job { Job }
 import ./rules/report { Report }
@@ -60,9 +60,7 @@ test "each cause reads the same in the table, the chart, the picture and the adv
   drops = Report.of(relay, relay.now).drops
   expect not drops.is_empty() and drops.all(drop => drop.cause == cause)
 
-  tab = open_tab("/")
-  enter(tab, job, plan)
-  tab.click("Skip to the end")
+  tab = after_load(job, plan)
   expect tab.texts(css(".drops b.{color}")) == drops.map(_ => Text(label))
   expect tab.texts(css(".trouble.{color}")) == ["{label} ×{drops.size}"]
   expect tab.texts(css(".total.{color}")) == ["{label} ×{drops.size}"]
@@ -76,11 +74,8 @@ test "each cause reads the same in the table, the chart, the picture and the adv
 
 test "in a load with two causes, each brick keeps its own" {
   // Osbert misses every other brick, until Wat is too tired to reach him with the last two.
-  tab = open_tab("/")
-  enter(tab, :nave, plan_of([(60, 78), (72, 73), (69, 79)], 20))
-  tab.click("Skip to the end")
-  expect tab.texts(css(".drops tbody td:nth-child(1)"))
-    == [2, 4, 6, 8, 10, 12, 14, 16, 18, 19, 20].map(number => "No. {number}")
+  tab = after_load(:nave, plan_of([(60, 78), (72, 73), (69, 79)], 20))
+  expect drop_rows(tab).map(row => row.brick) == [2, 4, 6, 8, 10, 12, 14, 16, 18, 19, 20]
   expect tab.texts(css(".drops b"))
     == List.filled(9, Text("Still turning")) + List.filled(2, Text("Thrower tired"))
   expect tab.texts(css(".trouble")) == ["Still turning ×9", "Thrower tired ×2"]
@@ -94,9 +89,7 @@ test "in a load with two causes, each brick keeps its own" {
 
 test "a miss is put down to tiring once the aim has delivered, though a fresh arm's was too fast" {
   // Wat's first three are too fast for Osbert, the next four are caught, and the rest sink away.
-  tab = open_tab("/")
-  enter(tab, :nave, plan_of([(60, 78), (69, 68), (69, 79)], 30))
-  tab.click("Skip to the end")
+  tab = after_load(:nave, plan_of([(60, 78), (69, 68), (69, 79)], 30))
   expect tab.texts(css(".outcome h2"))[0].starts_with("4 of 20 laid")
   expect tab.texts(css(".trouble")) == ["Thrower tired ×13", "Too fast ×3"]
   expect tab.has_text(
@@ -107,42 +100,22 @@ test "a miss is put down to tiring once the aim has delivered, though a fresh ar
 
 test "a miss is put down to tiring even if a fresh arm's throw would have met the bell" {
   // Agnes's thirteenth brick passes under the bell, and misses just as her tenth and fourteenth do.
-  tab = open_tab("/")
-  enter(tab, :belfry, plan_of([(67, 75), (64, 68), (76, 85), (69, 71)], 25))
-  tab.click("Skip to the end")
+  tab = after_load(:belfry, plan_of([(67, 75), (64, 68), (76, 85), (69, 71)], 25))
   expect tab.texts(css(".trouble")) == ["Hit the bell ×10", "Thrower tired ×8"]
-}
-
-fn after_load(job: Job, plan: Plan) -> BrowserTab {
-  tab = open_tab("/")
-  enter(tab, job, plan)
-  tab.click("Skip to the end")
-  tab
-}
-
-// One column of the table, counting from 1.
-fn column(tab: BrowserTab, number: Int) -> List<Text> {
-  tab.texts(css(".drops tbody td:nth-child({number})"))
 }
 
 // The numbers of the bricks that have a label in the table.
 fn labeled(tab: BrowserTab, label: Str) -> List<Int> {
-  causes = column(tab, 4)
-  var numbers = List<Int>()
-  for i, brick in column(tab, 1) {
-    number = brick.strip_prefix("No. ")?.to_int() else panic("it has no number")
-    if causes[i] == label { numbers.push(number) }
-  }
-
-  numbers
+  drop_rows(tab).filter(row => row.cause == label).map(row => row.brick)
 }
 
 test "a worn-out aim that goes by too fast is put down to tiring" {
   tab = after_load(:nave, plan_of([(60, 78), (72, 75), (77, 80)], 28))
   expect tab.texts(css(".outcome h2"))[0].starts_with("16 of 20 laid in 59.9 s")
   expect labeled(tab, "Thrower tired") == [17, 18, 19, 20]
-  expect column(tab, 3) == List.filled(4, Text("Osbert to Hugh"))
-  expect column(tab, 5)[0] == "It was 4.8% weaker. It went by at 3.0 m/s, and Hugh takes 2.9."
+  expect drop_rows(tab).map(row => row.throw) == List.filled(4, Text("Osbert to Hugh"))
+  expect drop_rows(tab)[0].how_close
+    == "It was 4.8% weaker. It went by at 3.0 m/s, and Hugh takes 2.9."
   expect tab.texts(css(".trouble.fault-tiring")) == ["Thrower tired ×4"]
   expect tab.texts(css(".total.fault-tiring")) == ["Thrower tired ×4"]
   for mark in [".drops b", ".drop", ".lost"] { expect tab.count(css("{mark}.fault-tiring")) == 4 }
@@ -158,7 +131,7 @@ test "a throw that sinks into a post is put down to tiring once no later one wou
   expect labeled(tab, "Thrower tired") == [17, 18, 19, 20]
 
   // Agnes loses 0.4% a throw.
-  expect column(tab, 5)[4..]
+  expect drop_rows(tab)[4..].map(row => row.how_close)
     == ["6.4", "6.8", "7.2", "7.6"].map(share => "It was {share}% weaker, and hit a beam.")
   expect tab.texts(css(".trouble.fault-hazard")) == ["Hit a beam ×4"]
   expect tab.texts(css(".trouble.fault-tiring")) == ["Thrower tired ×4"]

@@ -6,7 +6,7 @@ import ./fixtures/challenges { address_of, belled_at, forged, porch_at }
 import ./fixtures/layouts { belled, belled_plan }
 import ./fixtures/plans { plan_of, solution }
 import ./fixtures/player {
-  build, choose, crew, give_orders, go_to_yard, orders, play, set_aim, steps,
+  build, choose, crew, give_orders, orders, play, set_aim, stars_shown, steps,
 }
 import ./fixtures/saves { jobs_key }
 import ./rules/layout { Layout }
@@ -26,8 +26,6 @@ fn open_as_friend(address: Str) -> BrowserTab {
   tab
 }
 
-fn challenge_stars(tab: BrowserTab) -> Int { tab.count(css("[role=tab]:nth-of-type(7) .earned")) }
-
 // The goals and the chart both say so.
 fn sets_at(tab: BrowserTab, time: Str) -> Bool {
   tab.is_visible("Lay all 20 in {time}, before the mortar sets")
@@ -44,7 +42,7 @@ fn win_belled() -> BrowserTab {
   tab = open_as_friend(belled_at(none))
   give_orders(tab, belled_plan())
   _ = play(tab)
-  expect challenge_stars(tab) == 3
+  expect stars_shown(tab, :challenge) == 3
   tab
 }
 
@@ -74,7 +72,8 @@ test "a challenge starts from scratch, and its mortar sets at the maker's very t
 
   give_orders(tab, belled_plan(osberts_strength: 70))
   expect play(tab) == "20 of 20 laid in 56.40 s ★★★" and tab.count(css(".outcome .earned")) == 2
-  expect tab.has_text(css(".outcome"), "The mortar set at 56.38 s,") and challenge_stars(tab) == 2
+  expect tab.has_text(css(".outcome"), "The mortar set at 56.38 s,")
+    and stars_shown(tab, :challenge) == 2
   set_aim(tab, "Osbert", 68, 69)
   expect play(tab) == "20 of 20 laid in 56.38 s ★★★" and tab.count(css(".outcome .earned")) == 3
   expect tab.stored(:local, jobs_key) == old_save
@@ -82,13 +81,13 @@ test "a challenge starts from scratch, and its mortar sets at the maker's very t
   choose(tab, :porch)
   expect orders(tab) == "68° 73% 67° 72% 1.8 s"
     and tab.count(css("[aria-selected=true] .earned")) == 3
-  go_to_yard(tab)
+  choose(tab, :yard)
   expect steps(tab) == "Agnes 280/220, Hugh 270/220" and orders(tab) == "70° 74% 60° 56% 2.4 s"
   expect tab.is_visible("No record yet")
 
   tab.visit(address)
   tab.reload()
-  expect challenge_stars(tab) == 3 and orders(tab) == "68° 71% 74° 77% 68° 69% 2.6 s"
+  expect stars_shown(tab, :challenge) == 3 and orders(tab) == "68° 71% 74° 77% 68° 69% 2.6 s"
   expect tab.is_visible("Your best is 20 laid in 56.38 s.")
 }
 
@@ -104,13 +103,13 @@ test "a bad link is refused and changes nothing, and a different challenge repla
     ("%ff%", "can't be read"),
   ] {
     tab.visit("/#challenge={data}")
-    expect tab.has_text(css("[role=alert]"), reason) and challenge_stars(tab) == 3
+    expect tab.has_text(css("[role=alert]"), reason) and stars_shown(tab, :challenge) == 3
     expect tab.has_text(css("[aria-selected=true]"), "Porch")
   }
 
   tab.visit(porch_at(none))
   expect crew(tab) == ["Hob", "Agnes", "Hugh"] and orders(tab) == "60° 56% 60° 56% 2.4 s"
-  expect challenge_stars(tab) == 0 and tab.count(css(".alert")) == 0
+  expect stars_shown(tab, :challenge) == 0 and tab.count(css(".alert")) == 0
   expect tab.is_visible("Lay all 20 in 38.88 s, before the mortar sets")
 }
 
@@ -144,7 +143,7 @@ test "a challenge's best has the most bricks, in the least time, and outlasts a 
   ] {
     give_orders(tab, plan_of([hobs_aim, (67, 72)], 24))
     _ = play(tab)
-    expect tab.texts(css(".best")) == [best] and challenge_stars(tab) == stars
+    expect tab.texts(css(".best")) == [best] and stars_shown(tab, :challenge) == stars
   }
 
   tab.reload()
@@ -157,7 +156,7 @@ test "a tab that's still on the last challenge earns nothing on the new one" {
   give_orders(stale, belled_plan())
   expect play(stale) == "20 of 20 laid in 56.38 s ★★★"
   fresh.reload()
-  expect challenge_stars(fresh) == 0 and orders(fresh) == "60° 56% 60° 56% 60° 56% 2.4 s"
+  expect stars_shown(fresh, :challenge) == 0 and orders(fresh) == "60° 56% 60° 56% 60° 56% 2.4 s"
   expect fresh.is_visible("Lay all 20 in 56.40 s, before the mortar sets")
 }
 
@@ -167,10 +166,10 @@ test "the yard and a challenge still work when nothing can be saved" {
   tab.visit(belled_at(none))
   give_orders(tab, belled_plan())
   _ = play(tab)
-  go_to_yard(tab)
+  choose(tab, :yard)
   give_orders(tab, solution(:porch))
   _ = play(tab)
-  expect challenge_stars(tab) == 3 and not tab.is_disabled("Copy a challenge")
+  expect stars_shown(tab, :challenge) == 3 and not tab.is_disabled("Copy a challenge")
 }
 
 test "with no time chosen, the friend has to match the maker's" {
@@ -203,7 +202,7 @@ test "another time keeps the plan and the best, whose stars are counted again, u
   ] {
     tab.visit(address)
     for _ in 0..2 {
-      expect sets_at(tab, time) and challenge_stars(tab) == stars
+      expect sets_at(tab, time) and stars_shown(tab, :challenge) == stars
       expect orders(tab) == "68° 73% 67° 72% 2.1 s"
       expect tab.is_visible("Your best is 20 laid in 44.58 s.")
       tab.reload()
@@ -216,7 +215,7 @@ test "another time keeps the plan and the best, whose stars are counted again, u
 test "every tab on a challenge goes by the time last opened, and keeps its load" {
   first = get_stuck()
   second = open_tab(porch_at(45), browser: "friend")
-  expect sets_at(first, "45.00 s") and challenge_stars(first) == 3
+  expect sets_at(first, "45.00 s") and stars_shown(first, :challenge) == 3
   expect first.count(css(".outcome .earned")) == 3
 
   // What the first tab saves doesn't bring back the time that it opened.
@@ -226,7 +225,7 @@ test "every tab on a challenge goes by the time last opened, and keeps its load"
 
   first.visit(porch_at(40))
   expect first.count(css(".outcome .earned")) == 2
-  expect sets_at(second, "40.00 s") and challenge_stars(second) == 2
+  expect sets_at(second, "40.00 s") and stars_shown(second, :challenge) == 2
   second.visit(belled_at(60))
   expect sets_at(first, "40.00 s") and crew(first) == ["Hob", "Agnes", "Hugh"]
 }
@@ -234,7 +233,7 @@ test "every tab on a challenge goes by the time last opened, and keeps its load"
 test "another challenge starts afresh, with its own time" {
   tab = get_stuck()
   tab.visit(belled_at(60))
-  expect challenge_stars(tab) == 0 and orders(tab) == "60° 56% 60° 56% 60° 56% 2.4 s"
+  expect stars_shown(tab, :challenge) == 0 and orders(tab) == "60° 56% 60° 56% 60° 56% 2.4 s"
   expect sets_at(tab, "60.00 s")
   expect result_of(tab, belled_plan(osberts_strength: 70)) == "20 of 20 laid in 56.40 s ★★★"
 }
@@ -248,7 +247,7 @@ test "a link that brings back the challenge on show keeps that tab's plan" {
   if is_played { expect play(first) == "20 of 20 laid in 44.58 s ★★★" }
   first.reload()
   expect orders(first) == "68° 73% 67° 72% 2.1 s" and sets_at(first, "50.00 s")
-  expect challenge_stars(first) == if is_played { 3 } else { 0 }
+  expect stars_shown(first, :challenge) == if is_played { 3 } else { 0 }
 }
 
 test "a challenge that another tab brings back starts afresh, until the first tab's next change" {
@@ -270,7 +269,7 @@ test "a plan comes back with its link, but not a best from before, nor over a la
   second = open_tab(belled_at(none), browser: "friend")
   first.visit(porch_at(40))
   second.reload()
-  expect orders(second) == "68° 73% 67° 72% 2.1 s" and challenge_stars(second) == 0
+  expect orders(second) == "68° 73% 67° 72% 2.1 s" and stars_shown(second, :challenge) == 0
 
   second.click("Raise Pace")
   first.visit(porch_at(45))
@@ -361,11 +360,13 @@ test "a save and a link from before chosen times open as they did" {
   tab.store(:local, "{jobs_key}-tab", `"challenge"`)
   for address in ["/", old_link[..]] {
     tab.visit(address)
-    expect sets_at(tab, "56.38 s") and challenge_stars(tab) == 2 and tab.count(css(".alert")) == 0
+    expect sets_at(tab, "56.38 s")
+      and stars_shown(tab, :challenge) == 2
+      and tab.count(css(".alert")) == 0
     expect orders(tab) == "68° 71% 74° 77% 68° 70% 2.6 s"
   }
 
   tab.visit(belled_at(60))
-  expect sets_at(tab, "60.00 s") and challenge_stars(tab) == 3
+  expect sets_at(tab, "60.00 s") and stars_shown(tab, :challenge) == 3
   expect belled_at(none) == old_link
 }

@@ -5,7 +5,7 @@ import ./fixtures/challenges { challenge_of, porch_at }
 import ./fixtures/layouts { belled, belled_plan }
 import ./fixtures/plans { solution }
 import ./fixtures/player {
-  choose, give_orders, go_to_yard, open_quietly, orders, play, set_length, solve, steps,
+  choose, give_orders, open_quietly, orders, play, set_number, solve, stars_shown, steps,
 }
 import ./fixtures/saves { Part, jobs_key, junk, whole_save }
 
@@ -29,10 +29,10 @@ test "each of the eight saves, and a link, is written just so" {
   tab = open_quietly()
   solve(tab, :porch)
   _ = play(tab)
-  go_to_yard(tab)
+  choose(tab, :yard)
   give_orders(tab, solution(:porch))
   _ = play(tab)
-  set_length(tab, "Mortar sets at", 60)
+  set_number(tab, "Mortar sets at", 60)
   tab.click("Copy a challenge")
   data = codec.base64_url("\{" + porch_design + `,"mortar_seconds":60}`)
   expect tab.copied() == "https://page.test/#challenge={data}"
@@ -154,9 +154,8 @@ test "damage to the yard's layout, plan or record, or to the challenge, loses on
     css("[aria-selected=true]"),
     if lost is "challenge" | "tab" { "Belfry" } else { "Challenge" },
   )
-  expect tab.count(css("[role=tab]:nth-of-type(7) .earned"))
-    == if lost == "challenge" { 0 } else { 3 }
-  go_to_yard(tab)
+  expect stars_shown(tab, :challenge) == if lost == "challenge" { 0 } else { 3 }
+  choose(tab, :yard)
   expect tab.has_text(css(".record"), if lost == "record" { "No record yet" } else { "56.38 s" })
   expect steps(tab).starts_with(if lost == "layout" { "Agnes 280/220," } else { "Maud 260/200," })
   expect orders(tab) == match lost {

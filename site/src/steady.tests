@@ -2,7 +2,7 @@
 import test_tabs { BrowserTab, css, open_blank_tab, wait }
 import ./fixtures/challenges { address_of }
 import ./fixtures/plans { plan_of, solution }
-import ./fixtures/player { build, enter, give_orders, go_to_yard, orders, solve }
+import ./fixtures/player { build, choose, give_orders, orders, solve }
 import ./rules/job { Job }
 import ./rules/layout { Layout }
 import ./rules/scaffold { Plan }
@@ -60,7 +60,7 @@ test "one click takes a step that's been typed, and starts or skips the load" {
   set_time_limit(120s)
   (width, height, has_timber) = each((1366, 768, true), (390, 750, true), (390, 750, false))
   tab = open_at(width, height)
-  go_to_yard(tab)
+  choose(tab, :yard)
   if has_timber { tab.click("Add a timber") }
   tab.click("Skip to the end")
   expect tab.texts(css(".outcome h2")) == ["0 of 20 laid in 48.92 s"]
@@ -100,8 +100,11 @@ type Scene = job | plain_yard | record_yard | challenge
 // In the last two, a timber is in the corner of the sky where the result could lie.
 fn set_scene(tab: BrowserTab, scene: Scene) {
   match scene {
-    :job => enter(tab, :belfry, Plan { ..solution(:belfry), pace: 25 })
-    :plain_yard => go_to_yard(tab)
+    :job => {
+      choose(tab, :belfry)
+      give_orders(tab, Plan { ..solution(:belfry), pace: 25 })
+    }
+    :plain_yard => choose(tab, :yard)
     :record_yard => {
       build(tab, timbered())
       give_orders(tab, solution(:porch))
@@ -169,7 +172,7 @@ test "the longest results show whole, and hide no throw" {
 test "the room for the result takes nothing from the picture, and they fit the window together" {
   (width, height, picture) = each((390, 750, (368.0, 294.0)), (1366, 768, (968.0, 496.0)))
   tab = open_at(width, height)
-  go_to_yard(tab)
+  choose(tab, :yard)
   tab.click("Skip to the end")
   stage = tab.bounding_box(css("#stage"))
   expect (stage.width.round(), stage.height.round()) == picture
@@ -179,7 +182,7 @@ test "the room for the result takes nothing from the picture, and they fit the w
 
 test "a step that leaves no lasting aim moves no control, so the next click lands" {
   tab = open_at(1366, 768)
-  go_to_yard(tab)
+  choose(tab, :yard)
   before = tab.bounding_boxes(css(controls))
   tab.type("Hugh's step up", "0.5")
   tab.press("enter")

@@ -1,6 +1,6 @@
 import test_tabs { css, open_tab }
 import ./fixtures/plans { solution }
-import ./fixtures/player { choose, crew, give_orders, go_to_yard, orders, play }
+import ./fixtures/player { choose, crew, give_orders, orders, play }
 import ./fixtures/saves { jobs_key }
 
 with test_tabs
@@ -9,7 +9,7 @@ test "the yard begins as the porch, and has no stars and no mortar" {
   tab = open_tab("/")
   expect tab.count(css(".goals")) == 1 and tab.count(css(".mortar")) == 1
   expect tab.has_text(css(".legend"), "Mortar")
-  go_to_yard(tab)
+  choose(tab, :yard)
   expect crew(tab) == ["Hob", "Agnes", "Hugh"] and orders(tab) == "70° 74% 60° 56% 2.4 s"
   give_orders(tab, solution(:porch))
   expect play(tab) == "20 of 20 laid in 38.88 s"
@@ -26,7 +26,7 @@ test "the yard begins as the porch, and has no stars and no mortar" {
 
 test "a reload comes back to the yard and its plan, or to a job that was chosen since" {
   tab = open_tab("/")
-  go_to_yard(tab)
+  choose(tab, :yard)
   give_orders(tab, solution(:porch))
   tab.reload()
   expect tab.texts(css("[aria-selected=true]")) == ["Yard"]

@@ -1,18 +1,12 @@
-import test_tabs { BrowserTab, css, open_tab }
+import test_tabs { css, open_tab }
 import ../fixtures/layouts { spire_by_hand, tallest, tallest_plan }
 import ../fixtures/plans { solution }
 import ../fixtures/player {
-  build, counts, give_orders, go_to_yard, open_quietly, orders, place, play, set_aim, set_length,
+  build, counts, drop_rows, give_orders, open_yard, orders, place, play, set_aim, set_number,
   set_step, steps,
 }
 
 with test_tabs
-
-fn open_yard() -> BrowserTab {
-  tab = open_quietly()
-  go_to_yard(tab)
-  tab
-}
 
 test "masons keep their steps and aims as others come, go and change places" {
   tab = open_yard()
@@ -71,7 +65,7 @@ test "there's room for three timbers and one bell, and each can be taken away" {
   tab.click("Add the bell")
   expect tab.count(css(".beam")) == 3 and tab.count(css(".bell")) == 1
   expect not tab.is_visible("Add a timber") and not tab.is_visible("Add the bell")
-  set_length(tab, "Timber 3 width", 77)
+  set_number(tab, "Timber 3 width", 77)
   tab.click("Remove Timber 2")
   tab.click("Remove the bell")
   expect tab.value("Timber 2 width") == "77" and tab.value("Timber 1 width") == "120"
@@ -83,11 +77,11 @@ test "changing the layout calls off the load, and clears its trails, chart and t
   tab = open_yard()
   tab.click("Skip to the end")
   tab.click("Watch brick 9")
-  set_length(tab, "Hugh's step up", 220)
+  set_number(tab, "Hugh's step up", 220)
   left = [".trail", ".climb", ".drops"]
   expect tab.is_visible("Pause") and left.all(part => tab.count(css(part)) > 0)
   match each(0..3) {
-    0 => set_length(tab, "Hugh's step up", 221)
+    0 => set_number(tab, "Hugh's step up", 221)
     1 => tab.click("Remove Agnes")
     else => tab.click("Add the bell")
   }
@@ -113,8 +107,9 @@ test "the last brick from the tallest scaffold has landed when the picture stops
   set_aim(tab, "Osbert", 65, 100)
   expect play(tab) == "0 of 20 laid in 68.62 s"
   expect tab.texts(css(".total")) == ["Too low ×20"] and tab.count(css(".falling")) == 0
-  expect tab.texts(css(".drops tbody tr:last-child td"))[..4]
-    == ["No. 20", "68.7 s", "Osbert to Hugh", "Too low"]
+  last = drop_rows(tab).last() else panic("no brick was dropped")
+  expect (last.brick, last.time, last.throw, last.cause)
+    == (20, "68.7 s", "Osbert to Hugh", "Too low")
 }
 
 test "only the card of a thrower who has no lasting aim says so" {

@@ -1,7 +1,7 @@
 import test_tabs { css, open_tab, wait }
 import ../fixtures/challenges { porch_at }
 import ../fixtures/plans { plan_of }
-import ../fixtures/player { enter, open_quietly, set_aim, solve }
+import ../fixtures/player { after_load, open_quietly, set_aim, solve }
 
 with test_tabs
 
@@ -52,9 +52,7 @@ test "the chart finds the mason who can't keep up, and stays whole when the load
 
 test "the chart marks the link that lost the most, which needn't be the first to lose one" {
   // Agnes loses the first nine bricks, and then Hob is too tired to reach her.
-  tab = open_tab("/")
-  enter(tab, :porch, plan_of([(70, 68), (60, 56)], 24))
-  tab.click("Skip to the end")
+  tab = after_load(:porch, plan_of([(70, 68), (60, 56)], 24))
   expect tab.texts(css(".figures span"))
     == ["0 caught", "Too low ×9", "9 caught", "Thrower tired ×11", "20 lifted"]
   expect tab.texts(css(".jammed b")) == ["Agnes"]

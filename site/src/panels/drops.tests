@@ -1,11 +1,9 @@
-import test_tabs { BrowserTab, css, open_tab, wait }
+import test_tabs { css, open_tab, wait }
 import ../fixtures/layouts { layout_of }
 import ../fixtures/plans { plan_of }
-import ../fixtures/player { build, give_orders, open_quietly, set_aim, solve }
+import ../fixtures/player { DropRow, build, drop_rows, give_orders, open_quietly, set_aim, solve }
 
 with test_tabs
-
-fn first_row(tab: BrowserTab) -> List<Text> { tab.texts(css(".drops tbody td"))[..5] }
 
 test "a miss is listed with how far off it was" {
   // The brick comes nearest after 0.6 s, at 22 cm short of Hugh's hands and 105 cm below them.
@@ -14,16 +12,22 @@ test "a miss is listed with how far off it was" {
   expect tab.count(css(".drops")) == 0
   tab.click("Skip to the end")
   expect tab.count(css(".drops b")) == 20
-  expect first_row(tab)
-    == ["No. 1", "3.4 s", "Agnes to Hugh", "Too low", "It missed the ring by 66 cm."]
+  expect drop_rows(tab)[0] == DropRow {
+    brick: 1,
+    time: "3.4 s",
+    throw: "Agnes to Hugh",
+    cause: "Too low",
+    how_close: "It missed the ring by 66 cm.",
+  }
 }
 
 test "a fast brick is listed with its speed and the catcher's limit" {
   tab = open_tab("/")
   set_aim(tab, "Hob", 55, 80)
   tab.click("Skip to the end")
-  expect first_row(tab)[2..]
-    == ["Hob to Agnes", "Too fast", "It went by at 4.9 m/s, and Agnes takes 3.0."]
+  first = drop_rows(tab)[0]
+  expect (first.throw, first.cause) == ("Hob to Agnes", "Too fast")
+  expect first.how_close == "It went by at 4.9 m/s, and Agnes takes 3.0."
 }
 
 test "a tired throw is listed with how much weaker it was" {
@@ -33,13 +37,13 @@ test "a tired throw is listed with how much weaker it was" {
   tab.click("Skip to the end")
 
   // The tenth throw is the first to pass outside Agnes's reach, by 1.3 cm.
-  expect first_row(tab) == [
-    "No. 10",
-    "23.5 s",
-    "Hob to Agnes",
-    "Thrower tired",
-    "It was 3.6% weaker, and missed by 2 cm.",
-  ]
+  expect drop_rows(tab)[0] == DropRow {
+    brick: 10,
+    time: "23.5 s",
+    throw: "Hob to Agnes",
+    cause: "Thrower tired",
+    how_close: "It was 3.6% weaker, and missed by 2 cm.",
+  }
 }
 
 test "a jam is listed with how late the catcher was, and can be watched again" {
@@ -49,13 +53,13 @@ test "a jam is listed with how late the catcher was, and can be watched again" {
   tab.click("Skip to the end")
 
   // From Wat's first throw, Osbert is busy until tick 34 + 118. The next is gone after 90 + 39.
-  expect first_row(tab) == [
-    "No. 2",
-    "5.9 s",
-    "Wat to Osbert",
-    "Still turning",
-    "Osbert needed 0.46 s more after brick 1.",
-  ]
+  expect drop_rows(tab)[0] == DropRow {
+    brick: 2,
+    time: "5.9 s",
+    throw: "Wat to Osbert",
+    cause: "Still turning",
+    how_close: "Osbert needed 0.46 s more after brick 1.",
+  }
 
   // A replay is at the ordinary speed, whatever the load's was.
   tab.click("4×")
@@ -74,11 +78,9 @@ test "on a phone, even the wordiest drop takes three lines at most" {
   give_orders(tab, plan_of([(68, 73), (70, 72), (70, 74)], 40))
   tab.resize(each(390, 768), 800)
   tab.click("Skip to the end")
-  expect tab.texts(css(".drops tbody tr:last-child td"))[2..5] == [
-    "Agnes to Osbert",
-    "Thrower tired",
-    "It was 7.6% weaker. It went by at 2.6 m/s, and Osbert takes 2.4.",
-  ]
+  last = drop_rows(tab).last() else panic("no brick was dropped")
+  expect (last.throw, last.cause) == ("Agnes to Osbert", "Thrower tired")
+  expect last.how_close == "It was 7.6% weaker. It went by at 2.6 m/s, and Osbert takes 2.4."
 
   // A line is 17.3 pixels, and a card has 14 more around its lines.
   expect tab.bounding_boxes(css(".drops tbody tr")).all(card => card.height < 3.5 * 17.3 + 14.0)

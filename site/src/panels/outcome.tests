@@ -1,15 +1,11 @@
-import test_tabs { BrowserTab, css, open_blank_tab, open_tab, wait }
+import test_tabs { css, open_blank_tab, open_tab, wait }
 import ../fixtures/plans { solution }
-import ../fixtures/player { choose, enter, open_quietly, set_aim, solve }
+import ../fixtures/player { after_load, choose, open_quietly, set_aim, solve, stars_shown }
 import ../fixtures/saves { jobs_key }
 import ../rules/job { Job }
 import ../rules/scaffold { Plan }
 
 with test_tabs
-
-fn stars_on(tab: BrowserTab, job: Job) -> Int {
-  tab.count(css("[role=tab]:nth-of-type({Int(job) + 1}) .earned"))
-}
 
 test "a load that's played through earns its stars only at the end, and leads to the next job" {
   tab = open_quietly()
@@ -18,10 +14,10 @@ test "a load that's played through earns its stars only at the end, and leads to
   tab.click("4×")
   tab.click("Start the load")
   wait(9s)
-  expect tab.count(css(".outcome")) == 0 and stars_on(tab, :porch) == 0
+  expect tab.count(css(".outcome")) == 0 and stars_shown(tab, :porch) == 0
   wait(2s)
   expect tab.texts(css(".outcome h2")) == ["20 of 20 laid in 38.9 s ★★★"]
-  expect tab.count(css(".outcome .earned")) == 3 and stars_on(tab, :porch) == 3
+  expect tab.count(css(".outcome .earned")) == 3 and stars_shown(tab, :porch) == 3
   expect tab.texts(css(".outcome p")) == ["Not a brick lost, and the mortar is still wet."]
   tab.click("On to the nave")
   expect tab.is_visible("Lay all 20 in 53 s, before the mortar sets")
@@ -29,15 +25,13 @@ test "a load that's played through earns its stars only at the end, and leads to
 }
 
 test "a load that loses a few bricks earns one star, and a slow clean one earns two and leads on" {
-  tab = open_tab("/")
-  enter(tab, :belfry, Plan { ..solution(:belfry), pace: 25 })
-  tab.click("Skip to the end")
+  tab = after_load(:belfry, Plan { ..solution(:belfry), pace: 25 })
   expect tab.texts(css(".outcome h2"))[0].starts_with("17 of 20 laid in ")
-  expect tab.count(css(".outcome .earned")) == 1 and stars_on(tab, :belfry) == 1
+  expect tab.count(css(".outcome .earned")) == 1 and stars_shown(tab, :belfry) == 1
   expect not tab.is_visible("On to the spire")
   tab.type("Pace", "30")
   tab.click("Skip to the end")
-  expect tab.count(css(".outcome .earned")) == 2 and stars_on(tab, :belfry) == 2
+  expect tab.count(css(".outcome .earned")) == 2 and stars_shown(tab, :belfry) == 2
   expect tab.is_visible("On to the spire")
 }
 
@@ -48,7 +42,7 @@ test "a worse load leaves the best one standing" {
   set_aim(tab, "Hob", 30, 30)
   tab.click("Skip to the end")
   expect tab.count(css(".outcome .earned")) == 0 and not tab.is_visible("On to the nave")
-  expect tab.is_visible("Your best is 20 laid in 38.9 s.") and stars_on(tab, :porch) == 3
+  expect tab.is_visible("Your best is 20 laid in 38.9 s.") and stars_shown(tab, :porch) == 3
 }
 
 test "the job, the plans and the stars outlast a reload" {
@@ -58,7 +52,7 @@ test "the job, the plans and the stars outlast a reload" {
   solve(tab, :nave)
   tab.reload()
   expect tab.value("Wat's strength") == "75" and tab.value("Pace") == "24"
-  expect stars_on(tab, :porch) == 3 and stars_on(tab, :nave) == 0
+  expect stars_shown(tab, :porch) == 3 and stars_shown(tab, :nave) == 0
   choose(tab, :porch)
   expect tab.value("Agnes's strength") == "72"
 }
@@ -74,7 +68,7 @@ test "two tabs keep each other's stars, and neither disturbs the other's load" {
   expect one.is_visible("Pause") and one.value("Hob's angle") == "68"
   one.click("Skip to the end")
   for tab in [one, other] {
-    expect stars_on(tab, :porch) == 3 and stars_on(tab, :nave) == 3
+    expect stars_shown(tab, :porch) == 3 and stars_shown(tab, :nave) == 3
   }
 }
 
@@ -129,7 +123,7 @@ test "what an earlier visit saved is read back" {
   )
   tab.visit("/")
   expect tab.value("Wat's strength") == "72" and tab.value("Pace") == "33"
-  expect stars_on(tab, :porch) == 3 and tab.is_visible("Your best is 12 laid in 50.0 s.")
+  expect stars_shown(tab, :porch) == 3 and tab.is_visible("Your best is 12 laid in 50.0 s.")
 }
 
 test "the cathedral is finished by the fifteenth star, even if that's won on the porch" {

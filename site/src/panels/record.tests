@@ -3,7 +3,8 @@ import ../fixtures/challenges { belled_at, porch_at }
 import ../fixtures/layouts { belled, belled_plan, layout_of }
 import ../fixtures/plans { plan_of, solution }
 import ../fixtures/player {
-  build, give_orders, go_to_yard, open_quietly, orders, play, set_aim, set_step, steps,
+  build, choose, drop_rows, give_orders, open_quietly, open_yard, orders, play, set_aim, set_number,
+  set_step, steps,
 }
 import ../fixtures/saves { jobs_key }
 
@@ -11,14 +12,8 @@ with test_tabs
 
 fn record(tab: BrowserTab) -> Text { tab.texts(css(".record h2"))[0] }
 
-// Each drop's number and cause.
-fn drops(tab: BrowserTab) -> List<Text> {
-  tab.texts(css(".drops tbody td")).chunks(6).map(cells => "{cells[0]} {cells[3]}")
-}
-
 test "the first twenty set a record once they've been seen, and earn the porch nothing" {
-  tab = open_quietly()
-  go_to_yard(tab)
+  tab = open_yard()
   give_orders(tab, solution(:porch))
   tab.click("Start the load")
   wait(1s)
@@ -38,7 +33,8 @@ test "nineteen on another layout leave the record as it was" {
   give_orders(tab, plan_of([(68, 73)], 20))
   expect play(tab) == "20 of 20 laid in 40.86 s"
   set_step(tab, "Hugh", 318, 200)
-  expect play(tab).starts_with("19 of 20 ") and drops(tab) == ["No. 20 Thrower tired"]
+  expect play(tab).starts_with("19 of 20 ")
+  expect drop_rows(tab).map(row => (row.brick, row.cause)) == [(20, "Thrower tired")]
   expect record(tab) == "Your record is 40.86 s, on another layout"
   expect tab.is_disabled("Copy a challenge")
   set_step(tab, "Hugh", 317, 200)
@@ -50,7 +46,8 @@ test "a tie or a slower load doesn't replace the record, which can be gone back 
   build(tab, belled())
   give_orders(tab, belled_plan(pace: 24))
   expect play(tab).starts_with("11 of 20 ") and record(tab) == "No record yet"
-  expect drops(tab) == [6, 7, 8, 9, 10, 11, 12, 19, 20].map(brick => "No. {brick} Hit the bell")
+  expect drop_rows(tab).map(row => row.brick) == [6, 7, 8, 9, 10, 11, 12, 19, 20]
+  expect drop_rows(tab).all(row => row.cause == "Hit the bell")
   tab.type("Pace", "26")
   expect play(tab) == "20 of 20 laid in 56.38 s" and tab.is_visible("That's your record.")
   set_aim(tab, "Osbert", 68, 68)
@@ -86,7 +83,7 @@ test "a faster load replaces the record, and so does a slower one on another lay
 test "two tabs in the yard keep their own layouts and loads, and share the faster record" {
   (one, other) = (open_quietly(), open_tab("/"))
   for tab in [one, other] {
-    go_to_yard(tab)
+    choose(tab, :yard)
     give_orders(tab, solution(:porch))
   }
 
@@ -102,14 +99,8 @@ test "two tabs in the yard keep their own layouts and loads, and share the faste
 
 const field = "Mortar sets at"
 
-fn set_mortar(tab: BrowserTab, typed: Str) {
-  tab.type(field, typed)
-  tab.press("enter")
-}
-
 fn open_with_record() -> BrowserTab {
-  tab = open_quietly()
-  go_to_yard(tab)
+  tab = open_yard()
   give_orders(tab, solution(:porch))
   expect play(tab) == "20 of 20 laid in 38.88 s"
   tab
@@ -124,7 +115,7 @@ test "the link carries the field's time, or none while it's empty" {
   tab = open_with_record()
   expect tab.value(field) == "" and tab.has_text(css("#copy-note"), "match your time")
   expect copies(tab, porch_at(none)) and tab.has_text(css("#copy-note"), "Copied.")
-  set_mortar(tab, "39")
+  set_number(tab, field, 39)
   expect tab.texts(css("#copy-note"))
     == ["Whoever opens the link has to lay all twenty in 39 s for three stars."]
   expect copies(tab, porch_at(39))
@@ -170,14 +161,14 @@ test "a time with a decimal point is rounded, and the link carries what the fiel
 test "the time calls off no load, and gives the yard no mortar" {
   tab = open_with_record()
   tab.click("Start the load")
-  set_mortar(tab, "30")
+  set_number(tab, field, 30)
   expect tab.is_visible("Pause") and play(tab) == "20 of 20 laid in 38.88 s"
   expect tab.count(css(".mortar")) == 0 and tab.has_text(css(".outcome"), "Not a brick lost.")
 }
 
 test "the time outlasts a change of layout, plan and record, and a reload" {
   tab = open_with_record()
-  set_mortar(tab, "60")
+  set_number(tab, field, 60)
   build(tab, belled())
   give_orders(tab, belled_plan())
   expect play(tab) == "20 of 20 laid in 56.38 s"
@@ -188,11 +179,11 @@ test "the time outlasts a change of layout, plan and record, and a reload" {
 
 test "a time that's earlier than the record stays in the field, and makes no link" {
   tab = open_with_record()
-  set_mortar(tab, "38")
+  set_number(tab, field, 38)
   tab.click("Copy a challenge")
   expect tab.copied() is none and tab.has_text(css("#copy-note"), "39 s or more")
   expect tab.is_focused(field) and tab.attribute(field, "aria-invalid") == "true"
-  set_mortar(tab, "40")
+  set_number(tab, field, 40)
   expect copies(tab, porch_at(40))
 
   build(tab, belled())
@@ -206,13 +197,13 @@ test "a time that's earlier than the record stays in the field, and makes no lin
 
 test "a challenge's time and the field leave each other alone" {
   tab = open_tab(porch_at(40))
-  go_to_yard(tab)
+  choose(tab, :yard)
   expect tab.value(field) == ""
-  set_mortar(tab, "90")
-  tab.click(css("[role=tab]:nth-of-type(7)"))
+  set_number(tab, field, 90)
+  choose(tab, :challenge)
   expect tab.is_visible("Mortar sets, at 40.00 s")
   tab.visit(porch_at(45))
-  go_to_yard(tab)
+  choose(tab, :yard)
   expect tab.value(field) == "90"
 }
 
@@ -226,7 +217,7 @@ test "a damaged time leaves the field empty, and the record as it was" {
 test "one press of the mouse takes the new time and copies its link" {
   tab = open_with_record()
   tab.resize(1366, 768)
-  set_mortar(tab, "38")
+  set_number(tab, field, 38)
   tab.type(field, "45")
   tab.point_at(css(".sending button"), 20.0, 10.0)
   tab.pointer_down()
@@ -244,7 +235,8 @@ test "going back to the record keeps the trails, chart and table, unless the lay
   expect orders(tab) == "68° 73% 67° 72% 1.8 s" and tab.count(css(".outcome")) == 0
   expect left.map(part => tab.count(css(part))) == before and before.all(count => count > 0)
   expect tab.has_text(css("figcaption"), "That was before your latest change.")
-  expect drops(tab) == [7, 14, 20].map(brick => "No. {brick} Still turning")
+  expect drop_rows(tab).map(row => row.brick) == [7, 14, 20]
+  expect drop_rows(tab).all(row => row.cause == "Still turning")
 
   tab.click("Add Maud")
   _ = play(tab)
@@ -260,7 +252,7 @@ fn is_marked(tab: BrowserTab) -> Bool { tab.attribute(field, "aria-invalid") == 
 test "the card's note and the field's mark follow the time, the layout and the record" {
   tab = open_with_record()
   too_early = "No link can be copied if the mortar sets before your own load ends. Choose 39 s or more, or leave it empty."
-  set_mortar(tab, "38")
+  set_number(tab, field, 38)
   expect is_marked(tab) and note(tab) == too_early
   tab.click("Add Maud")
   expect not is_marked(tab) and tab.is_disabled("Copy a challenge")
@@ -269,7 +261,7 @@ test "the card's note and the field's mark follow the time, the layout and the r
   tab.click("Back to my record")
   expect is_marked(tab) and note(tab) == too_early
 
-  set_mortar(tab, "45")
+  set_number(tab, field, 45)
   expect copies(tab, porch_at(45)) and note(tab) == "Copied. Send the link to a friend."
   set_aim(tab, "Hob", 67, 73)
   expect play(tab) == "20 of 20 laid in 38.86 s" and record(tab) == "Your record is 38.86 s"

@@ -1,16 +1,11 @@
-import test_tabs { BrowserTab, css, open_tab }
-import ../fixtures/player { go_to_yard, orders, place, steps }
+import test_tabs { BrowserTab, css }
+import ../fixtures/player { choose, open_yard, orders, place, steps }
 
 with test_tabs
 
 const stage = css("#stage")
-
-fn open_yard(width: Int = 1400) -> BrowserTab {
-  tab = open_tab("/")
-  tab.resize(width, 900)
-  go_to_yard(tab)
-  tab
-}
+const desktop = (1400, 900)
+const phone = (390, 900)
 
 // The places are in centimeters, right and up from Hob's feet.
 fn pull(tab: BrowserTab, from: (F64, F64), to: (F64, F64)) {
@@ -25,7 +20,7 @@ fn timber(tab: BrowserTab) -> List<Text> {
 }
 
 test "dragging a mason by the legs or the grip changes their step, and carries the rest along" {
-  tab = open_yard(width: each(1400, 390))
+  tab = open_yard(window: each(desktop, phone))
   y = each(250.0, 205.0)
   pull(tab, (280.0, y), (337.0, y - 81.0))
   expect steps(tab) == "Agnes 337/139, Hugh 270/220" and orders(tab) == "70° 74% 60° 56% 2.4 s"
@@ -33,7 +28,7 @@ test "dragging a mason by the legs or the grip changes their step, and carries t
 }
 
 test "a finger drags a mason too, and a touch that's interrupted puts them back" {
-  tab = open_yard(width: 390)
+  tab = open_yard(window: phone)
   tab.finger_down(stage, 550.0, -425.0)
   tab.finger_move(stage, 500.0, -325.0)
   tab.finger_up()
@@ -46,7 +41,7 @@ test "a finger drags a mason too, and a touch that's interrupted puts them back"
 }
 
 test "a drag stops at the limits" {
-  tab = open_yard()
+  tab = open_yard(window: desktop)
   tab.point_at(stage, 280.0, -205.0)
   tab.pointer_down()
   tab.point_at(stage, -100.0, 30.0)
@@ -56,7 +51,7 @@ test "a drag stops at the limits" {
 }
 
 test "the picture holds still under a drag until the layout outgrows it, and is fitted afterward" {
-  tab = open_yard()
+  tab = open_yard(window: desktop)
   tab.point_at(stage, 550.0, -425.0)
   tab.pointer_down()
   tab.point_at(stage, 600.0, -475.0)
@@ -68,7 +63,7 @@ test "the picture holds still under a drag until the layout outgrows it, and is 
 }
 
 test "a timber can be moved and sized, and the bell moved" {
-  tab = open_yard()
+  tab = open_yard(window: desktop)
   tab.click("Add a timber")
   tab.click("Add the bell")
   pull(tab, (120.0, 572.0), (70.0, 372.0))
@@ -80,10 +75,10 @@ test "a timber can be moved and sized, and the bell moved" {
 }
 
 test "a click on a mason doesn't clear the chart, and there's nothing to drag on a job" {
-  tab = open_yard()
+  tab = open_yard(window: desktop)
   tab.click("Skip to the end")
   pull(tab, (280.0, 205.0), (281.0, 205.0))
   expect tab.count(css(".drops")) == 1 and tab.count(css(".grip")) == 2
-  tab.click(css("[role=tab]:first-of-type"))
+  choose(tab, :porch)
   expect tab.count(css(".grip")) == 0 and tab.count(css(".piece")) == 0
 }

@@ -1,7 +1,9 @@
 import test_tabs { BrowserTab, css, open_tab, wait }
 import ../fixtures/layouts { layout_of }
 import ../fixtures/plans { plan_of }
-import ../fixtures/player { build, enter, give_orders, open_quietly, place, set_aim, solve }
+import ../fixtures/player {
+  after_load, build, drop_rows, give_orders, open_quietly, place, set_aim, solve,
+}
 
 with test_tabs
 
@@ -71,11 +73,11 @@ fn falling_at(tab: BrowserTab, tick: Int, label: Str) -> (F64, F64) {
 }
 
 test "a brick that goes by too fast bounces off the post behind the catcher" {
-  tab = open_tab("/")
-  enter(tab, :transept, plan_of([(60, 85), (68, 66), (70, 83)], 24))
-  tab.click("Skip to the end")
+  tab = after_load(:transept, plan_of([(60, 85), (68, 66), (70, 83)], 24))
   expect tab.texts(css(".trouble")) == ["Too fast ×20"]
-  expect tab.texts(css(".drops tbody td"))[..4] == ["No. 1", "2.0 s", "Hob to Agnes", "Too fast"]
+  first = drop_rows(tab)[0]
+  expect (first.brick, first.time, first.throw, first.cause)
+    == (1, "2.0 s", "Hob to Agnes", "Too fast")
 
   // It meets the post at tick 112, at 8.5 cm a tick, and comes back at a quarter of that. Winding
   // the load back shows the same fall.
@@ -90,10 +92,8 @@ test "a brick that goes by too fast bounces off the post behind the catcher" {
 }
 
 test "a brick that goes over bounces off the bell, and keeps its label" {
-  tab = open_tab("/")
-  enter(tab, :belfry, plan_of([(67, 75), (70, 98), (64, 84), (69, 71)], 24))
-  tab.click("Skip to the end")
-  expect tab.texts(css(".drops tbody td"))[2] == "Maud to Agnes"
+  tab = after_load(:belfry, plan_of([(67, 75), (70, 98), (64, 84), (69, 71)], 24))
+  expect drop_rows(tab)[0].throw == "Maud to Agnes"
   expect tab.texts(css(".drops b"))
     == List.filled_by(20, i => Text(if i == 4 { "Hit the bell" } else { "Went over" }))
 
@@ -103,9 +103,7 @@ test "a brick that goes over bounces off the bell, and keeps its label" {
 }
 
 test "a brick that hits a beam bounces, though it's put down to tiring" {
-  tab = open_tab("/")
-  enter(tab, :transept, plan_of([(67, 76), (67, 66), (70, 83)], 24))
-  tab.click("Skip to the end")
+  tab = after_load(:transept, plan_of([(67, 76), (67, 66), (70, 83)], 24))
   expect falling_at(tab, 2090, "Thrower tired") == (406.9, -516.2)
   expect falling_at(tab, 2110, "Thrower tired") == (382.8, -416.2)
 }
