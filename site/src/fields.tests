@@ -3,7 +3,7 @@ import random
 import test_tabs { css }
 import ./fixtures/challenges { porch_at }
 import ./fixtures/plans { solution }
-import ./fixtures/player { give_orders, open_yard, play }
+import ./fixtures/player { give_orders, mortar_field, open_yard, play }
 
 with test_tabs
 
@@ -18,7 +18,7 @@ test "every number field rounds halves up, stops at its limits, and shows what i
   names = [
     "Agnes's step right", "Agnes's step up", "Hugh's step right", "Hugh's step up",
     "Timber 1 right", "Timber 1 up", "Timber 1 width", "Timber 1 height", "Bell right", "Bell up",
-    "Mortar sets at",
+    mortar_field,
   ]
 
   expect tab.count(css("input[type=number]")) == names.size
@@ -46,12 +46,12 @@ test "whatever is typed as the mortar's time, a link carries what the field then
   _ = play(tab)
   odd: List<Text> = ["", "45.", "4.5e1", "1e30", "045", "+45", "45,5", "-", "4e", ".", "45.5.5"]
   for typed in odd + fractions.map(fraction => "59{fraction}") {
-    tab.type("Mortar sets at", "60")
+    tab.type(mortar_field, "60")
     tab.press("enter")
-    tab.type("Mortar sets at", typed)
+    tab.type(mortar_field, typed)
     tab.set_clipboard("")
     tab.click("Copy a challenge")
-    shown = tab.value("Mortar sets at")
+    shown = tab.value(mortar_field)
     expect shown.is_empty() or shown.to_int() is not none
     expect tab.copied()?.ends_with(porch_at(shown.to_int())) == true
   }

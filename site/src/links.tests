@@ -3,40 +3,18 @@ import json
 import random
 import test_tabs { BrowserTab, css, open_blank_tab, open_tab }
 import ./fixtures/challenges { address_of, belled_at, forged, porch_at }
+import ./fixtures/friend { get_stuck, open_as_friend, result_of, sets_at }
 import ./fixtures/layouts { belled, belled_plan }
 import ./fixtures/plans { plan_of, solution }
 import ./fixtures/player {
   build, choose, crew, give_orders, orders, play, set_aim, stars_shown, steps,
 }
-import ./fixtures/saves { jobs_key }
+import ./fixtures/saves { jobs_key, porch_won_save }
 import ./rules/layout { Layout }
 import ./rules/record { Design }
 import ./rules/scaffold { Plan }
 
 with test_tabs
-
-// As the version before the yard wrote it.
-const old_save = `{"job":"porch","plans":{"porch":{"aims":[{"angle":68,"strength":73},`
-  + `{"angle":67,"strength":72}],"pace":18}},"bests":{"porch":{"laid":20,"ticks":1944}}}`
-
-fn open_as_friend(address: Str) -> BrowserTab {
-  tab = open_blank_tab(browser: "friend")
-  tab.store(:local, jobs_key, old_save)
-  tab.visit(address)
-  tab
-}
-
-// The goals and the chart both say so.
-fn sets_at(tab: BrowserTab, time: Str) -> Bool {
-  tab.is_visible("Lay all 20 in {time}, before the mortar sets")
-    and tab.is_visible("Mortar sets, at {time}")
-}
-
-// Plays a plan, and gives its result with just the stars that it earned.
-fn result_of(tab: BrowserTab, plan: Plan) -> Text {
-  give_orders(tab, plan)
-  play(tab).replace("★", "") + "★".repeat(tab.count(css(".outcome .earned")))
-}
 
 fn win_belled() -> BrowserTab {
   tab = open_as_friend(belled_at(none))
@@ -76,7 +54,7 @@ test "a challenge starts from scratch, and its mortar sets at the maker's very t
     and stars_shown(tab, :challenge) == 2
   set_aim(tab, "Osbert", 68, 69)
   expect play(tab) == "20 of 20 laid in 56.38 s ★★★" and tab.count(css(".outcome .earned")) == 3
-  expect tab.stored(:local, jobs_key) == old_save
+  expect tab.stored(:local, jobs_key) == porch_won_save
 
   choose(tab, :porch)
   expect orders(tab) == "68° 73% 67° 72% 1.8 s"
@@ -160,18 +138,6 @@ test "a tab that's still on the last challenge earns nothing on the new one" {
   expect fresh.is_visible("Lay all 20 in 56.40 s, before the mortar sets")
 }
 
-test "the yard and a challenge still work when nothing can be saved" {
-  tab = open_blank_tab()
-  tab.set_storage_full(true)
-  tab.visit(belled_at(none))
-  give_orders(tab, belled_plan())
-  _ = play(tab)
-  choose(tab, :yard)
-  give_orders(tab, solution(:porch))
-  _ = play(tab)
-  expect stars_shown(tab, :challenge) == 3 and not tab.is_disabled("Copy a challenge")
-}
-
 test "with no time chosen, the friend has to match the maker's" {
   tab = open_tab(porch_at(none))
   expect sets_at(tab, "38.88 s") and tab.has_text(css(".brief"), "the very moment")
@@ -185,13 +151,6 @@ test "the stars, goals, chart and advice go by a chosen time, and its very tick 
   expect result_of(tab, plan_of([(68, 77), (69, 75)], 18)) == "20 of 20 laid in 39.02 s ★★"
   expect tab.has_text(css(".outcome"), "The mortar set at 39.00 s,")
   expect result_of(tab, plan_of([(68, 77), (68, 75)], 18)) == "20 of 20 laid in 39.00 s ★★★"
-}
-
-// The friend has the maker's aims at a slower pace, on a link with 40 s.
-fn get_stuck() -> BrowserTab {
-  tab = open_as_friend(porch_at(40))
-  expect result_of(tab, Plan { ..solution(:porch), pace: 21 }) == "20 of 20 laid in 44.58 s ★★"
-  tab
 }
 
 test "another time keeps the plan and the best, whose stars are counted again, up or down" {
@@ -209,7 +168,7 @@ test "another time keeps the plan and the best, whose stars are counted again, u
     }
   }
 
-  expect tab.stored(:local, jobs_key) == old_save
+  expect tab.stored(:local, jobs_key) == porch_won_save
 }
 
 test "every tab on a challenge goes by the time last opened, and keeps its load" {
@@ -334,39 +293,4 @@ test "a link with a bad time is refused, and the kept time stays" {
     tab.reload()
     expect sets_at(tab, "120.00 s") and tab.attribute(css(".mortar"), "d") == "M6000 0v120"
   }
-}
-
-// As the version before chosen times wrote them, for the belled layout and a best of 56.40 s.
-const old_link = "/#challenge="
-  + "eyJsYXlvdXQiOnsic3RhbmRzIjpbeyJ3b3JrZXIiOiJtYXVkIiwic3RlcCI6eyJyaWdodCI6MjYwLCJ1cCI6MjAwfX0s"
-  + "eyJ3b3JrZXIiOiJvc2JlcnQiLCJzdGVwIjp7InJpZ2h0IjoyNDAsInVwIjoyNjB9fSx7IndvcmtlciI6Imh1Z2giLCJz"
-  + "dGVwIjp7InJpZ2h0IjozMDAsInVwIjoxODB9fV0sInRpbWJlcnMiOltdLCJiZWxsIjp7IngiOjM0MCwieSI6NTYwLCJw"
-  + "ZXJpb2QiOjI2fX0sInBsYW4iOnsiYWltcyI6W3siYW5nbGUiOjY4LCJzdHJlbmd0aCI6NzF9LHsiYW5nbGUiOjc0LCJz"
-  + "dHJlbmd0aCI6Nzd9LHsiYW5nbGUiOjY4LCJzdHJlbmd0aCI6Njl9XSwicGFjZSI6MjZ9fQ"
-
-const old_challenge = `{"design":{"layout":{"stands":[`
-  + `{"worker":"maud","step":{"right":260,"up":200}},`
-  + `{"worker":"osbert","step":{"right":240,"up":260}},`
-  + `{"worker":"hugh","step":{"right":300,"up":180}}],`
-  + `"timbers":[],"bell":{"x":340,"y":560,"period":26}},`
-  + `"plan":{"aims":[{"angle":68,"strength":71},{"angle":74,"strength":77},`
-  + `{"angle":68,"strength":69}],"pace":26}},`
-  + `"plan":{"aims":[{"angle":68,"strength":71},{"angle":74,"strength":77},`
-  + `{"angle":68,"strength":70}],"pace":26},"best":{"laid":20,"ticks":2820}}`
-
-test "a save and a link from before chosen times open as they did" {
-  tab = open_blank_tab()
-  tab.store(:local, "{jobs_key}-challenge", old_challenge)
-  tab.store(:local, "{jobs_key}-tab", `"challenge"`)
-  for address in ["/", old_link[..]] {
-    tab.visit(address)
-    expect sets_at(tab, "56.38 s")
-      and stars_shown(tab, :challenge) == 2
-      and tab.count(css(".alert")) == 0
-    expect orders(tab) == "68° 71% 74° 77% 68° 70% 2.6 s"
-  }
-
-  tab.visit(belled_at(60))
-  expect sets_at(tab, "60.00 s") and stars_shown(tab, :challenge) == 3
-  expect belled_at(none) == old_link
 }

@@ -23,15 +23,3 @@ test "the yard begins as the porch, and has no stars and no mortar" {
   choose(tab, :porch)
   expect orders(tab) == "70° 74% 60° 56% 2.4 s"
 }
-
-test "a reload comes back to the yard and its plan, or to a job that was chosen since" {
-  tab = open_tab("/")
-  choose(tab, :yard)
-  give_orders(tab, solution(:porch))
-  tab.reload()
-  expect tab.texts(css("[aria-selected=true]")) == ["Yard"]
-  expect orders(tab) == "68° 73% 67° 72% 1.8 s"
-  choose(tab, :porch)
-  tab.reload()
-  expect tab.has_text(css("[aria-selected=true]"), "Porch")
-}

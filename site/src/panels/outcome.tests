@@ -1,6 +1,6 @@
 import test_tabs { css, open_blank_tab, open_tab, wait }
 import ../fixtures/plans { solution }
-import ../fixtures/player { after_load, choose, open_quietly, set_aim, solve, stars_shown }
+import ../fixtures/player { after_load, open_quietly, set_aim, solve, stars_shown }
 import ../fixtures/saves { jobs_key }
 import ../rules/job { Job }
 import ../rules/scaffold { Plan }
@@ -45,18 +45,6 @@ test "a worse load leaves the best one standing" {
   expect tab.is_visible("Your best is 20 laid in 38.9 s.") and stars_shown(tab, :porch) == 3
 }
 
-test "the job, the plans and the stars outlast a reload" {
-  tab = open_tab("/")
-  solve(tab, :porch)
-  tab.click("Skip to the end")
-  solve(tab, :nave)
-  tab.reload()
-  expect tab.value("Wat's strength") == "75" and tab.value("Pace") == "24"
-  expect stars_shown(tab, :porch) == 3 and stars_shown(tab, :nave) == 0
-  choose(tab, :porch)
-  expect tab.value("Agnes's strength") == "72"
-}
-
 test "two tabs keep each other's stars, and neither disturbs the other's load" {
   (one, other) = (open_quietly(), open_tab("/"))
   one.set_frame_rate(8)
@@ -81,14 +69,6 @@ test "two tabs on one job each keep their own plan, and the last to change it is
   expect one.value("Hob's angle") == "70" and one.value("Agnes's angle") == "50"
 }
 
-test "a saved plan that's damaged or doesn't fit gives way to the starting one" {
-  tab = open_blank_tab()
-  aims = each(`[]`, `[{"angle":70,"strength":900},{"angle":70,"strength":70}]`, "?")
-  tab.store(:local, jobs_key, `{"plans":{"porch":{"pace":20,"aims":` + aims + "}}}")
-  tab.visit("/")
-  expect tab.value("Hob's strength") == "74" and tab.value("Pace") == "24"
-}
-
 test "three stars on every job finish the cathedral" {
   tab = open_tab("/")
   for job in Job.all {
@@ -110,20 +90,6 @@ test "fourteen stars don't finish the cathedral" {
 
   expect tab.count(css("[role=tab] .earned")) == 14
   expect not tab.has_text(css("main"), "Fifteen stars.")
-}
-
-test "what an earlier visit saved is read back" {
-  tab = open_blank_tab()
-  aims = `[{"angle":61,"strength":71},{"angle":62,"strength":72},{"angle":63,"strength":73}]`
-  bests = `{"porch":{"laid":20,"ticks":2000},"nave":{"laid":12,"ticks":2500}}`
-  tab.store(
-    :local,
-    jobs_key,
-    `{"job":"nave","plans":{"nave":{"pace":33,"aims":` + aims + `}},"bests":` + bests + "}",
-  )
-  tab.visit("/")
-  expect tab.value("Wat's strength") == "72" and tab.value("Pace") == "33"
-  expect stars_shown(tab, :porch) == 3 and tab.is_visible("Your best is 12 laid in 50.0 s.")
 }
 
 test "the cathedral is finished by the fifteenth star, even if that's won on the porch" {

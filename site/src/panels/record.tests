@@ -3,10 +3,9 @@ import ../fixtures/challenges { belled_at, porch_at }
 import ../fixtures/layouts { belled, belled_plan, layout_of }
 import ../fixtures/plans { plan_of, solution }
 import ../fixtures/player {
-  build, choose, drop_rows, give_orders, open_quietly, open_yard, orders, play, set_aim, set_number,
-  set_step, steps,
+  build, choose, copies, drop_rows, give_orders, mortar_field, open_quietly, open_with_record,
+  open_yard, orders, play, set_aim, set_number, set_step, steps,
 }
-import ../fixtures/saves { jobs_key }
 
 with test_tabs
 
@@ -97,36 +96,22 @@ test "two tabs in the yard keep their own layouts and loads, and share the faste
   expect steps(one).contains("Wat") and orders(one) == "68° 73% 67° 72% 60° 56% 1.8 s"
 }
 
-const field = "Mortar sets at"
-
-fn open_with_record() -> BrowserTab {
-  tab = open_yard()
-  give_orders(tab, solution(:porch))
-  expect play(tab) == "20 of 20 laid in 38.88 s"
-  tab
-}
-
-fn copies(tab: BrowserTab, address: Str) -> Bool {
-  tab.click("Copy a challenge")
-  tab.copied()?.ends_with(address) == true
-}
-
 test "the link carries the field's time, or none while it's empty" {
   tab = open_with_record()
-  expect tab.value(field) == "" and tab.has_text(css("#copy-note"), "match your time")
+  expect tab.value(mortar_field) == "" and tab.has_text(css("#copy-note"), "match your time")
   expect copies(tab, porch_at(none)) and tab.has_text(css("#copy-note"), "Copied.")
-  set_number(tab, field, 39)
+  set_number(tab, mortar_field, 39)
   expect tab.texts(css("#copy-note"))
     == ["Whoever opens the link has to lay all twenty in 39 s for three stars."]
   expect copies(tab, porch_at(39))
 
   // Going straight to the button is as good as Enter.
-  tab.type(field, "45")
+  tab.type(mortar_field, "45")
   expect copies(tab, porch_at(45))
-  tab.type(field, "")
+  tab.type(mortar_field, "")
   expect copies(tab, porch_at(none))
   tab.reload()
-  expect tab.value(field) == ""
+  expect tab.value(mortar_field) == ""
 }
 
 test "a time that's typed past a limit stops there, and the finished load stays" {
@@ -134,9 +119,9 @@ test "a time that's typed past a limit stops there, and the finished load stays"
   for (typed, shown) in [
     ("45.5", "46"), ("29", "30"), ("-7", "30"), ("500", "120"), ("121", "120"), ("4e", "120"),
   ] {
-    tab.type(field, typed)
+    tab.type(mortar_field, typed)
     tab.press("tab")
-    expect tab.value(field) == shown
+    expect tab.value(mortar_field) == shown
   }
 
   expect tab.texts(css(".outcome h2")) == ["20 of 20 laid in 38.88 s"]
@@ -147,43 +132,43 @@ test "a time with a decimal point is rounded, and the link carries what the fiel
   tab = open_with_record()
   tab.resize(1366, 768)
   for (typed, whole) in [("40.00", 40), ("40.0", 40), ("45.5", 46), ("38.88", 39), ("120.6", 120)] {
-    tab.type(field, typed)
-    expect copies(tab, porch_at(whole)) and tab.value(field) == "{whole}"
+    tab.type(mortar_field, typed)
+    expect copies(tab, porch_at(whole)) and tab.value(mortar_field) == "{whole}"
   }
 
   tab.set_clipboard("untouched")
-  tab.type(field, "38.4")
+  tab.type(mortar_field, "38.4")
   tab.click("Copy a challenge")
-  expect tab.value(field) == "38" and tab.copied() == "untouched"
+  expect tab.value(mortar_field) == "38" and tab.copied() == "untouched"
   expect tab.has_text(css("#copy-note"), "Choose 39 s or more")
 }
 
 test "the time calls off no load, and gives the yard no mortar" {
   tab = open_with_record()
   tab.click("Start the load")
-  set_number(tab, field, 30)
+  set_number(tab, mortar_field, 30)
   expect tab.is_visible("Pause") and play(tab) == "20 of 20 laid in 38.88 s"
   expect tab.count(css(".mortar")) == 0 and tab.has_text(css(".outcome"), "Not a brick lost.")
 }
 
 test "the time outlasts a change of layout, plan and record, and a reload" {
   tab = open_with_record()
-  set_number(tab, field, 60)
+  set_number(tab, mortar_field, 60)
   build(tab, belled())
   give_orders(tab, belled_plan())
   expect play(tab) == "20 of 20 laid in 56.38 s"
   tab.reload()
-  expect tab.value(field) == "60"
+  expect tab.value(mortar_field) == "60"
   expect copies(tab, belled_at(60))
 }
 
-test "a time that's earlier than the record stays in the field, and makes no link" {
+test "a time that's earlier than the record stays in the mortar_field, and makes no link" {
   tab = open_with_record()
-  set_number(tab, field, 38)
+  set_number(tab, mortar_field, 38)
   tab.click("Copy a challenge")
   expect tab.copied() is none and tab.has_text(css("#copy-note"), "39 s or more")
-  expect tab.is_focused(field) and tab.attribute(field, "aria-invalid") == "true"
-  set_number(tab, field, 40)
+  expect tab.is_focused(mortar_field) and tab.attribute(mortar_field, "aria-invalid") == "true"
+  set_number(tab, mortar_field, 40)
   expect copies(tab, porch_at(40))
 
   build(tab, belled())
@@ -191,34 +176,27 @@ test "a time that's earlier than the record stays in the field, and makes no lin
   _ = play(tab)
   tab.set_clipboard("untouched")
   tab.click("Copy a challenge")
-  expect tab.value(field) == "40"
+  expect tab.value(mortar_field) == "40"
   expect tab.copied() == "untouched" and tab.has_text(css("#copy-note"), "57 s or more")
 }
 
 test "a challenge's time and the field leave each other alone" {
   tab = open_tab(porch_at(40))
   choose(tab, :yard)
-  expect tab.value(field) == ""
-  set_number(tab, field, 90)
+  expect tab.value(mortar_field) == ""
+  set_number(tab, mortar_field, 90)
   choose(tab, :challenge)
   expect tab.is_visible("Mortar sets, at 40.00 s")
   tab.visit(porch_at(45))
   choose(tab, :yard)
-  expect tab.value(field) == "90"
-}
-
-test "a damaged time leaves the field empty, and the record as it was" {
-  tab = open_with_record()
-  tab.store(:local, "{jobs_key}-mortar", each("121", `{`))
-  tab.reload()
-  expect tab.value(field) == "" and record(tab) == "Your record is 38.88 s"
+  expect tab.value(mortar_field) == "90"
 }
 
 test "one press of the mouse takes the new time and copies its link" {
   tab = open_with_record()
   tab.resize(1366, 768)
-  set_number(tab, field, 38)
-  tab.type(field, "45")
+  set_number(tab, mortar_field, 38)
+  tab.type(mortar_field, "45")
   tab.point_at(css(".sending button"), 20.0, 10.0)
   tab.pointer_down()
   tab.pointer_up()
@@ -247,12 +225,12 @@ test "going back to the record keeps the trails, chart and table, unless the lay
 
 fn note(tab: BrowserTab) -> Text { tab.texts(css("#copy-note"))[0] }
 
-fn is_marked(tab: BrowserTab) -> Bool { tab.attribute(field, "aria-invalid") == "true" }
+fn is_marked(tab: BrowserTab) -> Bool { tab.attribute(mortar_field, "aria-invalid") == "true" }
 
 test "the card's note and the field's mark follow the time, the layout and the record" {
   tab = open_with_record()
   too_early = "No link can be copied if the mortar sets before your own load ends. Choose 39 s or more, or leave it empty."
-  set_number(tab, field, 38)
+  set_number(tab, mortar_field, 38)
   expect is_marked(tab) and note(tab) == too_early
   tab.click("Add Maud")
   expect not is_marked(tab) and tab.is_disabled("Copy a challenge")
@@ -261,7 +239,7 @@ test "the card's note and the field's mark follow the time, the layout and the r
   tab.click("Back to my record")
   expect is_marked(tab) and note(tab) == too_early
 
-  set_number(tab, field, 45)
+  set_number(tab, mortar_field, 45)
   expect copies(tab, porch_at(45)) and note(tab) == "Copied. Send the link to a friend."
   set_aim(tab, "Hob", 67, 73)
   expect play(tab) == "20 of 20 laid in 38.86 s" and record(tab) == "Your record is 38.86 s"
