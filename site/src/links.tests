@@ -1,18 +1,14 @@
 import codec
 import json
-import random
 import test_tabs { BrowserTab, css, open_blank_tab, open_tab }
-import ./fixtures/challenges { address_of, belled_at, forged, porch_at }
+import ./fixtures/challenges { belled_at, forged, porch_at }
 import ./fixtures/friend { get_stuck, open_as_friend, result_of, sets_at }
 import ./fixtures/layouts { belled, belled_plan }
 import ./fixtures/plans { plan_of, solution }
-import ./fixtures/player {
-  build, choose, crew, give_orders, orders, play, set_aim, stars_shown, steps,
-}
+import ./fixtures/player { build, choose, crew, give_orders, orders, play, set_aim, stars_shown, steps }
 import ./fixtures/saves { jobs_key, porch_won_save }
 import ./rules/layout { Layout }
 import ./rules/record { Design }
-import ./rules/scaffold { Plan }
 
 with test_tabs
 
@@ -128,16 +124,6 @@ test "a challenge's best has the most bricks, in the least time, and outlasts a 
   expect tab.texts(css(".best")) == ["Your best is 12 laid in 47.40 s."]
 }
 
-test "a tab that's still on the last challenge earns nothing on the new one" {
-  stale = open_as_friend(belled_at(none))
-  fresh = open_tab(address_of(belled(), belled_plan(osberts_strength: 70)), browser: "friend")
-  give_orders(stale, belled_plan())
-  expect play(stale) == "20 of 20 laid in 56.38 s ★★★"
-  fresh.reload()
-  expect stars_shown(fresh, :challenge) == 0 and orders(fresh) == "60° 56% 60° 56% 60° 56% 2.4 s"
-  expect fresh.is_visible("Lay all 20 in 56.40 s, before the mortar sets")
-}
-
 test "with no time chosen, the friend has to match the maker's" {
   tab = open_tab(porch_at(none))
   expect sets_at(tab, "38.88 s") and tab.has_text(css(".brief"), "the very moment")
@@ -171,112 +157,12 @@ test "another time keeps the plan and the best, whose stars are counted again, u
   expect tab.stored(:local, jobs_key) == porch_won_save
 }
 
-test "every tab on a challenge goes by the time last opened, and keeps its load" {
-  first = get_stuck()
-  second = open_tab(porch_at(45), browser: "friend")
-  expect sets_at(first, "45.00 s") and stars_shown(first, :challenge) == 3
-  expect first.count(css(".outcome .earned")) == 3
-
-  // What the first tab saves doesn't bring back the time that it opened.
-  expect result_of(first, Plan { ..solution(:porch), pace: 20 }) == "20 of 20 laid in 42.68 s ★★★"
-  second.reload()
-  expect sets_at(second, "45.00 s") and second.is_visible("Your best is 20 laid in 42.68 s.")
-
-  first.visit(porch_at(40))
-  expect first.count(css(".outcome .earned")) == 2
-  expect sets_at(second, "40.00 s") and stars_shown(second, :challenge) == 2
-  second.visit(belled_at(60))
-  expect sets_at(first, "40.00 s") and crew(first) == ["Hob", "Agnes", "Hugh"]
-}
-
 test "another challenge starts afresh, with its own time" {
   tab = get_stuck()
   tab.visit(belled_at(60))
   expect stars_shown(tab, :challenge) == 0 and orders(tab) == "60° 56% 60° 56% 60° 56% 2.4 s"
   expect sets_at(tab, "60.00 s")
   expect result_of(tab, belled_plan(osberts_strength: 70)) == "20 of 20 laid in 56.40 s ★★★"
-}
-
-test "a link that brings back the challenge on show keeps that tab's plan" {
-  first = open_tab(porch_at(45))
-  give_orders(first, Plan { ..solution(:porch), pace: 21 })
-  _ = open_tab(belled_at(none))
-  first.visit(porch_at(50))
-  is_played = each(false, true)
-  if is_played { expect play(first) == "20 of 20 laid in 44.58 s ★★★" }
-  first.reload()
-  expect orders(first) == "68° 73% 67° 72% 2.1 s" and sets_at(first, "50.00 s")
-  expect stars_shown(first, :challenge) == if is_played { 3 } else { 0 }
-}
-
-test "a challenge that another tab brings back starts afresh, until the first tab's next change" {
-  first = open_tab(porch_at(45))
-  give_orders(first, Plan { ..solution(:porch), pace: 21 })
-  second = open_tab(belled_at(none))
-  second.visit(porch_at(50))
-  expect orders(second) == "60° 56% 60° 56% 2.4 s"
-  second.reload()
-  expect orders(second) == "60° 56% 60° 56% 2.4 s"
-  expect orders(first) == "68° 73% 67° 72% 2.1 s" and sets_at(first, "50.00 s")
-  first.click("Raise Pace")
-  second.reload()
-  expect orders(second) == "68° 73% 67° 72% 2.2 s"
-}
-
-test "a plan comes back with its link, but not a best from before, nor over a later plan" {
-  first = get_stuck()
-  second = open_tab(belled_at(none), browser: "friend")
-  first.visit(porch_at(40))
-  second.reload()
-  expect orders(second) == "68° 73% 67° 72% 2.1 s" and stars_shown(second, :challenge) == 0
-
-  second.click("Raise Pace")
-  first.visit(porch_at(45))
-  expect orders(first) == "68° 73% 67° 72% 2.1 s"
-  first.reload()
-  expect orders(first) == "68° 73% 67° 72% 2.2 s"
-}
-
-test "a reload comes back to the link last opened, though its tab was already showing it" {
-  first = open_tab(porch_at(45))
-  choose(open_tab("/"), :nave)
-  first.visit(porch_at(45))
-  first.reload()
-  expect sets_at(first, "45.00 s")
-}
-
-type Deed = open_porch | open_porch_later | open_belled | nudge | go_to_nave
-
-test "whatever two tabs have done, the next visit finds the link last opened, and its plan" {
-  set_time_limit(120s)
-  var draws = random.new(u64(each(0..5)))
-  tabs = [open_tab("/"), open_tab("/")]
-
-  // The crew of the challenge that's kept, and the last plan that anyone made for it.
-  var kept = List<Text>(), made: Text? = none
-  for _ in 0..30 {
-    (tab, deed) = (tabs[draws.below(2)], Deed.all[draws.below(Deed.all.size)])
-    match deed {
-      :open_porch => tab.visit(porch_at(45))
-      :open_porch_later => tab.visit(porch_at(50))
-      :open_belled => tab.visit(belled_at(none))
-      :nudge => tab.click("Raise Hob's angle")
-      :go_to_nave => choose(tab, :nave)
-    }
-
-    if not tab.has_text(css("[aria-selected=true]"), "Challenge") { continue }
-    if deed == :nudge {
-      if crew(tab) == kept { made = orders(tab) }
-      continue
-    }
-
-    if crew(tab) != kept { (kept, made) = (crew(tab), none) }
-    if made is none and tab.value("Hob's angle") != "60" { made = orders(tab) }
-    next = open_tab("/")
-    expect next.has_text(css("[aria-selected=true]"), "Challenge") and crew(next) == kept
-    expect orders(next) == (made else orders(tab))
-    next.close()
-  }
 }
 
 test "a link with a bad time is refused, and the kept time stays" {

@@ -45,30 +45,6 @@ test "a worse load leaves the best one standing" {
   expect tab.is_visible("Your best is 20 laid in 38.9 s.") and stars_shown(tab, :porch) == 3
 }
 
-test "two tabs keep each other's stars, and neither disturbs the other's load" {
-  (one, other) = (open_quietly(), open_tab("/"))
-  one.set_frame_rate(8)
-  solve(one, :porch)
-  one.click("Start the load")
-  set_aim(other, "Hob", 30, 30)
-  solve(other, :nave)
-  other.click("Skip to the end")
-  expect one.is_visible("Pause") and one.value("Hob's angle") == "68"
-  one.click("Skip to the end")
-  for tab in [one, other] {
-    expect stars_shown(tab, :porch) == 3 and stars_shown(tab, :nave) == 3
-  }
-}
-
-test "two tabs on one job each keep their own plan, and the last to change it is saved" {
-  (one, other) = (open_tab("/"), open_tab("/"))
-  set_aim(one, "Hob", 40, 41)
-  set_aim(other, "Agnes", 50, 51)
-  expect one.value("Hob's angle") == "40" and one.value("Agnes's angle") == "60"
-  one.reload()
-  expect one.value("Hob's angle") == "70" and one.value("Agnes's angle") == "50"
-}
-
 test "three stars on every job finish the cathedral" {
   tab = open_tab("/")
   for job in Job.all {

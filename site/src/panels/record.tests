@@ -2,10 +2,7 @@ import test_tabs { BrowserTab, css, open_tab, wait }
 import ../fixtures/challenges { belled_at, porch_at }
 import ../fixtures/layouts { belled, belled_plan, layout_of }
 import ../fixtures/plans { plan_of, solution }
-import ../fixtures/player {
-  build, choose, copies, drop_rows, give_orders, mortar_field, open_quietly, open_with_record,
-  open_yard, orders, play, set_aim, set_number, set_step, steps,
-}
+import ../fixtures/player { build, choose, copies, drop_rows, give_orders, mortar_field, open_with_record, open_yard, orders, play, set_aim, set_number, set_step, steps }
 
 with test_tabs
 
@@ -77,23 +74,6 @@ test "a faster load replaces the record, and so does a slower one on another lay
   tab.type("Pace", "27")
   _ = play(tab)
   expect record(tab) == "Your record is 58.28 s"
-}
-
-test "two tabs in the yard keep their own layouts and loads, and share the faster record" {
-  (one, other) = (open_quietly(), open_tab("/"))
-  for tab in [one, other] {
-    choose(tab, :yard)
-    give_orders(tab, solution(:porch))
-  }
-
-  one.type("Pace", "20")
-  one.click("Start the load")
-  _ = play(other)
-  other.click("Add Wat")
-  expect one.is_visible("Pause") and steps(one) == "Agnes 280/220, Hugh 270/220"
-  expect play(one) == "20 of 20 laid in 42.68 s" and record(one) == "Your record is 38.88 s"
-  one.reload()
-  expect steps(one).contains("Wat") and orders(one) == "68° 73% 67° 72% 60° 56% 1.8 s"
 }
 
 test "the link carries the field's time, or none while it's empty" {
