@@ -1,9 +1,11 @@
-// What holds of every number field, whatever is typed in it.
+// How the number fields round what's typed in them, and stop it at their limits.
 import random
 import test_tabs { css }
 import ./fixtures/challenges { porch_at }
 import ./fixtures/plans { solution }
-import ./fixtures/player { give_orders, mortar_field, open_yard, play }
+import ./fixtures/player {
+  copies, give_orders, mortar_field, open_with_record, open_yard, place, play,
+}
 
 with test_tabs
 
@@ -55,4 +57,55 @@ test "whatever is typed as the mortar's time, a link carries what the field then
     expect shown.is_empty() or shown.to_int() is not none
     expect tab.copied()?.ends_with(porch_at(shown.to_int())) == true
   }
+}
+
+test "a field never goes on showing what the layout can't have" {
+  tab = open_yard()
+  for (typed, shown) in [
+    ("401", "400"), ("999", "400"), ("", "400"), ("250.5", "251"), ("-7", "200"),
+  ] {
+    tab.type("Agnes's step right", typed)
+    tab.press("tab")
+    expect tab.value("Agnes's step right") == shown
+    expect "{place(tab, ".mason.worker-agnes").0}" == shown
+  }
+}
+
+test "a step with a decimal point is rounded, and outlasts a reload" {
+  tab = open_yard()
+  (typed, shown) = each(("290.0", "290"), ("290.5", "291"))
+  tab.type("Agnes's step right", typed)
+  tab.press("tab")
+  expect tab.value("Agnes's step right") == shown
+  tab.reload()
+  expect tab.value("Agnes's step right") == shown
+}
+
+test "a time that's typed past a limit stops there, and the finished load stays" {
+  tab = open_with_record()
+  for (typed, shown) in [
+    ("45.5", "46"), ("29", "30"), ("-7", "30"), ("500", "120"), ("121", "120"), ("4e", "120"),
+  ] {
+    tab.type(mortar_field, typed)
+    tab.press("tab")
+    expect tab.value(mortar_field) == shown
+  }
+
+  expect tab.texts(css(".outcome h2")) == ["20 of 20 laid in 38.88 s"]
+    and copies(tab, porch_at(120))
+}
+
+test "a time with a decimal point is rounded, and the link carries what the field then shows" {
+  tab = open_with_record()
+  tab.resize(1366, 768)
+  for (typed, whole) in [("40.00", 40), ("40.0", 40), ("45.5", 46), ("38.88", 39), ("120.6", 120)] {
+    tab.type(mortar_field, typed)
+    expect copies(tab, porch_at(whole)) and tab.value(mortar_field) == "{whole}"
+  }
+
+  tab.set_clipboard("untouched")
+  tab.type(mortar_field, "38.4")
+  tab.click("Copy a challenge")
+  expect tab.value(mortar_field) == "38" and tab.copied() == "untouched"
+  expect tab.has_text(css("#copy-note"), "Choose 39 s or more")
 }

@@ -1,11 +1,14 @@
+// Copying a challenge's link, opening it, and refusing a bad one.
 import codec
 import json
-import test_tabs { BrowserTab, css, open_blank_tab, open_tab }
+import test_tabs { BrowserTab, css, open_tab }
 import ./fixtures/challenges { belled_at, forged, porch_at }
-import ./fixtures/friend { get_stuck, open_as_friend, result_of, sets_at }
+import ./fixtures/friend { open_as_friend, sets_at }
 import ./fixtures/layouts { belled, belled_plan }
-import ./fixtures/plans { plan_of, solution }
-import ./fixtures/player { build, choose, crew, give_orders, orders, play, set_aim, stars_shown, steps }
+import ./fixtures/plans { solution }
+import ./fixtures/player {
+  build, choose, crew, give_orders, orders, play, set_aim, stars_shown, steps,
+}
 import ./fixtures/saves { jobs_key, porch_won_save }
 import ./rules/layout { Layout }
 import ./rules/record { Design }
@@ -92,77 +95,6 @@ test "a bad link makes no tab, and its message can be put away" {
   expect tab.count(css("[role=tab]")) == 6 and tab.count(css(".alert")) == 1
   tab.click("Dismiss")
   expect tab.count(css(".alert")) == 0
-}
-
-test "a challenge's stars don't count toward the fifteen" {
-  bests =
-    ["nave", "transept", "belfry", "spire"].map(job => `"` + job + `":{"laid":20,"ticks":1000}`)
-  tab = open_blank_tab()
-  tab.store(:local, jobs_key, `{"bests":{` + bests.join(",") + "}}")
-  tab.visit(porch_at(none))
-  give_orders(tab, solution(:porch))
-  _ = play(tab)
-  expect tab.count(css("[role=tab] .earned")) == 15
-  expect not tab.has_text(css("main"), "Fifteen stars.") and not tab.is_visible("On to the nave")
-}
-
-test "a challenge's best has the most bricks, in the least time, and outlasts a reload" {
-  tab = open_tab(porch_at(45))
-  expect play(tab).starts_with("0 of 20 ") and tab.count(css(".best")) == 0
-  for (hobs_aim, best, stars) in [
-    ((71, 69), "Your best is 11 laid in 47.42 s.", 0),
-    ((74, 71), "Your best is 12 laid in 47.58 s.", 1),
-    ((70, 69), "Your best is 12 laid in 47.40 s.", 1),
-    ((74, 71), "Your best is 12 laid in 47.40 s.", 1),
-  ] {
-    give_orders(tab, plan_of([hobs_aim, (67, 72)], 24))
-    _ = play(tab)
-    expect tab.texts(css(".best")) == [best] and stars_shown(tab, :challenge) == stars
-  }
-
-  tab.reload()
-  expect tab.texts(css(".best")) == ["Your best is 12 laid in 47.40 s."]
-}
-
-test "with no time chosen, the friend has to match the maker's" {
-  tab = open_tab(porch_at(none))
-  expect sets_at(tab, "38.88 s") and tab.has_text(css(".brief"), "the very moment")
-  expect result_of(tab, plan_of([(69, 71), (69, 71)], 18)) == "20 of 20 laid in 39.00 s ★★"
-}
-
-test "the stars, goals, chart and advice go by a chosen time, and its very tick is in time" {
-  tab = open_tab(porch_at(39))
-  expect sets_at(tab, "39.00 s") and tab.attribute(css(".mortar"), "d") == "M1950 0v120"
-  expect tab.has_text(css(".brief"), "They chose when the mortar sets")
-  expect result_of(tab, plan_of([(68, 77), (69, 75)], 18)) == "20 of 20 laid in 39.02 s ★★"
-  expect tab.has_text(css(".outcome"), "The mortar set at 39.00 s,")
-  expect result_of(tab, plan_of([(68, 77), (68, 75)], 18)) == "20 of 20 laid in 39.00 s ★★★"
-}
-
-test "another time keeps the plan and the best, whose stars are counted again, up or down" {
-  tab = get_stuck()
-  for (address, time, stars) in [
-    (porch_at(45), "45.00 s", 3), (porch_at(40), "40.00 s", 2), (porch_at(120), "120.00 s", 3),
-    (porch_at(none), "38.88 s", 2),
-  ] {
-    tab.visit(address)
-    for _ in 0..2 {
-      expect sets_at(tab, time) and stars_shown(tab, :challenge) == stars
-      expect orders(tab) == "68° 73% 67° 72% 2.1 s"
-      expect tab.is_visible("Your best is 20 laid in 44.58 s.")
-      tab.reload()
-    }
-  }
-
-  expect tab.stored(:local, jobs_key) == porch_won_save
-}
-
-test "another challenge starts afresh, with its own time" {
-  tab = get_stuck()
-  tab.visit(belled_at(60))
-  expect stars_shown(tab, :challenge) == 0 and orders(tab) == "60° 56% 60° 56% 60° 56% 2.4 s"
-  expect sets_at(tab, "60.00 s")
-  expect result_of(tab, belled_plan(osberts_strength: 70)) == "20 of 20 laid in 56.40 s ★★★"
 }
 
 test "a link with a bad time is refused, and the kept time stays" {

@@ -37,28 +37,6 @@ test "changing a step carries the later masons along" {
   expect place(tab, ".mason.worker-hugh") == (670.0, -220.0)
 }
 
-test "a field never goes on showing what the layout can't have" {
-  tab = open_yard()
-  for (typed, shown) in [
-    ("401", "400"), ("999", "400"), ("", "400"), ("250.5", "251"), ("-7", "200"),
-  ] {
-    tab.type("Agnes's step right", typed)
-    tab.press("tab")
-    expect tab.value("Agnes's step right") == shown
-    expect "{place(tab, ".mason.worker-agnes").0}" == shown
-  }
-}
-
-test "a step with a decimal point is rounded, and outlasts a reload" {
-  tab = open_yard()
-  (typed, shown) = each(("290.0", "290"), ("290.5", "291"))
-  tab.type("Agnes's step right", typed)
-  tab.press("tab")
-  expect tab.value("Agnes's step right") == shown
-  tab.reload()
-  expect tab.value("Agnes's step right") == shown
-}
-
 test "there's room for three timbers and one bell, and each can be taken away" {
   tab = open_yard()
   for _ in 0..3 { tab.click("Add a timber") }

@@ -1,6 +1,9 @@
 import test_tabs { css, open_blank_tab, open_tab, wait }
-import ../fixtures/plans { solution }
-import ../fixtures/player { after_load, open_quietly, set_aim, solve, stars_shown }
+import ../fixtures/challenges { porch_at }
+import ../fixtures/plans { plan_of, solution }
+import ../fixtures/player {
+  after_load, give_orders, open_quietly, play, set_aim, solve, stars_shown,
+}
 import ../fixtures/saves { jobs_key }
 import ../rules/job { Job }
 import ../rules/scaffold { Plan }
@@ -94,4 +97,34 @@ test "whichever job is played last, the ending shows just when no job is short o
   if last == short { tab.type("Pace", "40") }
   tab.click("Skip to the end")
   expect tab.has_text(css(".outcome"), "Fifteen stars.") == (short is none)
+}
+
+test "a challenge's stars don't count toward the fifteen" {
+  bests =
+    ["nave", "transept", "belfry", "spire"].map(job => `"` + job + `":{"laid":20,"ticks":1000}`)
+  tab = open_blank_tab()
+  tab.store(:local, jobs_key, `{"bests":{` + bests.join(",") + "}}")
+  tab.visit(porch_at(none))
+  give_orders(tab, solution(:porch))
+  _ = play(tab)
+  expect tab.count(css("[role=tab] .earned")) == 15
+  expect not tab.has_text(css("main"), "Fifteen stars.") and not tab.is_visible("On to the nave")
+}
+
+test "a challenge's best has the most bricks, in the least time, and outlasts a reload" {
+  tab = open_tab(porch_at(45))
+  expect play(tab).starts_with("0 of 20 ") and tab.count(css(".best")) == 0
+  for (hobs_aim, best, stars) in [
+    ((71, 69), "Your best is 11 laid in 47.42 s.", 0),
+    ((74, 71), "Your best is 12 laid in 47.58 s.", 1),
+    ((70, 69), "Your best is 12 laid in 47.40 s.", 1),
+    ((74, 71), "Your best is 12 laid in 47.40 s.", 1),
+  ] {
+    give_orders(tab, plan_of([hobs_aim, (67, 72)], 24))
+    _ = play(tab)
+    expect tab.texts(css(".best")) == [best] and stars_shown(tab, :challenge) == stars
+  }
+
+  tab.reload()
+  expect tab.texts(css(".best")) == ["Your best is 12 laid in 47.40 s."]
 }

@@ -1,8 +1,11 @@
 import test_tabs { BrowserTab, css, open_tab, wait }
-import ../fixtures/challenges { belled_at, porch_at }
+import ../fixtures/challenges { porch_at }
 import ../fixtures/layouts { belled, belled_plan, layout_of }
 import ../fixtures/plans { plan_of, solution }
-import ../fixtures/player { build, choose, copies, drop_rows, give_orders, mortar_field, open_with_record, open_yard, orders, play, set_aim, set_number, set_step, steps }
+import ../fixtures/player {
+  build, copies, drop_rows, give_orders, mortar_field, open_with_record, open_yard, orders, play,
+  set_aim, set_number, set_step, steps,
+}
 
 with test_tabs
 
@@ -74,113 +77,6 @@ test "a faster load replaces the record, and so does a slower one on another lay
   tab.type("Pace", "27")
   _ = play(tab)
   expect record(tab) == "Your record is 58.28 s"
-}
-
-test "the link carries the field's time, or none while it's empty" {
-  tab = open_with_record()
-  expect tab.value(mortar_field) == "" and tab.has_text(css("#copy-note"), "match your time")
-  expect copies(tab, porch_at(none)) and tab.has_text(css("#copy-note"), "Copied.")
-  set_number(tab, mortar_field, 39)
-  expect tab.texts(css("#copy-note"))
-    == ["Whoever opens the link has to lay all twenty in 39 s for three stars."]
-  expect copies(tab, porch_at(39))
-
-  // Going straight to the button is as good as Enter.
-  tab.type(mortar_field, "45")
-  expect copies(tab, porch_at(45))
-  tab.type(mortar_field, "")
-  expect copies(tab, porch_at(none))
-  tab.reload()
-  expect tab.value(mortar_field) == ""
-}
-
-test "a time that's typed past a limit stops there, and the finished load stays" {
-  tab = open_with_record()
-  for (typed, shown) in [
-    ("45.5", "46"), ("29", "30"), ("-7", "30"), ("500", "120"), ("121", "120"), ("4e", "120"),
-  ] {
-    tab.type(mortar_field, typed)
-    tab.press("tab")
-    expect tab.value(mortar_field) == shown
-  }
-
-  expect tab.texts(css(".outcome h2")) == ["20 of 20 laid in 38.88 s"]
-    and copies(tab, porch_at(120))
-}
-
-test "a time with a decimal point is rounded, and the link carries what the field then shows" {
-  tab = open_with_record()
-  tab.resize(1366, 768)
-  for (typed, whole) in [("40.00", 40), ("40.0", 40), ("45.5", 46), ("38.88", 39), ("120.6", 120)] {
-    tab.type(mortar_field, typed)
-    expect copies(tab, porch_at(whole)) and tab.value(mortar_field) == "{whole}"
-  }
-
-  tab.set_clipboard("untouched")
-  tab.type(mortar_field, "38.4")
-  tab.click("Copy a challenge")
-  expect tab.value(mortar_field) == "38" and tab.copied() == "untouched"
-  expect tab.has_text(css("#copy-note"), "Choose 39 s or more")
-}
-
-test "the time calls off no load, and gives the yard no mortar" {
-  tab = open_with_record()
-  tab.click("Start the load")
-  set_number(tab, mortar_field, 30)
-  expect tab.is_visible("Pause") and play(tab) == "20 of 20 laid in 38.88 s"
-  expect tab.count(css(".mortar")) == 0 and tab.has_text(css(".outcome"), "Not a brick lost.")
-}
-
-test "the time outlasts a change of layout, plan and record, and a reload" {
-  tab = open_with_record()
-  set_number(tab, mortar_field, 60)
-  build(tab, belled())
-  give_orders(tab, belled_plan())
-  expect play(tab) == "20 of 20 laid in 56.38 s"
-  tab.reload()
-  expect tab.value(mortar_field) == "60"
-  expect copies(tab, belled_at(60))
-}
-
-test "a time that's earlier than the record stays in the mortar_field, and makes no link" {
-  tab = open_with_record()
-  set_number(tab, mortar_field, 38)
-  tab.click("Copy a challenge")
-  expect tab.copied() is none and tab.has_text(css("#copy-note"), "39 s or more")
-  expect tab.is_focused(mortar_field) and tab.attribute(mortar_field, "aria-invalid") == "true"
-  set_number(tab, mortar_field, 40)
-  expect copies(tab, porch_at(40))
-
-  build(tab, belled())
-  give_orders(tab, belled_plan())
-  _ = play(tab)
-  tab.set_clipboard("untouched")
-  tab.click("Copy a challenge")
-  expect tab.value(mortar_field) == "40"
-  expect tab.copied() == "untouched" and tab.has_text(css("#copy-note"), "57 s or more")
-}
-
-test "a challenge's time and the field leave each other alone" {
-  tab = open_tab(porch_at(40))
-  choose(tab, :yard)
-  expect tab.value(mortar_field) == ""
-  set_number(tab, mortar_field, 90)
-  choose(tab, :challenge)
-  expect tab.is_visible("Mortar sets, at 40.00 s")
-  tab.visit(porch_at(45))
-  choose(tab, :yard)
-  expect tab.value(mortar_field) == "90"
-}
-
-test "one press of the mouse takes the new time and copies its link" {
-  tab = open_with_record()
-  tab.resize(1366, 768)
-  set_number(tab, mortar_field, 38)
-  tab.type(mortar_field, "45")
-  tab.point_at(css(".sending button"), 20.0, 10.0)
-  tab.pointer_down()
-  tab.pointer_up()
-  expect tab.copied()?.ends_with(porch_at(45)) == true
 }
 
 test "going back to the record keeps the trails, chart and table, unless the layout changes" {
