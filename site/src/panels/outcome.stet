@@ -31,14 +31,16 @@ pub view Outcome() {
 }
 
 view Result(score: Score) {
+  live stars = game.site.stars(score)
+
   <div class="outcome">
     <h2>
       "{score.laid} of 20 laid in {words.load_time(game.site, score.ticks)}"
-      if game.site.stars(score) is some(stars) { <Stars count={stars}/> }
+      if @stars is some(stars) { <Stars count={stars}/> }
     </h2>
     <p>{advice(game.site, game.relay)}</p>
     match game.site {
-      :job(job) => <Onward job={job} score={score}/>
+      :job(job) => if @stars is some(stars) { <Onward job={job} stars={stars}/> }
       :yard(layout) => if saving.record?.design == Design { layout, plan: game.plan } {
         <p><b>"That's your record."</b></p>
       }
@@ -47,10 +49,10 @@ view Result(score: Score) {
   </div>
 }
 
-view Onward(job: Job, score: Score) {
+view Onward(job: Job, stars: Int) {
   if Job.all.all(each_job => saving.stars_on(:job(each_job)) == 3) {
     <p><b>"Fifteen stars. The cathedral is finished, and nobody misses the crane."</b></p>
-  } else if score.stars(job) >= 2 and job.next() is some(next) {
+  } else if stars >= 2 and job.next() is some(next) {
     <button on.click={game.choose(:job(next))}>
       "On to the {next.name}"<Icon name={icons.arrow_right}/>
     </button>

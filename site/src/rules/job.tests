@@ -1,9 +1,12 @@
 import ../fixtures/plans { played, solution }
 import ./flight { rehearse }
 import ./score { Score }
+import ./site { Site }
 import ./throw { longest_flight }
 
-fn stars_for(job: Job, plan: Plan) -> Int { Score.of(played(job.scaffold(), plan)).stars(job) }
+fn stars_for(job: Job, plan: Plan) -> Int {
+  Site.job(job).stars(Score.of(played(job.scaffold(), plan))) else panic("it has no mortar")
+}
 
 test "every job can be won with three stars" {
   job = each(Job.all)

@@ -18,9 +18,14 @@ pub JobProgress is Json
 spec fn keeps_stars(before: JobProgress, after: JobProgress) -> Bool {
   every job: Job {
     if before.best_on(job) is some(earned) {
-      after.best_on(job) is some(kept) and kept.stars(job) >= earned.stars(job)
+      after.best_on(job) is some(kept) and earns_no_less(kept, earned)
     }
   }
+}
+
+// Whether one score has at least the stars of another, whenever the mortar sets.
+spec fn earns_no_less(one: Score, other: Score) -> Bool {
+  every mortar_tick: Int { one.stars_by(mortar_tick) >= other.stars_by(mortar_tick) }
 }
 
 pub fn JobProgress.new() -> JobProgress { JobProgress {} }
@@ -71,7 +76,7 @@ pub fn JobProgress.keep_plan(edit self, job: Job, plan: Plan) {
 pub fn JobProgress.best_on(self, job: Job) -> Score? { @bests.get(job.name) }
 
 pub fn JobProgress.keep_score(edit self, job: Job, score: Score) {
-  claim @best_on(job) is some(best) and best.stars(job) >= score.stars(job)
+  claim @best_on(job) is some(best) and earns_no_less(best, score)
 
   // The best has the most bricks, in the least time, and is a score that was really made.
   claim @best_on(job) is some(best) and match (old self).best_on(job) {
