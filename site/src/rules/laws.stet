@@ -118,7 +118,7 @@ spec fn is_blamed_truly(from: Brick, to: Brick, before: Relay, after: Relay) -> 
     or flight.missed_by == hands_at(after, pass.thrower + 1, after.now)
 }
 
-pub spec fn flight_of(brick: Brick) -> Flight? {
+spec fn flight_of(brick: Brick) -> Flight? {
   match brick {
     :airborne(pass) => pass.flight
     :dropped(drop) => drop.pass.flight

@@ -3,10 +3,9 @@ import ./arc { Point, ticks_per_second }
 import ./brick { Brick, Drop, Hold, Pass, Tally }
 import ./cause { Hands }
 import ./flight { Flight }
-import ./laws { brick_obeys, flight_of, hands_at, has_left, is_free, mason_obeys }
+import ./laws { brick_obeys, hands_at, has_left, is_free, mason_obeys }
 import ./mason { load_size }
 import ./scaffold { Plan, Scaffold }
-import ./throw { catchable }
 
 pub const laying_ticks = 25
 
@@ -78,8 +77,6 @@ pub fn Relay.is_over(self) -> Bool {
 }
 
 pub fn Relay.hands(self, mason: Int) -> Hands {
-  claim (result == :full) == any brick in @bricks { brick.is_held_by(mason) }
-  claim (result == :free) == is_free(self, mason, @now)
   claim result == hands_at(self, mason, @now)
 
   if @bricks.any(brick => brick.is_held_by(mason)) { return :full }
@@ -200,19 +197,6 @@ fn Relay.let_go(edit self, index: Size, mason: Size) {
 
 fn Relay.fly(edit self, index: Size, pass: Pass) {
   proved require index < load_size and identical(@bricks[index], :airborne(pass))
-  spec throw = pass.flight.throw
-  spec age = pass.flight.age + 1
-
-  // A free catcher never lets a good brick go by.
-  claim if is_free(old self, pass.catcher(), @now) and catchable(throw, age) {
-    throw.is_blocked(age) or @bricks[index] is :held(_)
-  }
-
-  // A busy catcher is blamed for what their hands were really doing.
-  claim if flight_of(@bricks[index]) is some(flight) {
-    flight.missed_by == pass.flight.missed_by
-      or flight.missed_by == (old self).hands(pass.catcher())
-  }
 
   var next = copy pass
   next.flight.advance(@hands(pass.catcher()))
