@@ -8,26 +8,34 @@ import ../saving
 import ../words { exact_seconds }
 import ./entry { settle }
 
+// The challenge that a link would carry, or else why there's none to copy.
+type Offer = no_record | other_layout | too_early(earliest: Int) | ready(Challenge)
+
+fn offer_on(layout: Layout) -> Offer {
+  record = saving.record else return :no_record
+  if not record.design.layout.is_same_as(layout) { return :other_layout }
+  match Challenge.of(record, saving.mortar_seconds) {
+    some(challenge) => :ready(challenge)
+    none => :too_early(earliest_seconds(record))
+  }
+}
+
 // The latest try at copying a link.
 data Copying { challenge: Challenge, link: Text, has_worked: Bool }
 
 pub view RecordCard(layout: Layout) {
   var copying: Copying? = none
-  live is_records_layout = saving.record?.design.layout.is_same_as(layout) == true
+  live offer = offer_on(layout)
 
-  // What a link would carry, if there's one to be had.
-  live challenge = match saving.record {
-    some(record) if @is_records_layout => Challenge.of(record, saving.mortar_seconds)
-    else => none
-  }
+  // A time that's too early doesn't disable the button, since a better one may be half typed.
+  live is_records_layout = @offer is :too_early(_) | :ready(_)
 
   action copy_link() {
     restart if running
 
-    // A time that's too early doesn't disable the button, since a better one may be half typed.
-    sent = @challenge else return Window.focus("mortar-seconds")
-    link = link_to(sent)
-    @copying = Copying { challenge: sent, link, has_worked: await Clipboard.write(link) }
+    :ready(challenge) = copy @offer else return Window.focus("mortar-seconds")
+    link = link_to(challenge)
+    @copying = Copying { challenge, link, has_worked: await Clipboard.write(link) }
   }
 
   <div class="record">
@@ -42,40 +50,47 @@ pub view RecordCard(layout: Layout) {
       <Icon name={icons.undo_2}/>"Back to my record"
     </button>
     <div class="sending">
-      <MortarField is_too_early={@is_records_layout and @challenge is none}/>
+      <MortarField is_too_early={@offer is :too_early(_)}/>
       <button disabled={not @is_records_layout} aria-describedby="copy-note" on.click={copy_link()}>
         <Icon name={icons.link}/>"Copy a challenge"
       </button>
     </div>
     <div id="copy-note" role="status">
-      if saving.record is none {
-        <p class="muted">"A challenge needs a record. Lay all twenty to set one."</p>
-      } else if not @is_records_layout {
-        <p class="muted">
-          "A challenge needs your record's layout. Go back to that, or lay all twenty on this one."
-        </p>
-      } else if @challenge is none and saving.record is some(record) {
-        <p class="danger">
-          "No link can be copied if the mortar sets before your own load ends. Choose {earliest_seconds(record)} s or more, or leave it empty."
-        </p>
-      } else if @copying is some(tried) and tried.challenge == @challenge {
-        if tried.has_worked {
-          <p>"Copied. Send the link to a friend."</p>
-        } else {
-          <label>
-            "This browser wouldn't copy the link, so here it is."
-            <input readonly value={tried.link}/>
-          </label>
-        }
-      } else if saving.mortar_seconds is some(seconds) {
-        <p class="muted">
-          "Whoever opens the link has to lay all twenty in {seconds} s for three stars."
-        </p>
-      } else {
-        <p class="muted">"Whoever opens the link has to match your time for three stars."</p>
+      match @copying {
+        some(tried) if @offer == :ready(tried.challenge) => <CopyingNote tried={tried}/>
+        else => <OfferNote offer={@offer}/>
       }
     </div>
   </div>
+}
+
+view OfferNote(offer: Offer) {
+  match offer {
+    :no_record => <p class="muted">"A challenge needs a record. Lay all twenty to set one."</p>
+    :other_layout => <p class="muted">
+      "A challenge needs your record's layout. Go back to that, or lay all twenty on this one."
+    </p>
+    :too_early(earliest) => <p class="danger">
+      "No link can be copied if the mortar sets before your own load ends. Choose {earliest} s or more, or leave it empty."
+    </p>
+    :ready(challenge) if challenge.mortar_seconds is some(seconds) => <p class="muted">
+      "Whoever opens the link has to lay all twenty in {seconds} s for three stars."
+    </p>
+    :ready(_) => <p class="muted">
+      "Whoever opens the link has to match your time for three stars."
+    </p>
+  }
+}
+
+view CopyingNote(tried: Copying) {
+  if tried.has_worked {
+    <p>"Copied. Send the link to a friend."</p>
+  } else {
+    <label>
+      "This browser wouldn't copy the link, so here it is."
+      <input readonly value={tried.link}/>
+    </label>
+  }
 }
 
 view MortarField(is_too_early: Bool) {
