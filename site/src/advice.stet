@@ -10,28 +10,24 @@ import ./rules/score { Score }
 import ./rules/site { Site }
 import ./words { exact_seconds, least_speed, mortar_time, tenths }
 
+// A result has a fixed room, so after making these words longer, see `.room` in panels/outcome.css.
 pub fn advice(site: Site, relay: Relay) -> Text {
   report = Report.of(relay, relay.now)
-  if report.worst_link() is some(thrower) {
-    trouble = report.troubles(thrower)[0]
-    bricks = Int(trouble.count).with_noun("brick")
-    masons = relay.scaffold.masons
-    first = report.drops.first_where(
-      drop => drop.pass.thrower == thrower and drop.cause == trouble.cause
-    ) else panic("no such brick was dropped")
-    return remedy(first, bricks, masons[thrower].name, masons[thrower + 1].name)
+  match report.worst_link() {
+    some(thrower) => advice_on_drops(relay, report, thrower)
+    none => advice_on_time(site, relay, report)
   }
+}
 
-  if site.stars(Score.of(relay)) == 3 { return "Not a brick lost, and the mortar is still wet." }
-  busiest = report.holds.max_by(hold => hold.free_at - hold.from) else panic("no brick was held")
-  cycle = exact_seconds(busiest.free_at - busiest.from)
-  slowest = "{relay.scaffold.masons[busiest.mason].name} is the slowest, at {cycle} a brick."
-  mortar = mortar_time(site) else return "Not a brick lost. {slowest}"
-  if faster_pace_helps(relay) {
-    return "The mortar set at {mortar}, so allow less time between bricks. {slowest}"
-  }
-
-  "The mortar set at {mortar}, and a faster pace won't help. Change the aims: a softer throw has a shorter wind-up, and a lower one arrives sooner. {slowest}"
+// This goes by the commonest cause among the bricks that one thrower lost.
+fn advice_on_drops(relay: Relay, report: Report, thrower: Size) -> Text {
+  trouble = report.troubles(thrower)[0]
+  bricks = Int(trouble.count).with_noun("brick")
+  masons = relay.scaffold.masons
+  first = report.drops.first_where(
+    drop => drop.pass.thrower == thrower and drop.cause == trouble.cause
+  ) else panic("no such brick was dropped")
+  remedy(first, bricks, masons[thrower].name, masons[thrower + 1].name)
 }
 
 // `first` is the first of the bricks that were lost in this way.
@@ -52,6 +48,20 @@ fn remedy(first: Drop, bricks: Str, thrower: Str, catcher: Str) -> Text {
     :struck_beam => "{thrower} hit a beam with {bricks}. Give it a wider berth, and remember that the arc sinks as the arm tires."
     :struck_bell => "{thrower} hit the bell with {bricks}. Match the pace to its swing, or find an arc that clears it."
   }
+}
+
+// This is for a load that laid all twenty.
+fn advice_on_time(site: Site, relay: Relay, report: Report) -> Text {
+  if site.stars(Score.of(relay)) == 3 { return "Not a brick lost, and the mortar is still wet." }
+  busiest = report.holds.max_by(hold => hold.free_at - hold.from) else panic("no brick was held")
+  cycle = exact_seconds(busiest.free_at - busiest.from)
+  slowest = "{relay.scaffold.masons[busiest.mason].name} is the slowest, at {cycle} a brick."
+  mortar = mortar_time(site) else return "Not a brick lost. {slowest}"
+  if faster_pace_helps(relay) {
+    return "The mortar set at {mortar}, so allow less time between bricks. {slowest}"
+  }
+
+  "The mortar set at {mortar}, and a faster pace won't help. Change the aims: a softer throw has a shorter wind-up, and a lower one arrives sooner. {slowest}"
 }
 
 pub fn how_close(drop: Drop, catcher: Worker, holds: [Hold]) -> Text {
