@@ -3,6 +3,10 @@ import ./throw {
   Throw, above_hands, catchable, has_worn_out, right_of_hands, was_on_target_earlier, within_reach,
 }
 
+// This proves more about when a drop is put down to tiring. Nothing calls it, but without an import
+// its proofs would be no part of the program.
+import ./tiring_label
+
 pub type Hands = free | full | turning
 
 // What the player has to mend, which also gives a cause its color.

@@ -82,9 +82,3 @@ pub proof fn none_is_given_up_early(flight: Flight, later: Int) {
 
   lost_is_final(flight.throw, flight.age, later)
 }
-
-// An arm that hasn't tired is never told that it has.
-pub proof fn a_fresh_arm_is_never_blamed(flight: Flight) {
-  require flight.throw.earlier_arcs.is_empty()
-  claim flight.outcome != :dropped(:tired)
-}
