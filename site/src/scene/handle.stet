@@ -5,21 +5,21 @@ import ./aiming { aim_at, top_of }
 import ./frame { Frame, Spot }
 
 // `offset` goes from the pointer to the knob, so that the knob doesn't jump when it's picked up.
-data Grip { pointer: Int, offset: Spot }
+data Grab { pointer: Int, offset: Spot }
 
 pub view Handle(thrower: Int, frame: Frame) {
-  var grip: Grip? = none
+  var grab: Grab? = none
   live aim = game.plan.aims[thrower]
   live top = frame.keep_in(top_of(game.scaffold.masons[thrower].throw(@aim, 0)))
 
   fn pick_up(event: PointerEvent) {
-    if event.button != 0 or @grip is not none { return }
+    if event.button != 0 or @grab is not none { return }
     pointer = spot_of(event, frame) else return
-    @grip = Grip { pointer: event.id, offset: @top - pointer }
+    @grab = Grab { pointer: event.id, offset: @top - pointer }
   }
 
   fn drag(event: PointerEvent) {
-    held = @grip else return
+    held = @grab else return
     pointer = spot_of(event, frame) else return
     if event.id != held.pointer { return }
     game.set_aim(
@@ -29,12 +29,12 @@ pub view Handle(thrower: Int, frame: Frame) {
   }
 
   fn let_go(event: PointerEvent) {
-    if @grip?.pointer == event.id { @grip = none }
+    if @grab?.pointer == event.id { @grab = none }
   }
 
   <g
     class="handle worker-{game.posts[thrower].worker.name}"
-    class.held={@grip is not none}
+    class.held={@grab is not none}
     transform="translate({@top.pair()})"
     on.pointerdown={pick_up(event)}
     on.pointermove={drag(event)}
@@ -43,7 +43,7 @@ pub view Handle(thrower: Int, frame: Frame) {
   >
     <circle class="target" r="30"/>
     <circle class="knob" r="12"/>
-    if @grip is not none {
+    if @grab is not none {
       <text class="tag" y="-1.7em">"{@aim.angle}° · {@aim.strength}%"</text>
     } else if game.is_untouched and thrower == 1 {
       <text class="tag hint" y="-1.5em">"Drag me"</text>

@@ -8,8 +8,8 @@ import ./grips { Bodies, Grips }
 import ./guides { Arcs, Rings }
 import ./handle { Handle }
 import ./pose { pose_of }
-import ./timber { BrokenCrane, Hazard, Staging }
 import ./traces { DropLabels, Trails }
+import ./woodwork { BrokenCrane, Hazard, Staging }
 
 live frame = grips.frame
 live summit = Spot.of(game.scaffold.masons[game.scaffold.throwers()].feet)

@@ -43,12 +43,12 @@ pub view BrokenCrane() {
 
 pub view Hazard(obstacle: Obstacle, tick: Int) {
   match obstacle {
-    :beam(beam) => <Timber beam={beam}/>
+    :beam(beam) => <FixedBeam beam={beam}/>
     :bell(bell) => <SwingingBell bell={bell} tick={tick}/>
   }
 }
 
-view Timber(beam: Beam) {
+view FixedBeam(beam: Beam) {
   live low = Spot.of(beam.low)
   live high = Spot.of(beam.high)
   live middle = @low.toward(@high, 0.5)
