@@ -27,37 +27,62 @@ pub const headroom = 170.0
 // A low, wide layout gets more sky, so that the frame's height always gives the picture's scale.
 const widest_shape = 1.4
 
-pub fn Frame.around(scaffold: Scaffold) -> Frame {
-  summit = Spot.of(scaffold.masons[scaffold.throwers()].feet)
-  left = -270.0
-  var right = max(summit.x + 230.0, summit.x * 1.16), top = summit.y - 270.0
-  for (from, to) in scaffold.obstacles.map(corners) {
-    right = max(right, to.x + 100.0)
-    top = min(top, from.y - 100.0)
-  }
+// To the left of Hob are the pile and the broken crane.
+const left_edge = -270.0
 
-  top = min(top, ground_depth - (right - left) / widest_shape)
+// Right of the summit and above it, this takes in the flag on the finished wall.
+const wall_margin = Spot { x: 230.0, y: -270.0 }
+
+// Labels grow with the picture, so on a layout that's wider than any job's, the last mason's need
+// more room than the wall does. The frame goes at least this many times as far right as the summit.
+const label_stretch = 1.16
+
+// This leaves room for a timber's grips, which lie outside it.
+const obstacle_margin = 100.0
+
+// Right of the summit and above it, this takes in only the last mason.
+const mason_margin = Spot { x: 100.0, y: -headroom }
+
+// Where the last mason stands.
+pub fn summit_of(scaffold: Scaffold) -> Spot { Spot.of(scaffold.masons[scaffold.throwers()].feet) }
+
+pub fn Frame.around(scaffold: Scaffold) -> Frame {
+  summit = summit_of(scaffold)
+  past_wall = (summit + wall_margin).reaching(Spot { x: summit.x * label_stretch })
+  corner = past_wall.reaching_obstacles(scaffold, obstacle_margin)
+  width = corner.x - left_edge
+  top = min(corner.y, ground_depth - width / widest_shape)
 
   // The drops are counted under each catcher, so the ground is deeper under one who stands low.
+  // Like the labels, that room grows with the picture.
   bottom = max(ground_depth, Spot.of(scaffold.masons[1].feet).y + (ground_depth - top) / 7.5)
   Frame {
-    left,
+    left: left_edge,
     top: top.round(),
-    width: (right - left).round(),
+    width: width.round(),
     height: bottom.round() - top.round(),
   }
 }
 
-// The least that this frame has to grow, up and to the right, to keep a scaffold in view.
+// The least that this frame has to grow, up and to the right, to keep a scaffold in view. Its
+// margins are smaller than a fitted frame's, so that the picture holds still for most of a drag.
 pub fn Frame.stretched_over(self, scaffold: Scaffold) -> Frame {
-  summit = Spot.of(scaffold.masons[scaffold.throwers()].feet)
-  var right = max(@left + @width, summit.x + 100.0), top = min(@top, summit.y - headroom)
+  past_masons = Spot { x: @left + @width, y: @top }.reaching(summit_of(scaffold) + mason_margin)
+  corner = past_masons.reaching_obstacles(scaffold, 0.0)
+  Frame { ..self, top: corner.y, width: corner.x - @left, height: @top + @height - corner.y }
+}
+
+// A frame's top right corner, moved up and to the right just far enough to take in a spot.
+fn Spot.reaching(self, spot: Spot) -> Spot { Spot { x: max(@x, spot.x), y: min(@y, spot.y) } }
+
+// Likewise, to take in each timber and the bell with a margin.
+fn Spot.reaching_obstacles(self, scaffold: Scaffold, margin: F64) -> Spot {
+  var corner = self
   for (from, to) in scaffold.obstacles.map(corners) {
-    right = max(right, to.x)
-    top = min(top, from.y)
+    corner = corner.reaching(Spot { x: to.x + margin, y: from.y - margin })
   }
 
-  Frame { ..self, top, width: right - @left, height: @top + @height - top }
+  corner
 }
 
 // The top left and bottom right of a timber, or of the bell's whole sweep.

@@ -3,7 +3,7 @@ import ../game
 import ./backdrop { Ground, Nave, Sky, Tower, Town }
 import ./bricks { LooseBricks, Pile, Wall }
 import ./figure { Figure }
-import ./frame { Spot }
+import ./frame { Spot, summit_of }
 import ./grips { Bodies, Grips }
 import ./guides { Arcs, Rings }
 import ./handle { Handle }
@@ -12,7 +12,7 @@ import ./traces { DropLabels, Trails }
 import ./woodwork { BrokenCrane, Hazard, Staging }
 
 live frame = grips.frame
-live summit = Spot.of(game.scaffold.masons[game.scaffold.throwers()].feet)
+live summit = summit_of(game.scaffold)
 
 pub view Stage() {
   <svg
