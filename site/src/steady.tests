@@ -154,10 +154,11 @@ test "the longest results show whole, and hide no throw" {
     else => {}
   }
 
+  // This gets the longest advice, which is that a faster pace won't help.
   give_orders(tab, plan_of([(68, 73), (69, 77)], 19))
   tab.click("Skip to the end")
 
-  // Each is the narrowest window for one of the styles.
+  // Each is the narrowest window for one of the styles, such as `.room` in panels/outcome.css.
   for width in [320, 352, 390, 512, 896, 1152] {
     for height in [600, 768] {
       tab.resize(width, height)

@@ -1,7 +1,13 @@
 .stars { color: color-mix(in srgb, var(--muted-foreground) 32%, transparent); white-space: nowrap }
 .earned { color: #d9950f }
 
-/* The longest result fits in this. With larger letters it scrolls, and the room is still the same. */
+/* This height, like each of those for narrower windows below, is what the longest result takes in
+   Chromium in the narrowest window that it's for, with up to about a line to spare. With larger
+   letters a result scrolls, and the room is still the same.
+
+   To find them again after the advice changes, run the test "the longest results show whole" in
+   steady.tests, with a plan that gets the longest advice. If it fails, the room is short by `left`
+   less `right`, in pixels, and the width of the box that it prints tells which window that's in. */
 .room { height: 5rem; overflow-y: auto; border-bottom: 1px solid var(--border); font-size: .875rem; line-height: 1.25 }
 .awaited { display: grid; place-items: center; height: 100%; color: var(--muted-foreground) }
 
