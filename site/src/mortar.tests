@@ -60,7 +60,7 @@ test "the time outlasts a change of layout, plan and record, and a reload" {
   expect copies(tab, belled_at(60))
 }
 
-test "a time that's earlier than the record stays in the mortar_field, and makes no link" {
+test "a time that's earlier than the record stays in the field, and makes no link" {
   tab = open_with_record()
   set_number(tab, mortar_field, 38)
   tab.click("Copy a challenge")
